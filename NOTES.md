@@ -1,0 +1,34 @@
+# Notes
+
+## Open questions
+The brief leaves these open. Each says what the app does today.
+
+- **Should the convoy use every stop that the schedule allows?** No. Three stars is neutral: each star above that earns a stop a point, and each star below costs it one. So the convoy only pulls in at a disliked stop when a plan needs it.
+- **Is "the dispatcher" one person?** No. Dispatchers work shifts, so any of them can edit, post or withdraw any run. The convoy is shown who posted or withdrew a plan.
+- **Can drivers score after a plan is posted?** No. Scoring opens again if the plan is withdrawn.
+- **How long is a stop?** The app doesn't know. Any stop ends a leg, and every length of time is driving time, so there are no arrival times and no overnight rests.
+
+## Rules that always hold
+1. No leg of a suggested or posted plan is longer than the driving limit, however popular a stop is. That includes the first leg and the last.
+2. No plan has more stops than the schedule allows.
+3. No plan that fits has more points than the suggested one.
+4. The app says that no plan fits exactly when none does, and then nothing can be posted.
+5. Only a driver who is assigned to a run can score it, and only in their own name.
+6. A posted plan stays fixed until a dispatcher withdraws it. So do its run's name, departure, route and limits, and the run can't be deleted.
+7. Only dispatchers create, edit and delete runs, assign drivers, and post and withdraw plans.
+8. A driver sees only the runs that they're assigned to. Dispatchers see them all.
+9. Nobody is shown another driver's stars. They see the convoy's averages and points, and how many stops each driver has scored. In a small convoy, or by watching the totals move, someone could still work the stars out.
+
+## Other rules
+- Anyone can join, as a driver. They see nothing until they're assigned to a run.
+- An admin is a dispatcher who can also give out roles.
+- A leg that's exactly as long as the limit is allowed.
+- Of plans with the same points, the one with the fewest stops wins, and then the one whose longest leg is shortest.
+- A driver gives a stop 1 to 5 stars for each of food, showers and shade. Whatever they leave blank is neutral.
+- A run's date can't be set to a day that has passed, and scoring closes when its day ends. Days end at midnight in Perth, the last on the mainland. A dispatcher can still withdraw, edit and post after that, since the convoy may be on the road.
+- A plan isn't posted or withdrawn, and a run isn't deleted, if the run or its plan's stops have changed since the dispatcher saw them.
+- Only an enabled account with the driver's role can be assigned. Someone who is later promoted or disabled stays on their runs until they're taken off.
+- Drivers can be assigned and taken off while a plan is posted. That may change the plan's points, but never its stops.
+- The scores of a driver who is taken off a run stop counting, and count again if they're put back.
+- A stop keeps its scores when it's renamed. Removing a stop in the form adds its minutes to the next stretch, so the road stays as long as it was.
+- A route has up to 60 stops. A stretch, and the driving limit, are from 1 to 1,440 minutes.
