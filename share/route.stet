@@ -24,3 +24,64 @@ pub data Route {
   longest_leg: Minutes,
   most_stops: StopCount,
 } where Set.of(stops.map(stop => stop.id)).size == stops.size, "A stop is listed twice."
+
+// ## Places
+// A place is a number. The origin is 0, the stops count from 1, and the destination comes last.
+
+pub type Place = Int
+
+pub fn Route.end(self) -> Place { @stops.size + 1 }
+
+pub fn Route.name_of(self, place: Place) -> Text {
+  require 0 <= place <= @end()
+
+  if place == 0 { return @origin }
+  if place == @end() { return @destination }
+  @stops[place - 1].name
+}
+
+pub fn Route.minutes_between(self, from: Place, to: Place) -> Int {
+  require 0 <= from < to <= @end()
+
+  if to == @end() {
+    @stops[from..].sum(stop => Int(stop.minutes)) + @final_minutes
+  } else {
+    @stops[from..to].sum(stop => Int(stop.minutes))
+  }
+}
+
+pub fn Route.total_minutes(self) -> Int { @minutes_between(0, @end()) }
+
+// ## Plans
+// A plan lists the places where the convoy stops, in order, without the origin or the destination.
+
+// A drive with no stop in it.
+pub data Leg { from: Place, to: Place }
+
+// The leg at `index`, of a drive from the origin to `goal` that makes these stops.
+pub fn leg_at(stops: [Place], goal: Place, index: Int) -> Leg {
+  require 0 <= index <= stops.size
+
+  Leg {
+    from: if index == 0 { 0 } else { stops[index - 1] },
+    to: if index == stops.size { goal } else { stops[index] },
+  }
+}
+
+pub fn Route.legs(self, stops: [Place]) -> List<Leg> {
+  List.filled_by(stops.size + 1, index => leg_at(stops, @end(), index))
+}
+
+// Whether the leg goes forward along this road, and is within the driving limit.
+pub fn Route.can_drive(self, leg: Leg) -> Bool {
+  0 <= leg.from < leg.to <= @end() and @minutes_between(leg.from, leg.to) <= @longest_leg
+}
+
+pub fn Route.can_reach(self, goal: Place, stops: [Place]) -> Bool {
+  every index in 0..=stops.size { @can_drive(leg_at(stops, goal, index)) }
+}
+
+// Whether the plan keeps both limits.
+pub fn Route.allows(self, stops: [Place]) -> Bool {
+  stops.size <= @most_stops and @can_reach(@end(), stops)
+}
