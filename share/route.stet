@@ -1,4 +1,5 @@
 // A road with its stops, and the limits that a plan for it has to keep.
+part route_proof
 
 // Planning runs each time that a run is shown, and this keeps it quick.
 pub const max_stops = 60
