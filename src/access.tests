@@ -2,8 +2,12 @@ import server/access_test { Customer }
 import server/scenarios { anonymous }
 import server/two_worlds
 import ./account { joined, signed_in }
+import ./fixtures { fuel_run }
 import ./main { play }
-import ./people { invited }
+import ./people { id_of, invited }
+import ./state { Details }
+import ./runs
+import ./crew
 
 // This fails if a user can see or change what's another's, or use what's only for staff. It finds
 // each export by itself.
@@ -43,10 +47,12 @@ fn set_up_users(name: Str) -> Customer {
   expect signed_out.post("/_calls/sign_out", "").status() == 204
   ((clerk, _), (leaver, leaver_id)) =
     (invited("clerk-{name}", :dispatcher), invited("left-{name}", :dispatcher))
+  run_id = admin.send(Server.runs.create(Details { ..fuel_run(), title: "Run for {name}" }))
+  admin.send(Server.crew.assign(run_id, id_of(admin, name)))
   Customer {
     people: [user],
     staff: [copy admin, copy clerk],  // They may see every user's data.
-    staff_only: ["/_calls/people/*", "/_calls/runs/*"],
+    staff_only: ["/_calls/people/*", "/_calls/runs/*", "/_calls/crew/*"],
     refused: [(signed_out, "/_calls/account/my_name"), (clerk, only_for_admins)],
     leavers: [(leaver, admin.new_call(Server.people.set_disabled(leaver_id, true)))],
   }

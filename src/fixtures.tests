@@ -1,7 +1,12 @@
 // What the tests share. A scene starts on Monday 2027-03-01, at 5 pm in Perth.
 import time
+import server/scenarios { TestClient }
 import ../share/route { Route, Stop }
+import ./overviews { Overview }
+import ./people { invited }
 import ./state { Details }
+import ./runs
+import ./crew
 
 pub fn day(text: Str) -> time.Date { time.Date.parse(text) else panic("that isn't a date") }
 
@@ -31,3 +36,25 @@ pub fn fuel_run(route: Route = stuart_highway(), date: Str = "2027-03-04") -> De
     route,
   }
 }
+
+// Dee has dispatched a run, and Ann and Bo are its drivers.
+pub data Convoy {
+  id: Text,
+  dee: TestClient,
+  ann: TestClient,
+  ann_id: Text,
+  bo: TestClient,
+  bo_id: Text,
+}
+
+pub fn new_convoy(details: Details = fuel_run()) -> Convoy {
+  (dee, _) = invited("dee", :dispatcher)
+  ((ann, ann_id), (bo, bo_id)) = (invited("ann"), invited("bo"))
+  id = dee.send(Server.runs.create(details))
+  dee.send(Server.crew.assign(id, ann_id))
+  dee.send(Server.crew.assign(id, bo_id))
+  Convoy { id, dee, ann, ann_id, bo, bo_id }
+}
+
+// The run as Dee sees it now.
+pub fn Convoy.run(self) -> Overview { @dee.send(Server.overviews.one(@id)) }

@@ -5,6 +5,7 @@ import server/members
 import server/saved_state
 import server/store
 import ../share/route { Route }
+import ./calendar
 import ./roles { Role }
 
 // A form shows the message that follows each `where`.
@@ -19,10 +20,18 @@ pub data Details { title: Title, date: time.Date, leaves_at: time.TimeOfDay, rou
 
 pub data Run { details: Details, driver_ids: List<Text> = [] }
 
+pub fn Run.has_left(self, now: Moment) -> Bool { @details.date < calendar.today(now) }
+
+pub data RunIndexes { date: store.Index<time.Date> }
+
+pub RunIndexes is store.Indexes<Text, Run> {
+  fn add_keys(edit self, _id: Text, run: Run) { @date.add(run.details.date) }
+}
+
 pub type State {
   // By user id. Show these to others, and not email addresses.
   pub names: store.Table<Text, UserName> = store.Table(),
-  pub runs: store.Table<Text, Run> = store.Table(),  // by id
+  pub runs: store.Table<Text, Run, store.InMemory, RunIndexes> = store.Table(),  // by id
 }
 
 pub State is store.Tables

@@ -1,0 +1,40 @@
+// Which drivers are on a run.
+import calls
+import server/backend { Staff, Tx }
+import server/members { Member }
+import ./access
+import ./account
+import ./roles { Role }
+import ./state { database, State }
+
+// Anyone can join under any name, so a dispatcher is shown the email address too.
+pub data Driver { key id: Text, name: Text, email: Text }
+
+export query drivers(_: Staff) -> List<Driver> {
+  database.members().list().items.filter(can_be_assigned).map(member => Driver {
+    id: member.id,
+    name: account.name_of(database.state(), member.id),
+    email: member.name,
+  })
+}
+
+fn can_be_assigned(member: Member) -> Bool {
+  member.role == Role.driver.rank() and not member.disabled
+}
+
+export mutation assign(staff: Staff, edit db: State, edit tx: Tx, id: Text, driver_id: Text) {
+  var run = access.run_to_manage(db, staff, id)
+  if run.driver_ids.has(driver_id) { return }
+  if not (tx.members.get(driver_id) is some(member) and can_be_assigned(member)) {
+    fail calls.invalid("That person isn't a driver, or their account is disabled.")
+  }
+
+  run.driver_ids.push(driver_id)
+  db.runs.put(id, run)
+}
+
+export mutation take_off(staff: Staff, edit db: State, id: Text, driver_id: Text) {
+  var run = access.run_to_manage(db, staff, id)
+  run.driver_ids.retain(other => other != driver_id)
+  db.runs.put(id, run)
+}

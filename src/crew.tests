@@ -1,0 +1,59 @@
+import tasks
+import server/scenarios
+import ./account { signed_in }
+import ./fixtures { new_convoy }
+import ./main { play }
+import ./people { invited }
+import ./overviews
+
+with scenarios
+
+test "a driver sees a run only while they're on it" {
+  play(() => {
+    (convoy, (cy, cy_id)) = (new_convoy(), invited("cy"))
+    opening = Server.overviews.one(convoy.id)
+    expect cy.send(opening) fails e and e.kind is :not_found
+
+    convoy.dee.send(Server.crew.assign(convoy.id, cy_id))
+    expect cy.send(opening).crew.map(member => member.name) == ["ann", "bo", "cy"]
+    expect cy.send(Server.overviews.current()).size == 1
+
+    convoy.dee.send(Server.crew.take_off(convoy.id, cy_id))
+    expect cy.send(opening) fails e and e.kind is :not_found
+    expect cy.send(Server.overviews.current()).is_empty()
+  })
+}
+
+test "a driver can't put themselves on a run, or take anyone off" {
+  play(() => {
+    (convoy, (cy, cy_id)) = (new_convoy(), invited("cy"))
+    expect cy.send(Server.crew.assign(convoy.id, cy_id)) fails e and e.kind is :forbidden
+    expect convoy.ann.send(Server.crew.take_off(convoy.id, convoy.bo_id)) fails e
+      and e.kind is :forbidden
+  })
+}
+
+test "only a driver whose account is enabled is offered, or can be assigned" {
+  play(() => {
+    convoy = new_convoy()
+    ((_, disabled_id), (_, dispatcher_id)) = (invited("cy"), invited("ed", :dispatcher))
+    convoy.dee.send(Server.people.set_disabled(disabled_id, true))
+    expect convoy.dee.send(Server.crew.drivers()).map(driver => driver.name) == ["ann", "bo"]
+    for id in [disabled_id, dispatcher_id, "nobody"] {
+      expect convoy.dee.send(Server.crew.assign(convoy.id, id)) fails e
+        and e.message.contains("isn't a driver")
+    }
+  })
+}
+
+test "two dispatchers assign the same driver at once, and they're listed once" {
+  play(() => {
+    (convoy, (_, cy_id)) = (new_convoy(), invited("cy"))
+    dispatchers = [copy convoy.dee, signed_in("admin")]
+    simulate(only: [], () => {
+      _ = tasks.map_index(2, i => dispatchers[i].post_call(Server.crew.assign(convoy.id, cy_id)))
+    })
+
+    expect convoy.run().crew.map(member => member.name) == ["ann", "bo", "cy"]
+  })
+}
