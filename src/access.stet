@@ -2,22 +2,28 @@
 // test the user themselves.
 import calls
 import time
-import server/backend { Staff, User }
+import server/backend { Staff, Tx, User }
+import server/private_rows
+import ../share/scoring { Tally }
 import ./roles { Role }
-import ./state { Run, State }
+import ./state { Ballot, Run, State }
 
 pub fn may_manage_runs(user: User) -> Bool { user.role >= Role.dispatcher.rank() }
 
 fn may_see(user: User, run: Run) -> Bool { may_manage_runs(user) or run.driver_ids.has(user.id) }
 
 // A stranger is told the same whether or not the run exists.
+fn not_on_the_run() -> calls.CallError {
+  calls.not_found("You aren't on that run, or it has been deleted.")
+}
+
 pub fn run_to_see(db: State, user: User, id: Str) -> Run {
   claim if succeeds {
     user.role >= Role.dispatcher.rank() or result.driver_ids.has(user.id)
   }
 
   if db.runs.get(id) is some(run) and may_see(user, run) { return run }
-  fail calls.not_found("You aren't on that run, or it has been deleted.")
+  fail not_on_the_run()
 }
 
 // Only a dispatcher or an admin can be `Staff`.
@@ -34,4 +40,41 @@ pub fn runs_from(db: State, user: User, first_day: time.Date) -> Map<Text, Run> 
   }
 
   visible
+}
+
+// ## Scores
+
+// Returns why this person can't score the run now, or none if they can. The page is told too, so it
+// offers only what the server would allow.
+pub fn scoring_refusal(run: Run, user_id: Str, now: Moment) -> Text? {
+  if not run.driver_ids.has(user_id) { return "Only the drivers on this run can score it." }
+  if run.has_left(now) { return "This run has already left, so scoring is closed." }
+  none
+}
+
+pub fn run_to_score(db: State, tx: Tx, id: Str) -> Run {
+  run = db.runs.get(id) else fail not_on_the_run()
+  if not run.driver_ids.has(tx.user_id) { fail not_on_the_run() }
+  if scoring_refusal(run, tx.user_id, tx.now) is some(reason) { fail calls.forbidden(reason) }
+  run
+}
+
+// This is the only way to look inside a ballot (see main.stet), and it's private to this file. So
+// other code gets a driver's own ballot, or else just totals.
+fn open_ballot(db: State, run_id: Str, driver_id: Str) -> Ballot {
+  stored = db.ballots.get((run_id, driver_id)) else return Ballot {}
+  stored.read(private_rows.read_as(stored.owner)) else panic("an owner can read their own row")
+}
+
+pub fn own_ballot(db: State, user: User, run_id: Str) -> Ballot { open_ballot(db, run_id, user.id) }
+
+// A tally for each stop, from the drivers who are on the run now.
+pub fn tallies(db: State, run_id: Str, run: Run) -> List<Tally> {
+  ballots = run.driver_ids.map(driver_id => open_ballot(db, run_id, driver_id))
+  run.details.route.stops.map(stop => Tally(ballots.map(ballot => ballot.score_for(stop))))
+}
+
+pub fn stops_scored(db: State, run_id: Str, run: Run, driver_id: Str) -> Int {
+  ballot = open_ballot(db, run_id, driver_id)
+  run.details.route.stops.count(stop => not ballot.score_for(stop).is_blank())
 }

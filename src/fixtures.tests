@@ -1,25 +1,35 @@
 // What the tests share. A scene starts on Monday 2027-03-01, at 5 pm in Perth.
+import calls { ExportCall }
 import time
 import server/scenarios { TestClient }
 import ../share/route { Route, Stop }
+import ../share/scoring { Aspect, Stars }
 import ./overviews { Overview }
 import ./people { invited }
+import ./scores { Question }
 import ./state { Details }
 import ./runs
 import ./crew
 
 pub fn day(text: Str) -> time.Date { time.Date.parse(text) else panic("that isn't a date") }
 
+// The stops' ids.
+pub const pimba = 11
+pub const glendambo = 12
+pub const ingomar = 13
+pub const coober_pedy = 14
+pub const cadney_park = 15
+
 // The stops are 120, 200, 300, 380 and 480 minutes along, and Marla is 540.
 pub fn stuart_highway(longest_leg: Int = 240, most_stops: Int = 3) -> Route {
   Route {
     origin: "Port Augusta",
     stops: [
-      Stop { id: 11, name: "Pimba", minutes: 120 },
-      Stop { id: 12, name: "Glendambo", minutes: 80 },
-      Stop { id: 13, name: "Ingomar", minutes: 100 },
-      Stop { id: 14, name: "Coober Pedy", minutes: 80 },
-      Stop { id: 15, name: "Cadney Park", minutes: 100 },
+      Stop { id: pimba, name: "Pimba", minutes: 120 },
+      Stop { id: glendambo, name: "Glendambo", minutes: 80 },
+      Stop { id: ingomar, name: "Ingomar", minutes: 100 },
+      Stop { id: coober_pedy, name: "Coober Pedy", minutes: 80 },
+      Stop { id: cadney_park, name: "Cadney Park", minutes: 100 },
     ],
     destination: "Marla",
     final_minutes: 60,
@@ -58,3 +68,9 @@ pub fn new_convoy(details: Details = fuel_run()) -> Convoy {
 
 // The run as Dee sees it now.
 pub fn Convoy.run(self) -> Overview { @dee.send(Server.overviews.one(@id)) }
+
+pub fn Convoy.points(self) -> List<Int> { @run().tallies.map(tally => tally.points()) }
+
+pub fn Convoy.score(self, stop_id: Int, aspect: Aspect, stars: Stars?) -> ExportCall<()> {
+  Server.scores.give(Question { run_id: @id, stop_id, aspect }, stars)
+}

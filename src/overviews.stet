@@ -1,11 +1,14 @@
 // What the page is told about runs.
 import server/backend { Now, User }
+import ../share/planner
+import ../share/route { Place }
+import ../share/scoring { Score, Tally }
 import ./access
 import ./account
 import ./calendar
 import ./state { Details, Run, State }
 
-pub data CrewMember { key id: Text, name: Text }
+pub data CrewMember { key id: Text, name: Text, stops_scored: Int }
 
 // A run, as one person sees it.
 pub data Overview {
@@ -13,6 +16,10 @@ pub data Overview {
   details: Details,
   has_left: Bool,
   crew: List<CrewMember>,
+  tallies: List<Tally>,     // one for each stop
+  plan: List<Place>?,       // none if no plan fits
+  my_scores: List<Score>?,  // one for each stop, if they're a driver on this run
+  scoring_refusal: Text?,
   may_manage: Bool,
 }
 
@@ -29,14 +36,30 @@ export query current(user: User, db: State, now: Now) -> List<Overview> {
 }
 
 fn overview(db: State, user: User, now: Moment, id: Str, run: Run) -> Overview {
+  tallies = access.tallies(db, id, run)
   Overview {
     id,
     details: run.details,
     has_left: run.has_left(now),
-    crew: run.driver_ids.map(driver_id => CrewMember {
-      id: driver_id,
-      name: account.name_of(db, driver_id),
-    }),
+    crew: crew_of(db, id, run),
+    tallies,
+    plan: planner.best_plan(run.details.route, tallies.map(tally => tally.points())),
+    my_scores: own_scores(db, user, id, run),
+    scoring_refusal: access.scoring_refusal(run, user.id, now),
     may_manage: access.may_manage_runs(user),
   }
+}
+
+fn crew_of(db: State, id: Str, run: Run) -> List<CrewMember> {
+  run.driver_ids.map(driver_id => CrewMember {
+    id: driver_id,
+    name: account.name_of(db, driver_id),
+    stops_scored: access.stops_scored(db, id, run, driver_id),
+  })
+}
+
+fn own_scores(db: State, user: User, id: Str, run: Run) -> List<Score>? {
+  if not run.driver_ids.has(user.id) { return none }
+  ballot = access.own_ballot(db, user, id)
+  run.details.route.stops.map(stop => ballot.score_for(stop))
 }

@@ -2,9 +2,11 @@
 // synced to a log on disk before the reply is sent.
 import time
 import server/members
+import server/private_rows { Private }
 import server/saved_state
 import server/store
-import ../share/route { Route }
+import ../share/route { Route, Stop }
+import ../share/scoring { Score }
 import ./calendar
 import ./roles { Role }
 
@@ -28,10 +30,18 @@ pub RunIndexes is store.Indexes<Text, Run> {
   fn add_keys(edit self, _id: Text, run: Run) { @date.add(run.details.date) }
 }
 
+// One driver's scores for one run, by stop id.
+pub data Ballot { scores: Map<Int, Score> = Map() }
+
+pub fn Ballot.score_for(self, stop: Stop) -> Score { @scores.get(stop.id) else Score {} }
+
 pub type State {
   // By user id. Show these to others, and not email addresses.
   pub names: store.Table<Text, UserName> = store.Table(),
   pub runs: store.Table<Text, Run, store.InMemory, RunIndexes> = store.Table(),  // by id
+
+  // By run id, and then by driver id.
+  pub ballots: store.Table<(Text, Text), Private<Ballot>> = store.Table(),
 }
 
 pub State is store.Tables
@@ -57,7 +67,7 @@ pub State is saved_state.Stored {
   // This runs after every change, whichever mutation, job or sign-up made it. If a rule is broken,
   // nothing is saved. Those that say `proved require` are proved too.
   fn rules(before: State, after: State, edit tx: saved_state.Tx) {
-    State { names, runs } = after
+    State { names, runs, ballots } = after
     is_dispatcher = tx.role >= Role.dispatcher.rank()
 
     only_own_name = names.all_changes(before.names, (user_id, _, _) => user_id == tx.user_id)
@@ -66,5 +76,17 @@ pub State is saved_state.Stored {
     only_dispatchers = runs.all_changes(before.runs, (_, _, _) => is_dispatcher)
     kept_only_dispatchers = tx.keeps_rule("only a dispatcher can change a run", only_dispatchers)
     proved require kept_only_dispatchers
+
+    only_assigned = ballots.all_changes(before.ballots, (key, _, ballot) => {
+      (run_id, driver_id) = key
+      run = runs.get(run_id) else return ballot is none  // A deleted run's ballots go with it.
+      driver_id == tx.user_id and run.driver_ids.has(driver_id) and not run.has_left(tx.now)
+    })
+
+    kept_only_assigned = tx.keeps_rule(
+      "only a run's drivers score it, each for themselves, while it's open",
+      only_assigned,
+    )
+    proved require kept_only_assigned
   }
 }

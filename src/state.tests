@@ -35,3 +35,28 @@ test "only a dispatcher can change a run" {
   expect is_allowed(user_id, before, db => db.runs.remove("fuel")) == is_dispatcher
   expect may_edit_run(user_id, before, run => { run.driver_ids = ["cy"] }) == is_dispatcher
 }
+
+fn cast_ballot(edit db: State, driver_id: Str, run_id: Str = "fuel") {
+  db.ballots.put((run_id, driver_id), Private(driver_id, Ballot {}))
+}
+
+test "only a run's drivers can score it" {
+  user_id = each("ann", "cy", "dee")
+  expect is_allowed(user_id, open_state(), db => cast_ballot(edit db, user_id))
+    == (user_id == "ann")
+  expect not is_allowed(user_id, open_state(), db => cast_ballot(edit db, user_id, "no-such-run"))
+}
+
+test "nobody can give or remove someone else's scores" {
+  user_id = each("bo", "dee")
+  var before = open_state()
+  expect not is_allowed(user_id, before, db => cast_ballot(edit db, "ann"))
+  cast_ballot(edit before, "ann")
+  expect not is_allowed(user_id, before, db => db.ballots.remove(("fuel", "ann")))
+}
+
+test "a run that has left can't be scored" {
+  var before = State {}
+  before.runs.insert("fuel", Run { details: fuel_run(date: "1969-12-31"), driver_ids: ["ann"] })
+  expect not is_allowed("ann", before, db => cast_ballot(edit db, "ann"))
+}

@@ -1,0 +1,93 @@
+import tasks
+import server/scenarios { anonymous, kill, start, wait }
+import ./crew
+import ./fixtures { cadney_park, coober_pedy, fuel_run, glendambo, ingomar, new_convoy, pimba }
+import ./main { play }
+import ./people { invited }
+import ./runs
+
+with scenarios
+
+test "the suggested plan follows the drivers' scores" {
+  play(() => {
+    convoy = new_convoy()
+    expect convoy.run().plan == some([2, 4])
+
+    convoy.ann.send(convoy.score(ingomar, :food, 5))
+    convoy.bo.send(convoy.score(ingomar, :shade, 4))
+    convoy.bo.send(convoy.score(glendambo, :showers, 1))
+    expect convoy.points() == [0, -2, 3, 0, 0]
+    expect convoy.run().plan == some([1, 3])
+  })
+}
+
+test "a driver's new stars replace their old ones, and can be taken back" {
+  play(() => {
+    convoy = new_convoy()
+    convoy.ann.send(convoy.score(pimba, :food, 5))
+    convoy.ann.send(convoy.score(pimba, :food, 4))
+    expect convoy.points()[0] == 1 and convoy.run().crew[0].stops_scored == 1
+    convoy.ann.send(convoy.score(pimba, :food, none))
+    expect convoy.points()[0] == 0 and convoy.run().crew[0].stops_scored == 0
+  })
+}
+
+test "a visitor, another run's driver and the dispatcher can't score" {
+  play(() => {
+    (convoy, (cy, cy_id)) = (new_convoy(), invited("cy"))
+    convoy.dee.send(Server.crew.assign(convoy.dee.send(Server.runs.create(fuel_run())), cy_id))
+    giving = convoy.score(pimba, :food, 5)
+    expect anonymous().send(giving) fails e and e.kind is :signed_out
+    expect cy.send(giving) fails e and e.message.contains("You aren't on that run")
+    expect convoy.dee.send(giving) fails e and e.message.contains("You aren't on that run")
+    expect convoy.points() == [0, 0, 0, 0, 0]
+  })
+}
+
+test "a driver's scores count only while they're on the run" {
+  play(() => {
+    convoy = new_convoy()
+    convoy.ann.send(convoy.score(pimba, :food, 5))
+    convoy.dee.send(Server.crew.take_off(convoy.id, convoy.ann_id))
+    expect convoy.points()[0] == 0
+    expect convoy.ann.send(convoy.score(pimba, :food, 1)) fails e and e.kind is :not_found
+    convoy.dee.send(Server.crew.assign(convoy.id, convoy.ann_id))
+    expect convoy.points()[0] == 2
+  })
+}
+
+test "a stop that isn't on the route can't be scored" {
+  play(() => {
+    convoy = new_convoy()
+    expect convoy.ann.send(convoy.score(99, :food, 5)) fails e
+      and e.message == "That stop is no longer on the route."
+  })
+}
+
+test "scoring closes when the run's day ends" {
+  play(() => {
+    convoy = new_convoy(fuel_run(date: "2027-03-01"))
+    wait(6h)
+    convoy.ann.send(convoy.score(pimba, :food, 5))
+    wait(1h)
+    expect convoy.ann.send(convoy.score(pimba, :food, 1)) fails e
+      and e.message == "This run has already left, so scoring is closed."
+  })
+}
+
+test "scores that arrive at once all count, and outlast a restart" {
+  play(() => {
+    convoy = new_convoy()
+    drivers = [copy convoy.ann, copy convoy.bo]
+    simulate(only: [], () => {
+      _ = tasks.map_index(
+        6,
+        i => drivers[i % 2].post_call(convoy.score(pimba, Aspect.all[i % 3], 5)),
+      )
+    })
+
+    kill()
+    start([])
+    expect convoy.points() == [12, 0, 0, 0, 0]
+  })
+}
