@@ -48,6 +48,7 @@ pub fn runs_from(db: State, user: User, first_day: time.Date) -> Map<Text, Run> 
 // offers only what the server would allow.
 pub fn scoring_refusal(run: Run, user_id: Str, now: Moment) -> Text? {
   if not run.driver_ids.has(user_id) { return "Only the drivers on this run can score it." }
+  if run.is_posted() { return "The plan has been posted, so scoring is closed." }
   if run.has_left(now) { return "This run has already left, so scoring is closed." }
   none
 }

@@ -1,5 +1,5 @@
 // What the tests share. A scene starts on Monday 2027-03-01, at 5 pm in Perth.
-import calls { ExportCall }
+import calls { ExportCall, Seen }
 import time
 import server/scenarios { TestClient }
 import ../share/route { Route, Stop }
@@ -8,6 +8,7 @@ import ./overviews { Overview }
 import ./people { invited }
 import ./scores { Question }
 import ./state { Details }
+import ./plans { Proposal }
 import ./runs
 import ./crew
 
@@ -73,4 +74,14 @@ pub fn Convoy.points(self) -> List<Int> { @run().tallies.map(tally => tally.poin
 
 pub fn Convoy.score(self, stop_id: Int, aspect: Aspect, stars: Stars?) -> ExportCall<()> {
   Server.scores.give(Question { run_id: @id, stop_id, aspect }, stars)
+}
+
+// The call that posts the plan as it is now. It can be sent later, as from a screen that's behind.
+pub fn Convoy.post(self) -> ExportCall<()> {
+  run = @run()
+  Server.plans.post(Seen.of(Proposal { run: run.version, stops: run.plan else [] }), "")
+}
+
+pub fn Convoy.withdraw(self) -> ExportCall<()> {
+  Server.plans.withdraw(Seen.of(@run().version), "")
 }

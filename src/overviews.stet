@@ -1,19 +1,22 @@
 // What the page is told about runs.
 import server/backend { Now, User }
-import ../share/planner
 import ../share/route { Place }
 import ../share/scoring { Score, Tally }
 import ./access
 import ./account
 import ./calendar
-import ./state { Details, Run, State }
+import ./plans
+import ./runs { Version }
+import ./state { Details, Run, Stage, State }
 
 pub data CrewMember { key id: Text, name: Text, stops_scored: Int }
 
 // A run, as one person sees it.
 pub data Overview {
   key id: Text,
+  version: Version,
   details: Details,
+  stage: Stage,
   has_left: Bool,
   crew: List<CrewMember>,
   tallies: List<Tally>,     // one for each stop
@@ -39,11 +42,13 @@ fn overview(db: State, user: User, now: Moment, id: Str, run: Run) -> Overview {
   tallies = access.tallies(db, id, run)
   Overview {
     id,
+    version: Version(id, run),
     details: run.details,
+    stage: run.stage,
     has_left: run.has_left(now),
     crew: crew_of(db, id, run),
     tallies,
-    plan: planner.best_plan(run.details.route, tallies.map(tally => tally.points())),
+    plan: plans.plan_for(run, tallies),
     my_scores: own_scores(db, user, id, run),
     scoring_refusal: access.scoring_refusal(run, user.id, now),
     may_manage: access.may_manage_runs(user),

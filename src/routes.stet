@@ -6,6 +6,7 @@ import ./account_mail
 import ./crew
 import ./overviews
 import ./people
+import ./plans
 import ./reset
 import ./runs
 import ./scores
@@ -24,6 +25,7 @@ pub fn add(edit router: backend.Router) {
   crew.add_routes(edit router)
   overviews.add_routes(edit router)
   people.add_routes(edit router)
+  plans.add_routes(edit router)
   reset.add_routes(edit router)
   runs.add_routes(edit router)
   scores.add_routes(edit router)

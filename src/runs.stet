@@ -7,6 +7,11 @@ import ./state { Run, State }
 
 pub type Details = state.Details
 
+// A run as someone saw it. Their screen may be out of date, so a decision brings this back.
+pub data Version { id: Text, revision: Int }
+
+pub fn Version.new(id: Str, run: Run) -> Version { Version { id, revision: run.revision } }
+
 // Returns the new run's id.
 export mutation create(_: Staff, edit db: State, edit tx: Tx, details: Details) -> Text {
   check_not_past(details.date, tx.now)

@@ -5,7 +5,7 @@ import server/members
 import server/private_rows { Private }
 import server/saved_state
 import server/store
-import ../share/route { Route, Stop }
+import ../share/route { Place, Route, Stop }
 import ../share/scoring { Score }
 import ./calendar
 import ./roles { Role }
@@ -17,10 +17,31 @@ pub type UserName = Text
 pub type Title = Text
   where not it.is_blank() and it.char_count() <= 80, "Enter a name of up to 80 characters."
 
+pub type Note = Text where it.char_count() <= 500, "Keep the note to 500 characters."
+
 // What a dispatcher writes about a run. The date and the time are local to where it starts.
 pub data Details { title: Title, date: time.Date, leaves_at: time.TimeOfDay, route: Route }
 
-pub data Run { details: Details, driver_ids: List<Text> = [] }
+// Tells the convoy who posted or withdrew a plan. `dispatcher` is their name.
+pub data Notice { dispatcher: Text, at: Moment, note: Note }
+
+pub data Posting { stops: List<Place>, notice: Notice }
+
+// A withdrawn run is open again, and tells its drivers not to follow the plan that it had.
+pub type Stage = open | posted(Posting) | withdrawn(Notice)
+
+pub data Run {
+  details: Details,
+  driver_ids: List<Text> = [],
+  stage: Stage = :open,
+  revision: Int = 1,  // This goes up whenever the details or the stage change.
+}
+
+pub fn Run.is_posted(self) -> Bool { @stage is :posted(_) }
+
+fn Run.breaks_a_limit(self) -> Bool {
+  @stage is :posted(posting) and not @details.route.allows(posting.stops)
+}
 
 pub fn Run.has_left(self, now: Moment) -> Bool { @details.date < calendar.today(now) }
 
@@ -77,10 +98,24 @@ pub State is saved_state.Stored {
     kept_only_dispatchers = tx.keeps_rule("only a dispatcher can change a run", only_dispatchers)
     proved require kept_only_dispatchers
 
+    stays_fixed = runs.all_changes(before.runs, (_, old_run, new_run) => {
+      posted = old_run else return true
+      if not posted.is_posted() { return true }
+      new_run is some(run)
+        and run.details == posted.details
+        and (run.stage == posted.stage or run.stage is :withdrawn(_))
+    })
+
+    kept_stays_fixed = tx.keeps_rule("a posted plan stays fixed until it's withdrawn", stays_fixed)
+    proved require kept_stays_fixed
+
     only_assigned = ballots.all_changes(before.ballots, (key, _, ballot) => {
       (run_id, driver_id) = key
       run = runs.get(run_id) else return ballot is none  // A deleted run's ballots go with it.
-      driver_id == tx.user_id and run.driver_ids.has(driver_id) and not run.has_left(tx.now)
+      driver_id == tx.user_id
+        and run.driver_ids.has(driver_id)
+        and not run.is_posted()
+        and not run.has_left(tx.now)
     })
 
     kept_only_assigned = tx.keeps_rule(
@@ -88,5 +123,13 @@ pub State is saved_state.Stored {
       only_assigned,
     )
     proved require kept_only_assigned
+  }
+
+  // This is proved too, and a release tests it on the rows that it starts with.
+  fn invariants(before: State, after: State, edit checks: saved_state.Checks) {
+    plans_fit =
+      after.runs.all_new_values(before.runs, run => run.breaks_a_limit(), breaks => not breaks)
+    kept_plans_fit = checks.keeps_rule("a posted plan keeps its run's limits", plans_fit)
+    proved require kept_plans_fit
   }
 }

@@ -60,3 +60,32 @@ test "a run that has left can't be scored" {
   before.runs.insert("fuel", Run { details: fuel_run(date: "1969-12-31"), driver_ids: ["ann"] })
   expect not is_allowed("ann", before, db => cast_ballot(edit db, "ann"))
 }
+
+const notice = Notice { dispatcher: "Dee", at: Moment.epoch(), note: "" }
+
+fn posted_state() -> State {
+  var sample = open_state()
+  _ = sample.runs.update("fuel", run => { run.stage = :posted(Posting { stops: [2, 4], notice }) })
+  sample
+}
+
+test "a posted plan stays fixed until it's withdrawn" {
+  before = posted_state()
+  expect not may_edit_run("dee", before, run => {
+    run.stage = :posted(Posting { stops: [1, 3], notice })
+  })
+
+  expect not may_edit_run("dee", before, run => { run.stage = :open })
+  expect not may_edit_run("dee", before, run => { run.details.route.origin = "Adelaide" })
+  expect not is_allowed("dee", before, db => db.runs.remove("fuel"))
+  expect not is_allowed("ann", before, db => cast_ballot(edit db, "ann"))
+  expect may_edit_run("dee", before, run => { run.driver_ids = ["cy"] })
+  expect may_edit_run("dee", before, run => { run.stage = :withdrawn(notice) })
+}
+
+test "a posted plan keeps its run's limits" {
+  stops: List<Place> = each([2, 4], [3], [1, 2, 3, 4])
+  expect may_edit_run("dee", open_state(), run => {
+    run.stage = :posted(Posting { stops, notice })
+  }) == (stops == [2, 4])
+}

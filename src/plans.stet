@@ -1,0 +1,65 @@
+// Posting a plan for the convoy, and withdrawing it.
+import calls { Seen }
+import server/backend { Staff, Tx }
+import ../share/planner
+import ../share/route { Place }
+import ../share/scoring { Tally }
+import ./access
+import ./account
+import ./runs { Version }
+import ./state { Notice, Posting, Run, State }
+
+pub type Note = state.Note
+
+// The posted plan if there is one, and otherwise the best by these tallies, or none if none fits.
+pub fn plan_for(run: Run, tallies: [Tally]) -> List<Place>? {
+  claim if not run.is_posted() and result is some(stops) { run.details.route.allows(stops) }
+  claim if run.stage is :posted(posted) { result == some(posted.stops) }
+
+  if run.stage is :posted(posting) { return posting.stops }
+  planner.best_plan(run.details.route, tallies.map(tally => tally.points()))
+}
+
+// The plan that a dispatcher was looking at. Its points are left out, so that a score that doesn't
+// change the stops doesn't get in the way of posting them.
+pub data Proposal { run: Version, stops: List<Place> }
+
+export mutation post(staff: Staff, edit db: State, edit tx: Tx, seen: Seen<Proposal>, note: Note) {
+  id = seen.value.run.id
+  var run = access.run_to_manage(db, staff, id)
+  if run.stage is :posted(posting) {
+    fail calls.invalid("{posting.notice.dispatcher} has already posted a plan.")
+  }
+
+  stops = plan_for(run, access.tallies(db, id, run))
+    else fail calls.invalid("No plan fits this run, so there's nothing to post.")
+  seen.check_unchanged(
+    Proposal { run: Version(id, run), stops },
+    message: "The plan has changed since you saw it. Look it over, and then post it.",
+  )
+
+  run.stage = :posted(Posting { stops, notice: signed(db, tx, note) })
+  run.revision += 1
+  db.runs.put(id, run)
+}
+
+export mutation withdraw(
+  staff: Staff,
+  edit db: State,
+  edit tx: Tx,
+  seen: Seen<Version>,
+  note: Note,
+) {
+  id = seen.value.id
+  var run = access.run_to_manage(db, staff, id)
+  if not run.is_posted() { fail calls.invalid("There's no posted plan to withdraw.") }
+  seen.check_unchanged(Version(id, run), message: "Another plan has been posted since you looked.")
+
+  run.stage = :withdrawn(signed(db, tx, note))
+  run.revision += 1
+  db.runs.put(id, run)
+}
+
+fn signed(db: State, tx: Tx, note: Note) -> Notice {
+  Notice { dispatcher: account.name_of(db, tx.user_id), at: tx.now, note }
+}
