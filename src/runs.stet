@@ -1,7 +1,8 @@
 // What a dispatcher does to set up a run.
-import calls
+import calls { Edit, Seen }
 import time
 import server/backend { Staff, Tx }
+import ./access
 import ./calendar
 import ./state { Run, State }
 
@@ -18,6 +19,40 @@ export mutation create(_: Staff, edit db: State, edit tx: Tx, details: Details) 
   id = tx.new_id()
   db.runs.insert(id, Run { details })
   id
+}
+
+export mutation update(
+  staff: Staff,
+  edit db: State,
+  edit tx: Tx,
+  id: Text,
+  change: Edit<Details>,
+) -> Details {
+  var run = access.run_to_manage(db, staff, id)
+  check_not_posted(run)
+  details = change.over(run.details)
+  if details.date != run.details.date { check_not_past(details.date, tx.now) }
+
+  run.details = details
+  run.revision += 1
+  db.runs.put(id, run)
+  details
+}
+
+export mutation delete(staff: Staff, edit db: State, seen: Seen<Version>) {
+  id = seen.value.id
+  run = access.run_to_manage(db, staff, id)
+  check_not_posted(run)
+  seen.check_unchanged(Version(id, run))
+
+  db.runs.remove(id)
+  for key in db.ballots.all().under(id).keys() { db.ballots.remove(key) }
+}
+
+fn check_not_posted(run: Run) {
+  if run.is_posted() {
+    fail calls.invalid("This run's plan is posted. Withdraw the plan first.")
+  }
 }
 
 fn check_not_past(date: time.Date, now: Moment) {
