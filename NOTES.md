@@ -17,7 +17,7 @@ The brief leaves these open. Each says what the app does today.
 6. A posted plan stays fixed until a dispatcher withdraws it. So do its run's name, departure, route and limits, and the run can't be deleted.
 7. Only dispatchers create, edit and delete runs, assign drivers, and post and withdraw plans.
 8. A driver sees only the runs that they're assigned to. Dispatchers see them all.
-9. Nobody is shown another driver's stars. They see the convoy's averages and points, and how many stops each driver has scored. In a small convoy, or by watching the totals move, someone could still work the stars out.
+9. Nobody is shown another driver's stars. They see the convoy's averages and points, and how many stops each driver has scored. It isn't a secret ballot, though. The stars can be worked out in a small convoy, or from how the totals move when a driver scores or is taken off.
 
 ## Other rules
 - Anyone can join, as a driver. They see nothing until they're assigned to a run.

@@ -1,13 +1,16 @@
+import calls { Edit, Seen }
 import server/access_test { Customer }
-import server/scenarios { anonymous }
+import server/scenarios { TestClient, anonymous }
 import server/two_worlds
 import ./account { joined, signed_in }
-import ./fixtures { fuel_run }
+import ./fixtures { fuel_run, new_convoy, pimba }
 import ./main { play }
 import ./people { id_of, invited }
+import ./scores { Question }
 import ./state { Details }
-import ./runs
+import ./runs { Version }
 import ./crew
+import ./plans
 
 // This fails if a user can see or change what's another's, or use what's only for staff. It finds
 // each export by itself.
@@ -31,7 +34,59 @@ test "only a dispatcher can tell what a driver's email address is" with scenario
       () => admin.post_call(Server.people.invite("Ann", "ann@example.com", :driver)),
       () => admin.post_call(Server.people.invite("Ann", "amy@example.com", :driver)),
     )
+
+    for outsider in [bo, anonymous()] { try_other_writes(outsider, "no-such-run") }
   })
+}
+
+test "a driver who isn't on a run can't tell that it was scored or posted" with scenarios {
+  set_time_limit(5m)
+  two_worlds.run(play, worlds => {
+    (convoy, (cy, _)) = (new_convoy(), invited("cy"))
+    _ = worlds.secretly(owner: convoy.dee, outsiders: [cy, anonymous()], () => {
+      convoy.ann.send(convoy.score(pimba, :food, 5))
+      convoy.dee.post_call(convoy.post())
+    })
+
+    for outsider in [cy, anonymous()] { try_other_writes(outsider, convoy.id) }
+  })
+}
+
+// Taking a driver off removes their stars from the totals, as it has to, so that does tell.
+test "neither a dispatcher nor another driver is shown who gave which stars" with scenarios {
+  set_time_limit(5m)
+  two_worlds.run(
+    play,
+    worlds => {
+      (convoy, (cy, cy_id)) = (new_convoy(), invited("cy"))
+      convoy.dee.send(Server.crew.assign(convoy.id, cy_id))
+      _ = worlds.secretly_either(
+        owner: convoy.ann,
+        outsiders: [convoy.dee, cy],
+        () => {
+          convoy.bo.send(convoy.score(pimba, :food, 1))
+          convoy.ann.post_call(convoy.score(pimba, :food, 5))
+        },
+        () => {
+          convoy.bo.send(convoy.score(pimba, :food, 5))
+          convoy.ann.post_call(convoy.score(pimba, :food, 1))
+        },
+      )
+
+      for outsider in [convoy.dee, cy] { try_other_writes(outsider, convoy.id) }
+      convoy.dee.send(convoy.post())
+      convoy.dee.send(convoy.withdraw())
+    },
+    except: ["POST /_calls/crew/take_off"],
+  )
+}
+
+// two_worlds can't make up the arguments for these.
+fn try_other_writes(outsider: TestClient, run_id: Str) {
+  _ = outsider.post_call(Server.runs.create(fuel_run()))
+  _ = outsider.post_call(Server.runs.update(run_id, Edit.of(fuel_run(), fuel_run())))
+  _ = outsider.post_call(Server.plans.withdraw(Seen.of(Version { id: run_id, revision: 2 }), ""))
+  _ = outsider.post_call(Server.scores.give(Question { run_id, stop_id: pimba, aspect: :food }, 4))
 }
 
 // List what a lower role may use after `except`, so that a route that's added later is refused too.
