@@ -73,6 +73,11 @@ pub fn Route.legs(self, stops: [Place]) -> List<Leg> {
   List.filled_by(stops.size + 1, index => leg_at(stops, @end(), index))
 }
 
+// The drive from each place to the very next.
+pub fn Route.stretches(self) -> List<Leg> {
+  List.filled_by(@end(), from => Leg { from, to: from + 1 })
+}
+
 // Whether the leg goes forward along this road, and is within the driving limit.
 pub fn Route.can_drive(self, leg: Leg) -> Bool {
   0 <= leg.from < leg.to <= @end() and @minutes_between(leg.from, leg.to) <= @longest_leg

@@ -10,6 +10,19 @@
   --sand: light-dark(#fbf1e3, #2a211b);
 }
 
+/* The ground that a route is drawn on. */
+.landscape {
+  min-width: 0;
+  padding: clamp(.8rem, 2.5vw, 1.5rem);
+  border-radius: calc(var(--radius) * 1.5);
+  background: var(--sand);
+}
+.landscape > h2 { margin: 0 0 .6rem }
+@media (width < 40rem) {
+  .landscape .stats { gap: .5rem 1rem }
+  .landscape .stats dd:first-of-type { font-size: 1.2rem }
+}
+
 /* ## Signing in */
 
 .porch {

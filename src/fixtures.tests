@@ -85,3 +85,5 @@ pub fn Convoy.post(self) -> ExportCall<()> {
 pub fn Convoy.withdraw(self) -> ExportCall<()> {
   Server.plans.withdraw(Seen.of(@run().version), "")
 }
+
+pub fn Convoy.address(self) -> Text { "/runs/{@id}" }

@@ -24,8 +24,8 @@ pub view Layout(children: view()) {
   if Server.session_ended { <title>"Sign in again"</title> }
 }
 
-// Goes around the screens that a visitor can see.
-pub view Porch(children: view()) in Layout {
+// The backdrop for signing in, and for an error.
+pub view Porch(children: view()) {
   <div class="porch">
     <main class="flow narrow">
       <a class="road-sign" href="/"><Icon name={icons.truck}/>"Where the Convoy Stops"</a>

@@ -1,0 +1,50 @@
+.itinerary { margin: 0; padding: 0; list-style: none }
+.itinerary > li { margin-block: 0 }
+
+.halt { display: flex; align-items: center; gap: .8rem }
+.halt h3 { margin: 0; font-size: 1.1rem; overflow-wrap: anywhere }
+.pin {
+  display: grid;
+  flex: none;
+  place-content: center;
+  width: 2rem;
+  height: 2rem;
+  border-radius: 50%;
+  background: var(--sign);
+  color: white;
+  font-weight: 700;
+}
+.pin.terminal { border-radius: .45rem; background: var(--primary); color: var(--primary-foreground) }
+.verdict {
+  display: flex;
+  flex-wrap: wrap;
+  align-items: center;
+  gap: .2rem .8rem;
+  margin-inline-start: auto;
+  color: var(--muted-foreground);
+  font-size: .85rem;
+}
+.verdict > span { display: inline-flex; align-items: center; gap: .25rem }
+
+/* The road runs down behind the pins. */
+.itinerary { background: linear-gradient(var(--bitumen) 0 0) calc(1rem - 2px) 1rem / 4px calc(100% - 2rem) no-repeat }
+
+.drive {
+  display: grid;
+  grid-template-columns: 4rem 1fr 7.5rem;
+  align-items: center;
+  gap: .1rem .6rem;
+  margin-inline-start: 2.8rem;
+  padding-block: .6rem 1rem;
+  font-size: .9rem;
+}
+.drive small { grid-column: 1 / -1; color: var(--muted-foreground) }
+.spare { color: var(--muted-foreground); text-align: end }
+.gauge { height: .45rem; overflow: hidden; border-radius: 1rem; background: var(--border) }
+.gauge div { height: 100%; background: light-dark(#d9923b, #c98a3e) }
+
+@media (width < 40rem) {
+  .halt { flex-wrap: wrap; row-gap: 0 }
+  .halt h3 { flex: 1 }
+  .verdict { flex-basis: 100%; column-gap: .5rem; padding-inline-start: 2.8rem; font-size: .75rem }
+}

@@ -1,0 +1,46 @@
+// The plan drawn along the road, with the figures to check it against the limits.
+import ../../share/route { Place }
+import ../../src/overviews { Overview }
+import ./route_drawing { RouteDrawing }
+import ./wording { duration, signed }
+
+pub view PlanPanel(run: Overview) {
+  <div class="landscape">
+    <h2>
+      if run.stage is :posted(_) {
+        "Posted plan"
+      } else if run.plan is none {
+        "The road"
+      } else {
+        "Suggested plan"
+      }
+    </h2>
+    <RouteDrawing route={run.details.route} plan={run.plan}/>
+    if run.plan is some(stops) { <Figures run={run} stops={stops}/> }
+  </div>
+}
+
+view Figures(run: Overview, stops: List<Place>) {
+  live route = run.details.route
+  live longest =
+    @route.legs(stops).map(leg => @route.minutes_between(leg.from, leg.to)).max() else 0
+
+  <dl class="stats">
+    <div><dt>"Stops"</dt><dd>"{stops.size}"</dd><dd>"of {@route.most_stops} allowed"</dd></div>
+    <div>
+      <dt>"Longest leg"</dt>
+      <dd>{duration(@longest)}</dd>
+      <dd>"limit {duration(@route.longest_leg)}"</dd>
+    </div>
+    <div>
+      <dt>"Driving"</dt><dd>{duration(@route.total_minutes())}</dd><dd>"not counting breaks"</dd>
+    </div>
+    <div>
+      <dt>"Points"</dt>
+      <dd>{signed(stops.sum(place => run.tallies[place - 1].points()))}</dd>
+      <dd>
+        "{run.crew.count(member => member.stops_scored > 0)} of {run.crew.size.with_noun("driver", "drivers")} scored"
+      </dd>
+    </div>
+  </dl>
+}

@@ -1,0 +1,51 @@
+// The road from left to right, with each stretch as wide as it is long, and an arch over each leg.
+import ../../share/route { Leg, Place, Route }
+import ./wording { duration }
+
+// With no plan, it marks the stretches that are over the limit instead.
+pub view RouteDrawing(route: Route, plan: List<Place>?, is_small: Bool = false) {
+  live stops = plan else []
+  live legs = if plan is none { route.stretches() } else { route.legs(@stops) }
+
+  <div class="drawing" class.thumbnail={is_small} role="img" aria-label={describe(route, plan)}>
+    <div class="start"><Marker route={route} stops={@stops} place={0}/></div>
+    for leg in @legs key leg.from {
+      minutes = route.minutes_between(leg.from, leg.to)
+      is_too_long = not route.can_drive(leg)
+      <div class="leg" class.too-long={is_too_long} style.flex-grow="{minutes}">
+        <div class="sky">
+          if plan is not none or is_too_long {
+            <div class="arch"><span>{duration(minutes)}</span></div>
+          }
+        </div>
+        <div class="road">
+          for place in leg.from + 1..=leg.to {
+            <div class="stretch" style.flex-grow="{route.minutes_between(place - 1, place)}">
+              <Marker route={route} stops={@stops} place={place}/>
+            </div>
+          }
+        </div>
+      </div>
+    }
+  </div>
+}
+
+view Marker(route: Route, stops: List<Place>, place: Place) {
+  <div
+    class="marker"
+    class.terminal={place == 0 or place == route.end()}
+    class.chosen={stops.has(place)}
+  >
+    <span class="dot">
+      if stops.find(place) is some(index) { "{index + 1}" }
+    </span>
+    <span class="place">{route.name_of(place)}</span>
+  </div>
+}
+
+fn describe(route: Route, plan: List<Place>?) -> Text {
+  ends = "{route.origin} to {route.destination}"
+  stops = plan else return "{ends}, with no plan that fits"
+  if stops.is_empty() { return "{ends}, without stopping" }
+  "{ends}, stopping at {stops.map(place => route.name_of(place)).join(", ")}"
+}

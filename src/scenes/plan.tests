@@ -1,0 +1,69 @@
+// What a run's screen shows of its plan. Each expected figure was worked out by hand.
+import test_tabs { css }
+import server/scenarios
+import ../fixtures { cadney_park, fuel_run, glendambo, ingomar, new_convoy, stuart_highway }
+import ../main { play }
+import ../people { invited }
+
+with scenarios, test_tabs
+
+test "the drawing, the figures and the itinerary all show the best plan" {
+  play(() => {
+    convoy = new_convoy(fuel_run(stuart_highway(most_stops: 2)))
+    convoy.ann.send(convoy.score(ingomar, :food, 5))
+    convoy.ann.send(convoy.score(ingomar, :shade, 4))
+    convoy.ann.send(convoy.score(glendambo, :showers, 2))
+    convoy.ann.send(convoy.score(cadney_park, :food, 5))
+    tab = convoy.bo.open_tab(convoy.address())
+
+    expect tab.is_visible("Port Augusta to Marla · Thu 4 Mar 2027, 5:30 am")
+    expect tab.texts(css(".chosen .place")) == ["Pimba", "Ingomar"]
+    expect tab.texts(css(".arch")) == ["2h", "3h", "4h"]
+    expect tab.texts(css(".stats dd")) == [
+      "2",
+      "of 2 allowed",
+      "4h",
+      "limit 4h",
+      "9h",
+      "not counting breaks",
+      "+3",
+      "1 of 2 drivers scored",
+    ]
+
+    expect tab.texts(css(".halt h3")) == ["Port Augusta", "Pimba", "Ingomar", "Marla"]
+    expect tab.texts(css(".drive strong")) == ["2h", "3h", "4h"]
+    expect tab.texts(css(".spare")) == ["2h to spare", "1h to spare", "Right on the limit"]
+    expect tab.texts(css(".drive small")) == ["Passes Glendambo", "Passes Coober Pedy, Cadney Park"]
+    expect tab.texts(css(".verdict > span"))
+      == ["Not scored", "Food 5.0", "Showers –", "Shade 4.0", "+3"]
+  })
+}
+
+test "the figures tell what a plan uses from what it's allowed" {
+  play(() => {
+    convoy = new_convoy()
+    figures = convoy.ann.open_tab(convoy.address()).texts(css(".stats dd"))
+    expect figures[..4] == ["2", "of 3 allowed", "3h 20m", "limit 4h"]
+  })
+}
+
+test "each stop is drawn as far along the road as it is" {
+  play(() => {
+    convoy = new_convoy()
+    tab = convoy.ann.open_tab(convoy.address())
+    start = tab.bounding_box(css(".marker", text: "Port Augusta")).x
+    width = tab.bounding_box(css(".marker", text: "Marla")).x - start
+    for (label, minutes) in [("Pimba", 120.0), ("Ingomar", 300.0), ("Cadney Park", 480.0)] {
+      drawn_at = tab.bounding_box(css(".marker", text: label)).x - start
+      expect (drawn_at - width * minutes / 540.0).abs() < 1.0
+    }
+  })
+}
+
+test "a driver who follows a link to someone else's run is told why they can't see it" {
+  play(() => {
+    (convoy, (cy, _)) = (new_convoy(), invited("cy"))
+    expect cy.open_tab(convoy.address())
+      .is_visible("You aren't on that run, or it has been deleted.")
+  })
+}
