@@ -3,6 +3,7 @@ import ../../src/overviews { Overview }
 import ./itinerary { Itinerary }
 import ./labels { StageBadge }
 import ./layout { Shell }
+import ./no_plan { NoPlan }
 import ./plan_panel { PlanPanel }
 import ./wording { departure }
 
@@ -11,6 +12,7 @@ view RunScreen(id: Text) at "/runs/{id}" in Shell {
 
   <title>{@run.details.title}</title>
   <Heading run={@run}/>
+  if @run.plan is none { <NoPlan route={@run.details.route}/> }
   <PlanPanel run={@run}/>
   if @run.plan is some(stops) {
     <Itinerary route={@run.details.route} stops={stops} tallies={@run.tallies}/>

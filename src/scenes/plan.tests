@@ -67,3 +67,22 @@ test "a driver who follows a link to someone else's run is told why they can't s
       .is_visible("You aren't on that run, or it has been deleted.")
   })
 }
+
+test "when stops are too far apart, the screen names and marks those stretches" {
+  play(() => {
+    convoy = new_convoy(fuel_run(stuart_highway(longest_leg: 100)))
+    tab = convoy.ann.open_tab(convoy.address())
+    expect tab.texts(css(".stage")) == ["No plan fits"]
+    expect tab.texts(css(".no-plan p"))
+      == ["Port Augusta to Pimba is 20m over the 1h 40m limit, and needs a stop in between."]
+    expect tab.texts(css(".too-long .place")) == ["Pimba"] and tab.count(css(".chosen")) == 0
+  })
+}
+
+test "when the schedule allows too few stops, the screen says how many it would take" {
+  play(() => {
+    convoy = new_convoy(fuel_run(stuart_highway(most_stops: 1)))
+    expect convoy.ann.open_tab(convoy.address()).texts(css(".no-plan p"))
+      == ["Keeping every leg within 4h takes at least 2 stops, and the schedule allows 1."]
+  })
+}
