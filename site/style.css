@@ -23,6 +23,8 @@
   .landscape .stats dd:first-of-type { font-size: 1.2rem }
 }
 
+.run-form { max-width: none }
+
 /* ## Signing in */
 
 .porch {

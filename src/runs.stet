@@ -13,6 +13,15 @@ pub data Version { id: Text, revision: Int }
 
 pub fn Version.new(id: Str, run: Run) -> Version { Version { id, revision: run.revision } }
 
+// What the form for a new run starts from: another run's details, or nothing.
+export query to_copy(staff: Staff, db: State, id: Text?) -> Details? {
+  access.run_to_manage(db, staff, try id).details
+}
+
+export query to_edit(staff: Staff, db: State, id: Text) -> Details {
+  access.run_to_manage(db, staff, id).details
+}
+
 // Returns the new run's id.
 export mutation create(_: Staff, edit db: State, edit tx: Tx, details: Details) -> Text {
   check_not_past(details.date, tx.now)

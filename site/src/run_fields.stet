@@ -1,0 +1,144 @@
+// The fields of a run, with a preview that says whether a plan would fit.
+import editing { Draft }
+import icons { Icon }
+import ../../share/planner
+import ../../share/route { max_stops, Minutes, Route, Stop }
+import ../../src/runs { Details }
+import ./layout { Field }
+import ./no_plan { NoPlan }
+import ./route_drawing { RouteDrawing }
+import ./wording { duration }
+
+pub view RunFields(edit details: Draft<Details>) {
+  <div class="columns">
+    <section class="stack">
+      <h2>"The run"</h2>
+      <Field label="Name" value={edit @details.title} required placeholder="Diesel to the Alice"/>
+      <Field label="Leaves on" type="date" value={edit @details.date} required/>
+      <Field label="Leaves at (local time)" type="time" value={edit @details.leaves_at} required/>
+      <h2>"The limits"</h2>
+      <MinutesField label="Longest leg, in minutes" minutes={edit @details.route.longest_leg}/>
+      <Field
+        label="Most stops"
+        inputmode="numeric"
+        value={edit @details.route.most_stops}
+        required
+      />
+    </section>
+    <section class="wide stack">
+      <h2>"The road"</h2>
+      <p class="muted">
+        "List every place where the convoy could pull in, with the drive to each from the one before."
+      </p>
+      <RoadFields route={edit @details.route}/>
+    </section>
+  </div>
+  if @details.route.value() is some(route) { <Preview route={route}/> }
+}
+
+view RoadFields(edit route: Draft<Route>) {
+  live is_full = @route.stops.size >= max_stops
+
+  fn insert_stop(index: Int) {
+    var stop = Draft<Stop>.blank()
+    id = Random.below(1 << 50)
+    stop.id.set(id)
+    @route.stops.insert(index, stop)
+    Window.focus("stop-{id}")
+  }
+
+  // The road is no shorter without the stop, so its minutes go to the next stretch. Dropping them
+  // would let through a leg that's really over the limit.
+  fn remove_stop(index: Int) {
+    removed = @route.stops.remove(index)
+    extra = removed.minutes.value() else return
+    if index < @route.stops.size {
+      lengthen(edit @route.stops[index].minutes, extra)
+    } else {
+      lengthen(edit @route.final_minutes, extra)
+    }
+  }
+
+  <ol class="places">
+    <li class="terminal"><Field label="Start" value={edit @route.origin} required/></li>
+    for i, stop in @route.stops {
+      <li>
+        <Field
+          label="Stop {i + 1}"
+          id="stop-{stop.id.value() else 0}"
+          value={edit @route.stops[i].name}
+          required
+        />
+        <MinutesField label="Minutes to stop {i + 1}" minutes={edit @route.stops[i].minutes}/>
+        <div class="tools">
+          <button
+            type="button"
+            class="ghost icon"
+            aria-label="Add a stop before stop {i + 1}"
+            data-tip="Add a stop before this one"
+            disabled={@is_full}
+            on.click={insert_stop(i)}
+          >
+            <Icon name={icons.between_horizontal_start}/>
+          </button>
+          <button
+            type="button"
+            class="ghost icon"
+            aria-label="Remove stop {i + 1}"
+            data-tip="Remove, and add its minutes to the next stretch"
+            on.click={remove_stop(i)}
+          >
+            <Icon name={icons.x}/>
+          </button>
+        </div>
+      </li>
+    }
+    <li class="adding">
+      <button type="button" disabled={@is_full} on.click={insert_stop(@route.stops.size)}>
+        <Icon name={icons.plus}/>
+        "Add a stop"
+      </button>
+    </li>
+    <li class="terminal">
+      <Field label="Finish" value={edit @route.destination} required/>
+      <MinutesField label="Minutes to the finish" minutes={edit @route.final_minutes}/>
+    </li>
+  </ol>
+}
+
+// The sum is entered as text, so that the form refuses one that's too large.
+fn lengthen(edit stretch: Draft<Minutes>, extra: Int) {
+  if stretch.value() is some(minutes) { editing.enter(edit stretch, "{minutes + extra}") }
+}
+
+// Shows the minutes as hours too, which makes a slip of the finger easier to see.
+view MinutesField(label: Str, edit minutes: Draft<Minutes>) {
+  <div>
+    <label>
+      {label}
+      <span class="input">
+        <input aria-label={label} inputmode="numeric" value={edit @minutes} required/>
+        if @minutes.value() is some(entered) {
+          <span class="hours muted">{duration(entered)}</span>
+        }
+      </span>
+    </label>
+  </div>
+}
+
+view Preview(route: Route) {
+  live plan = planner.best_plan(route, [])
+
+  <div class="landscape stack">
+    if @plan is some(stops) {
+      <p role="status">
+        <strong>"A plan fits. "</strong>
+        "It's {duration(route.total_minutes())} of driving, and can be done with {stops.size.with_noun("stop", "stops")}. "
+        "The drivers' scores will decide where the convoy pulls in."
+      </p>
+    } else {
+      <NoPlan route={route}/>
+    }
+    <RouteDrawing route={route} plan={@plan}/>
+  </div>
+}

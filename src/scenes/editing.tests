@@ -1,0 +1,108 @@
+// A dispatcher sets up a run, and changes it.
+import test_tabs { BrowserTab, css }
+import server/scenarios { wait }
+import ../account { signed_in }
+import ../fixtures { new_convoy }
+import ../main { play }
+import ../overviews
+
+with scenarios, test_tabs
+
+fn fill_in(tab: BrowserTab) {
+  tab.type("Name", "Cattle run")
+  tab.type("Leaves on", "2027-03-05")
+  tab.type("Leaves at (local time)", "06:00")
+  tab.type("Longest leg, in minutes", "150")
+  tab.type("Most stops", "1")
+  tab.type("Start", "Katherine")
+  for i, (name, minutes) in [("Pine Creek", "65"), ("Adelaide River", "75")] {
+    tab.click("Add a stop")
+    tab.type("Stop {i + 1}", name)
+    tab.type("Minutes to stop {i + 1}", minutes)
+  }
+
+  tab.type("Finish", "Darwin")
+  tab.type("Minutes to the finish", "85")
+}
+
+test "a new run is previewed as it's typed, and is created once even if the reply is lost" {
+  play(() => {
+    admin = signed_in("admin")
+    tab = admin.open_tab("/runs/new")
+    fill_in(tab)
+    expect tab.has_text(css(".landscape"), "It's 3h 45m of driving, and can be done with 1 stop.")
+    tab.type("Most stops", "0")
+    expect tab.is_visible("No plan fits")
+    tab.type("Most stops", "1")
+
+    tab.set_network(:lost_reply(1))
+    tab.click("Create run")
+    wait(45s)
+    expect tab.texts(css(".halt h3")) == ["Katherine", "Adelaide River", "Darwin"]
+    expect admin.send(Server.overviews.current()).size == 1
+  })
+}
+
+test "each mistake is explained, and what was typed stays" {
+  play(() => {
+    tab = signed_in("admin").open_tab("/runs/new")
+    fill_in(tab)
+    (field, typed, message) = each(
+      ("Minutes to stop 2", "0", "Enter from 1 to 1,440 minutes."),
+      ("Stop 1", " ", "Enter a name of up to 60 characters."),
+      ("Most stops", "-1", "Enter a number from 0 to 60."),
+      ("Leaves on", "2027-02-28", "That day has already passed."),
+    )
+    tab.type(field, typed)
+    tab.click("Create run")
+    expect tab.is_visible(message) and tab.value("Stop 2") == "Adelaide River"
+  })
+}
+
+test "removing stops doesn't shorten the road" {
+  play(() => {
+    convoy = new_convoy()
+    tab = convoy.dee.open_tab("{convoy.address()}/edit")
+    tab.click("Remove stop 5")
+    tab.click("Remove stop 1")
+    expect tab.value("Minutes to stop 1") == "200" and tab.value("Minutes to the finish") == "160"
+    tab.click("Save")
+    expect tab.address() == convoy.address()
+    expect convoy.run().details.route.total_minutes() == 540
+  })
+}
+
+test "a stop can be added between two others" {
+  play(() => {
+    convoy = new_convoy()
+    tab = convoy.dee.open_tab("{convoy.address()}/edit")
+    tab.click("Add a stop before stop 3")
+    expect tab.is_focused("Stop 3")
+    tab.type("Stop 3", "Bon Bon")
+    tab.type("Minutes to stop 3", "55")
+    tab.type("Minutes to stop 4", "45")
+    tab.click("Save")
+    expect tab.texts(css(".place"))[2..5] == ["Glendambo", "Bon Bon", "Ingomar"]
+    expect convoy.run().details.route.total_minutes() == 540
+  })
+}
+
+test "a driver isn't shown either form" {
+  play(() => {
+    convoy = new_convoy()
+    tab = convoy.ann.open_tab(each("/runs/new", "{convoy.address()}/edit"))
+    expect tab.is_visible("Go to the runs") and tab.count(css("form")) == 0
+  })
+}
+
+test "a new run can start from another's route, but needs its own date" {
+  play(() => {
+    convoy = new_convoy()
+    tab = convoy.dee.open_tab("/runs/new?from={convoy.id}")
+    expect tab.value("Leaves on") == ""
+    tab.type("Leaves on", "2027-03-11")
+    tab.click("Create run")
+    again = copy convoy.dee.send(Server.overviews.current())[1]
+    expect again.details.route == convoy.run().details.route and again.crew.is_empty()
+  })
+}
