@@ -2,7 +2,7 @@
 import ../../share/route { Place }
 import ../../src/overviews { Overview }
 import ./route_drawing { RouteDrawing }
-import ./wording { duration, signed }
+import ./wording { duration, signed, turnout }
 
 pub view PlanPanel(run: Overview) {
   <div class="landscape">
@@ -38,9 +38,7 @@ view Figures(run: Overview, stops: List<Place>) {
     <div>
       <dt>"Points"</dt>
       <dd>{signed(stops.sum(place => run.tallies[place - 1].points()))}</dd>
-      <dd>
-        "{run.crew.count(member => member.stops_scored > 0)} of {run.crew.size.with_noun("driver", "drivers")} scored"
-      </dd>
+      <dd>{turnout(run.crew)}</dd>
     </div>
   </dl>
 }

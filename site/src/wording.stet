@@ -1,6 +1,7 @@
 // How times and points are written, on every screen.
 import locale
 import ../../share/scoring { Votes }
+import ../../src/overviews { CrewMember }
 import ../../src/runs { Details }
 
 pub fn duration(minutes: Int) -> Text {
@@ -22,4 +23,10 @@ pub fn average(votes: Votes) -> Text { votes.average()?.to_fixed(1) else "–" }
 pub fn departure(details: Details) -> Text {
   weekday = locale.date(details.date, :short_weekday)
   "{weekday} {locale.date(details.date)}, {locale.time(details.leaves_at)}"
+}
+
+pub fn turnout(crew: [CrewMember]) -> Text {
+  if crew.is_empty() { return "no drivers yet" }
+  scorers = crew.count(member => member.stops_scored > 0)
+  "{scorers} of {crew.size.with_noun("driver", "drivers")} scored"
 }
