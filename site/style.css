@@ -23,6 +23,7 @@
   .landscape .stats dd:first-of-type { font-size: 1.2rem }
 }
 
+.badge.in-plan { background: var(--sign); color: white }
 .run-form { max-width: none }
 
 /* ## Signing in */

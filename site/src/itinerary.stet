@@ -5,7 +5,15 @@ import ../../share/scoring { Aspect, Tally }
 import ./labels { AspectIcon, Points }
 import ./wording { average, duration }
 
-pub view Itinerary(route: Route, stops: List<Place>, tallies: List<Tally>) {
+pub view Itinerary(route: Route, plan: List<Place>?, tallies: List<Tally>) {
+  if plan is some(stops) {
+    <Timeline route={route} stops={stops} tallies={tallies}/>
+  } else {
+    <p class="empty">"There will be an itinerary once a plan fits."</p>
+  }
+}
+
+view Timeline(route: Route, stops: List<Place>, tallies: List<Tally>) {
   <ol class="itinerary">
     <li class="halt">
       <span class="pin terminal"><Icon name={icons.truck}/></span>
@@ -48,7 +56,9 @@ view Verdict(tally: Tally) {
       <span>"Not scored"</span>
     } else {
       for aspect in Aspect.all {
-        <span><AspectIcon aspect={aspect}/>"{aspect.label} {average(tally.votes(aspect))}"</span>
+        <span>
+          <AspectIcon aspect={aspect}/>"{aspect.label} {average(tally.votes(aspect).average())}"
+        </span>
       }
       <Points points={tally.points()}/>
     }

@@ -27,3 +27,6 @@ pub view AspectIcon(aspect: Aspect) {
     :shade => <Icon name={icons.tree_deciduous}/>
   }
 }
+
+// Marks a place that's in the plan.
+pub view PlanBadge(number: Int) { <span class="badge in-plan">"Stop {number}"</span> }

@@ -1,10 +1,13 @@
 // One run: its plan along the road, and then the details.
+import widgets/tabs
 import ../../src/overviews { Overview }
 import ./itinerary { Itinerary }
 import ./labels { StageBadge }
 import ./layout { Shell }
 import ./no_plan { NoPlan }
 import ./plan_panel { PlanPanel }
+import ./score_table { ScoreTable }
+import ./scorecard { Scorecard }
 import ./wording { departure }
 
 view RunScreen(id: Text) at "/runs/{id}" in Shell {
@@ -14,9 +17,36 @@ view RunScreen(id: Text) at "/runs/{id}" in Shell {
   <Heading run={@run}/>
   if @run.plan is none { <NoPlan route={@run.details.route}/> }
   <PlanPanel run={@run}/>
-  if @run.plan is some(stops) {
-    <Itinerary route={@run.details.route} stops={stops} tallies={@run.tallies}/>
-  }
+  <Sections key={id} run={@run}/>
+}
+
+table Section | label: Str {
+  itinerary   | "Itinerary"
+  scorecard   | "Your scores"
+  all_scores  | "All scores"
+}
+
+view Sections(run: Overview) {
+  // A driver who can score has most likely come to do that.
+  var section: Section = if run.scoring_refusal is none { :scorecard } else { :itinerary }
+  live offered = Section.all.filter(it => it != :scorecard or run.my_scores is not none)
+
+  <tabs.Tabs
+    id="sections"
+    aria-label="About this run"
+    items={@offered}
+    selected={@section}
+    on.select={@section = value}
+  >
+    view label(item) { {item.label} }
+  </tabs.Tabs>
+  <tabs.Panel id="sections" class="stack">
+    match @section {
+      :itinerary => <Itinerary route={run.details.route} plan={run.plan} tallies={run.tallies}/>
+      :scorecard => <Scorecard run={run}/>
+      :all_scores => <ScoreTable run={run}/>
+    }
+  </tabs.Panel>
 }
 
 view Heading(run: Overview) {

@@ -1,6 +1,5 @@
 // How times and points are written, on every screen.
 import locale
-import ../../share/scoring { Votes }
 import ../../src/overviews { CrewMember }
 import ../../src/runs { Details }
 
@@ -18,7 +17,7 @@ pub fn signed(points: Int) -> Text {
   if points > 0 { "+{points}" } else if points < 0 { "−{-points}" } else { "0" }
 }
 
-pub fn average(votes: Votes) -> Text { votes.average()?.to_fixed(1) else "–" }
+pub fn average(stars: F64?) -> Text { stars?.to_fixed(1) else "–" }
 
 pub fn departure(details: Details) -> Text {
   weekday = locale.date(details.date, :short_weekday)

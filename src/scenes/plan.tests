@@ -30,6 +30,7 @@ test "the drawing, the figures and the itinerary all show the best plan" {
       "1 of 2 drivers scored",
     ]
 
+    tab.click("Itinerary")
     expect tab.texts(css(".halt h3")) == ["Port Augusta", "Pimba", "Ingomar", "Marla"]
     expect tab.texts(css(".drive strong")) == ["2h", "3h", "4h"]
     expect tab.texts(css(".spare")) == ["2h to spare", "1h to spare", "Right on the limit"]

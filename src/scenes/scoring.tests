@@ -1,0 +1,78 @@
+// A driver scores the stops.
+import test_tabs { BrowserTab, css }
+import server/scenarios { becomes_true, wait }
+import ../fixtures { Convoy, glendambo, ingomar, new_convoy }
+import ../main { play }
+
+with scenarios, test_tabs
+
+// A run opens at the scorecard for a driver who can score it.
+fn anns_scorecard(convoy: Convoy) -> BrowserTab { convoy.ann.open_tab(convoy.address()) }
+
+test "a driver's stars redraw the plan, on their screen and on the dispatcher's" {
+  play(() => {
+    convoy = new_convoy()
+    (cab, office) = (anns_scorecard(convoy), convoy.dee.open_tab(convoy.address()))
+    cab.click("5 stars for shade at Ingomar")
+    cab.click("1 star for showers at Glendambo")
+    expect cab.count(css(".lit")) == 6
+    expect cab.attribute("5 stars for shade at Ingomar", "aria-pressed") == "true"
+    expect convoy.run().tallies[2].shade.stars == 5 and convoy.run().tallies[1].showers.stars == 1
+    expect cab.texts(css(".chosen .place")) == ["Pimba", "Ingomar"]
+    expect becomes_true(15s, () => office.texts(css(".chosen .place")) == ["Pimba", "Ingomar"])
+    expect cab.is_visible("Your scores") and not office.is_visible("Your scores")
+  })
+}
+
+test "pressing the same star again takes it back, even before the first press has arrived" {
+  play(() => {
+    convoy = new_convoy()
+    tab = anns_scorecard(convoy)
+    tab.set_network(each(:ok, :late_request(5s), :lost_reply(1)))
+    tab.click("5 stars for food at Pimba")
+    expect tab.count(css(".lit")) == 5
+    tab.click("5 stars for food at Pimba")
+    wait(45s)
+    expect tab.count(css(".lit")) == 0 and convoy.points()[0] == 0
+  })
+}
+
+test "with no signal, the stars go back and the driver is told" {
+  play(() => {
+    tab = anns_scorecard(new_convoy())
+    tab.set_network(:offline)
+    tab.click("4 stars for food at Pimba")
+    wait(1m)
+    expect tab.count(css(".lit")) == 0 and tab.has_text(css("body"), "The server can't be reached")
+  })
+}
+
+test "stars that arrive after the plan is posted are refused, and the scorecard locks" {
+  play(() => {
+    convoy = new_convoy()
+    tab = anns_scorecard(convoy)
+    tab.set_network(:late_request(2s))
+    tab.click("4 stars for food at Pimba")
+    convoy.dee.send(convoy.post())
+    wait(15s)
+    expect tab.has_text(css("body"), "The plan has been posted, so scoring is closed.")
+    expect tab.count(css(".lit")) == 0 and tab.is_disabled("4 stars for food at Pimba")
+  })
+}
+
+test "the table has each stop's averages and points, and sorts by them" {
+  play(() => {
+    convoy = new_convoy()
+    convoy.ann.send(convoy.score(ingomar, :food, 5))
+    convoy.bo.send(convoy.score(ingomar, :food, 4))
+    convoy.bo.send(convoy.score(ingomar, :shade, 2))
+    convoy.bo.send(convoy.score(glendambo, :showers, 1))
+    tab = convoy.dee.open_tab(convoy.address())
+    tab.click("All scores")
+    cells = tab.texts(css("tbody td"))
+    expect cells[8..16] == ["Glendambo", "", "3h 20m", "–", "1.0", "–", "1 of 2", "−2"]
+    expect cells[16..24] == ["Ingomar", "Stop 2", "5h", "4.5", "–", "2.0", "2 of 2", "+2"]
+    tab.click(css("th button", text: "Points"))
+    expect tab.texts(css("tbody .points")) == ["−2", "0", "0", "0", "+2"]
+  })
+}
