@@ -23,6 +23,9 @@
   .landscape .stats dd:first-of-type { font-size: 1.2rem }
 }
 
+.with-aside { display: grid; grid-template-columns: minmax(0, 1fr); align-items: start; gap: 2rem 3rem }
+@media (width >= 56rem) { .with-aside { grid-template-columns: minmax(0, 1fr) 20rem } }
+
 .badge.in-plan { background: var(--sign); color: white }
 .run-form { max-width: none }
 

@@ -1,6 +1,7 @@
 // One run: its plan along the road, and then the details.
 import widgets/tabs
 import ../../src/overviews { Overview }
+import ./crew_panel { CrewPanel }
 import ./itinerary { Itinerary }
 import ./labels { StageBadge }
 import ./layout { Shell }
@@ -42,7 +43,10 @@ view Sections(run: Overview) {
   </tabs.Tabs>
   <tabs.Panel id="sections" class="stack">
     match @section {
-      :itinerary => <Itinerary route={run.details.route} plan={run.plan} tallies={run.tallies}/>
+      :itinerary => <div class="with-aside">
+        <Itinerary route={run.details.route} plan={run.plan} tallies={run.tallies}/>
+        <CrewPanel run={run}/>
+      </div>
       :scorecard => <Scorecard run={run}/>
       :all_scores => <ScoreTable run={run}/>
     }
