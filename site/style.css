@@ -28,6 +28,13 @@
 
 .badge.in-plan { background: var(--sign); color: white }
 .run-form { max-width: none }
+.stage-notice p { overflow-wrap: anywhere; white-space: pre-line }
+
+/* There's little signal on the road, so a plan may go in the cab on paper. */
+@media print {
+  .screen-only, [role=tablist] { display: none }
+  main { print-color-adjust: exact }
+}
 
 /* ## Signing in */
 

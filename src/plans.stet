@@ -7,9 +7,11 @@ import ../share/scoring { Tally }
 import ./access
 import ./account
 import ./runs { Version }
-import ./state { Notice, Posting, Run, State }
+import ./state { Posting, Run, State }
 
 pub type Note = state.Note
+pub type Notice = state.Notice
+pub type Stage = state.Stage
 
 // The posted plan if there is one, and otherwise the best by these tallies, or none if none fits.
 pub fn plan_for(run: Run, tallies: [Tally]) -> List<Place>? {

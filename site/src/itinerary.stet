@@ -46,7 +46,7 @@ view Drive(route: Route, leg: Leg) {
     <span class="spare">
       if @spare == 0 { "Right on the limit" } else { "{duration(@spare)} to spare" }
     </span>
-    if not @passed.is_empty() { <small>"Passes {@passed.join(", ")}"</small> }
+    if not @passed.is_empty() { <small>"Passes {@passed.join(" · ")}"</small> }
   </li>
 }
 

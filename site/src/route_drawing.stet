@@ -1,13 +1,13 @@
 // The road from left to right, with each stretch as wide as it is long, and an arch over each leg.
 import ../../share/route { Leg, Place, Route }
-import ./wording { duration }
+import ./wording { duration, plan_summary }
 
 // With no plan, it marks the stretches that are over the limit instead.
 pub view RouteDrawing(route: Route, plan: List<Place>?, is_small: Bool = false) {
   live stops = plan else []
   live legs = if plan is none { route.stretches() } else { route.legs(@stops) }
 
-  <div class="drawing" class.thumbnail={is_small} role="img" aria-label={describe(route, plan)}>
+  <div class="drawing" class.thumbnail={is_small} role="img" aria-label={plan_summary(route, plan)}>
     <div class="start"><Marker route={route} stops={@stops} place={0}/></div>
     for leg in @legs key leg.from {
       minutes = route.minutes_between(leg.from, leg.to)
@@ -41,11 +41,4 @@ view Marker(route: Route, stops: List<Place>, place: Place) {
     </span>
     <span class="place">{route.name_of(place)}</span>
   </div>
-}
-
-fn describe(route: Route, plan: List<Place>?) -> Text {
-  ends = "{route.origin} to {route.destination}"
-  stops = plan else return "{ends}, with no plan that fits"
-  if stops.is_empty() { return "{ends}, without stopping" }
-  "{ends}, stopping at {stops.map(place => route.name_of(place)).join(", ")}"
 }

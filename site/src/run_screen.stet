@@ -2,6 +2,7 @@
 import widgets/tabs
 import ../../src/overviews { Overview }
 import ./crew_panel { CrewPanel }
+import ./dispatching { DispatcherButtons }
 import ./itinerary { Itinerary }
 import ./labels { StageBadge }
 import ./layout { Shell }
@@ -9,6 +10,7 @@ import ./no_plan { NoPlan }
 import ./plan_panel { PlanPanel }
 import ./score_table { ScoreTable }
 import ./scorecard { Scorecard }
+import ./stage_notice { StageNotice }
 import ./wording { departure }
 
 view RunScreen(id: Text) at "/runs/{id}" in Shell {
@@ -16,6 +18,7 @@ view RunScreen(id: Text) at "/runs/{id}" in Shell {
 
   <title>{@run.details.title}</title>
   <Heading run={@run}/>
+  <StageNotice stage={@run.stage}/>
   if @run.plan is none { <NoPlan route={@run.details.route}/> }
   <PlanPanel run={@run}/>
   <Sections key={id} run={@run}/>
@@ -61,5 +64,6 @@ view Heading(run: Overview) {
       <div class="row"><h1>{run.details.title}</h1><StageBadge run={run}/></div>
       <p>"{@route.origin} to {@route.destination} · {departure(run.details)}"</p>
     </hgroup>
+    if run.may_manage { <DispatcherButtons run={run}/> }
   </header>
 }

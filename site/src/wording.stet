@@ -1,5 +1,6 @@
 // How times and points are written, on every screen.
 import locale
+import ../../share/route { Place, Route }
 import ../../src/overviews { CrewMember }
 import ../../src/runs { Details }
 
@@ -28,4 +29,12 @@ pub fn turnout(crew: [CrewMember]) -> Text {
   if crew.is_empty() { return "no drivers yet" }
   scorers = crew.count(member => member.stops_scored > 0)
   "{scorers} of {crew.size.with_noun("driver", "drivers")} scored"
+}
+
+// A place's name may have a comma in it, so the stops are separated by dots.
+pub fn plan_summary(route: Route, plan: List<Place>?) -> Text {
+  ends = "{route.origin} to {route.destination}"
+  stops = plan else return "{ends}, with no plan that fits"
+  if stops.is_empty() { return "{ends}, without stopping" }
+  "{ends}, stopping at {stops.map(place => route.name_of(place)).join(" · ")}"
 }

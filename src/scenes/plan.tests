@@ -34,7 +34,8 @@ test "the drawing, the figures and the itinerary all show the best plan" {
     expect tab.texts(css(".halt h3")) == ["Port Augusta", "Pimba", "Ingomar", "Marla"]
     expect tab.texts(css(".drive strong")) == ["2h", "3h", "4h"]
     expect tab.texts(css(".spare")) == ["2h to spare", "1h to spare", "Right on the limit"]
-    expect tab.texts(css(".drive small")) == ["Passes Glendambo", "Passes Coober Pedy, Cadney Park"]
+    expect tab.texts(css(".drive small"))
+      == ["Passes Glendambo", "Passes Coober Pedy · Cadney Park"]
     expect tab.texts(css(".verdict > span"))
       == ["Not scored", "Food 5.0", "Showers –", "Shade 4.0", "+3"]
   })
