@@ -31,15 +31,22 @@ pub fn run_to_manage(db: State, _: Staff, id: Str) -> Run {
   db.runs.get(id) else fail calls.not_found("That run has been deleted.")
 }
 
-// The runs that the user may see, by id, from those that leave on `first_day` onward.
+// The runs that the user may see, by id, of those that leave on `first_day` or later.
 pub fn runs_from(db: State, user: User, first_day: time.Date) -> Map<Text, Run> {
-  var visible = Map<Text, Run>()
-  for row in db.runs.all_by(it => it.date).from(first_day) {
-    run = row.value()
-    if may_see(user, run) { visible[row.key()] = run }
+  only_visible(user, db.runs.all_by(it => it.date).from(first_day).to_map())
+}
+
+pub fn runs_before(db: State, user: User, day: time.Date) -> Map<Text, Run> {
+  only_visible(user, db.runs.all_by(it => it.date).before(day).to_map())
+}
+
+fn only_visible(user: User, take runs: Map<Text, Run>) -> Map<Text, Run> {
+  claim every _, run in result {
+    user.role >= Role.dispatcher.rank() or run.driver_ids.has(user.id)
   }
 
-  visible
+  runs.retain((_, run) => may_see(user, run))
+  runs
 }
 
 // ## Scores

@@ -1,4 +1,6 @@
 // What the page is told about runs.
+import fields
+import time
 import server/backend { Now, User }
 import ../share/route { Place }
 import ../share/scoring { Score, Tally }
@@ -67,4 +69,36 @@ fn own_scores(db: State, user: User, id: Str, run: Run) -> List<Score>? {
   if not run.driver_ids.has(user.id) { return none }
   ballot = access.own_ballot(db, user, id)
   run.details.route.stops.map(stop => ballot.score_for(stop))
+}
+
+// ## History
+
+pub data PastRun {
+  id: Text,
+  title: Text,
+  date: time.Date,
+  origin: Text,
+  destination: Text,
+  stops: Text,
+  minutes: Int,
+}
+
+pub PastRun is fields.Fields
+
+export query history(user: User, db: State, now: Now) -> List<PastRun> {
+  access.runs_before(db, user, calendar.today(now)).map((id, run) => PastRun {
+    id,
+    title: run.details.title,
+    date: run.details.date,
+    origin: run.details.route.origin,
+    destination: run.details.route.destination,
+    stops: posted_stops(run),
+    minutes: run.details.route.total_minutes(),
+  })
+}
+
+fn posted_stops(run: Run) -> Text {
+  :posted(posting) = run.stage else return "Not posted"
+  if posting.stops.is_empty() { return "Straight through" }
+  posting.stops.map(place => run.details.route.name_of(place)).join(" · ")
 }

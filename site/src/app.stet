@@ -5,6 +5,7 @@ import icons { Icon }
 import site
 import ./layout { Layout, Porch }
 import ./account_screen
+import ./history_screen
 import ./people_screen
 import ./reset_screens
 import ./run_form_screens

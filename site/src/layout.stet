@@ -52,6 +52,10 @@ pub view Shell(children: view()) in Layout {
           <Icon name={icons.route}/>
           "Runs"
         </a>
+        <a href="/history" aria-current={if is_in("history") { "page" }}>
+          <Icon name={icons.archive}/>
+          "History"
+        </a>
         if @is_dispatcher {
           <a href="/people" aria-current={if is_in("people") { "page" }}>
             <Icon name={icons.users}/>

@@ -5,6 +5,7 @@ import ../account { join_by_form }
 import ../crew
 import ../fixtures { fuel_run, new_convoy, pimba, stuart_highway }
 import ../main { play }
+import ../overviews
 import ../people { id_of }
 import ../runs
 
@@ -49,5 +50,31 @@ test "a dispatcher sees where each run stands" {
       "9h · 2 stops · 1 of 2 drivers scored",
       "9h · 2 stops · no drivers yet",
     ]
+  })
+}
+
+test "the history has the runs that have left, newest first, and for a driver only their own" {
+  play(() => {
+    convoy = new_convoy(fuel_run(date: "2027-03-01"))
+    convoy.dee.send(convoy.post())
+    for date in ["2027-03-02", "2027-03-03"] {
+      _ = convoy.dee.send(Server.runs.create(fuel_run(date: date)))
+    }
+
+    expect convoy.dee.send(Server.overviews.history()).is_empty()
+
+    wait(48h)
+    posted: List<Text> = [
+      "Fuel run",
+      "1 Mar 2027",
+      "Port Augusta",
+      "Marla",
+      "Glendambo · Coober Pedy",
+      "9h",
+    ]
+    unposted: List<Text> = ["Fuel run", "2 Mar 2027", "Port Augusta", "Marla", "Not posted", "9h"]
+    expect convoy.ann.open_tab("/history").texts(css("tbody td")) == posted
+    cells = convoy.dee.open_tab("/history").texts(css("tbody td"))
+    expect cells[..6] == unposted and cells[6..] == posted
   })
 }
