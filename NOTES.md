@@ -32,3 +32,6 @@ The brief leaves these open. Each says what the app does today.
 - The scores of a driver who is taken off a run stop counting, and count again if they're put back.
 - A stop keeps its scores when it's renamed. Removing a stop in the form adds its minutes to the next stretch, so the road stays as long as it was.
 - A route has up to 60 stops. A stretch, and the driving limit, are from 1 to 1,440 minutes.
+- A driver can fill a run's blank stops with their own scores from the 50 newest runs that they've scored. Stops are matched by name, ignoring case, and nothing is filled in until they ask.
+- A run stays on the first screen for a week after it leaves, and is in the history from the day after it leaves.
+- "Run this route again" copies the name, time, route and limits, but not the date, drivers or scores.

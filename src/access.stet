@@ -76,6 +76,17 @@ fn open_ballot(db: State, run_id: Str, driver_id: Str) -> Ballot {
 
 pub fn own_ballot(db: State, user: User, run_id: Str) -> Ballot { open_ballot(db, run_id, user.id) }
 
+// The newest runs that the user has scored, by id, leaving out any that they can no longer see.
+pub fn recently_scored(db: State, user: User, count: Size) -> Map<Text, Run> {
+  newest_first = db.ballots.all_with_key(it => it.driver, user.id).reversed()
+  var scored = Map<Text, Run>()
+  for (run_id, _) in newest_first.limit(count).keys() {
+    if db.runs.get(run_id) is some(run) { scored[run_id] = run }
+  }
+
+  only_visible(user, scored)
+}
+
 // A tally for each stop, from the drivers who are on the run now.
 pub fn tallies(db: State, run_id: Str, run: Run) -> List<Tally> {
   ballots = run.driver_ids.map(driver_id => open_ballot(db, run_id, driver_id))

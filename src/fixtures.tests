@@ -67,6 +67,14 @@ pub fn new_convoy(details: Details = fuel_run()) -> Convoy {
   Convoy { id, dee, ann, ann_id, bo, bo_id }
 }
 
+// Another run for the same people.
+pub fn Convoy.next_run(self, details: Details = fuel_run()) -> Convoy {
+  id = @dee.send(Server.runs.create(details))
+  @dee.send(Server.crew.assign(id, @ann_id))
+  @dee.send(Server.crew.assign(id, @bo_id))
+  Convoy { ..self, id }
+}
+
 // The run as Dee sees it now.
 pub fn Convoy.run(self) -> Overview { @dee.send(Server.overviews.one(@id)) }
 

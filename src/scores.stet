@@ -1,10 +1,11 @@
 // What a driver does to score a run's stops.
 import calls
+import unicode
 import server/backend { Tx, User }
 import server/private_rows { Private }
 import ../share/scoring { Aspect, Score, Stars }
 import ./access
-import ./state { State }
+import ./state { Run, State }
 
 // What a row of stars is about.
 pub data Question { run_id: Text, stop_id: Int, aspect: Aspect }
@@ -20,4 +21,49 @@ export mutation give(user: User, edit db: State, edit tx: Tx, question: Question
   var ballot = access.own_ballot(db, user, run_id)
   ballot.scores.get_or_insert(stop_id, Score {}).set_stars(aspect, stars)
   db.ballots.put((run_id, tx.user_id), Private(tx.user_id, ballot))
+}
+
+// ## Scores from other runs
+// Drivers pass the same roadhouses week after week, so they can bring their scores along.
+
+// This keeps the search short for someone who has been driving for years.
+const runs_remembered = 50
+
+// How many stops `reuse` would fill in.
+export query reusable(user: User, db: State, id: Text) -> Int {
+  scores_to_reuse(db, user, id, access.run_to_see(db, user, id)).size
+}
+
+export mutation reuse(user: User, edit db: State, edit tx: Tx, id: Text) {
+  run = access.run_to_score(db, tx, id)
+  var ballot = access.own_ballot(db, user, id)
+  for stop_id, score in scores_to_reuse(db, user, id, run) { ballot.scores[stop_id] = score }
+  db.ballots.put((id, tx.user_id), Private(tx.user_id, ballot))
+}
+
+// By stop id, for the stops that the driver has left blank on this run.
+fn scores_to_reuse(db: State, user: User, id: Str, run: Run) -> Map<Int, Score> {
+  (ballot, remembered) = (access.own_ballot(db, user, id), latest_scores(db, user, id))
+  var found = Map<Int, Score>()
+  for stop in run.details.route.stops {
+    score = remembered.get(unicode.name_key(stop.name)) else continue
+    if ballot.score_for(stop).is_blank() { found[stop.id] = score }
+  }
+
+  found
+}
+
+// By the stop's name, from the newest other run on which the driver scored it.
+fn latest_scores(db: State, user: User, this_run_id: Str) -> Map<Text, Score> {
+  var latest = Map<Text, Score>()
+  for id, run in access.recently_scored(db, user, runs_remembered) {
+    if id == this_run_id { continue }
+    ballot = access.own_ballot(db, user, id)
+    for stop in run.details.route.stops {
+      (name, score) = (unicode.name_key(stop.name), ballot.score_for(stop))
+      if not score.is_blank() and not latest.has(name) { latest[name] = score }
+    }
+  }
+
+  latest
 }

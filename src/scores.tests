@@ -1,7 +1,8 @@
 import tasks
 import server/scenarios { anonymous, kill, start, wait }
 import ./crew
-import ./fixtures { cadney_park, coober_pedy, fuel_run, glendambo, ingomar, new_convoy, pimba }
+import ../share/route { Stop }
+import ./fixtures { cadney_park, fuel_run, glendambo, ingomar, new_convoy, pimba, stuart_highway }
 import ./main { play }
 import ./people { invited }
 import ./runs
@@ -89,5 +90,43 @@ test "scores that arrive at once all count, and outlast a restart" {
     kill()
     start([])
     expect convoy.points() == [12, 0, 0, 0, 0]
+  })
+}
+
+test "reusing takes the driver's own latest score for each name, and fills only the blanks" {
+  play(() => {
+    first = new_convoy()
+    for stop_id in [pimba, glendambo, ingomar] { first.ann.send(first.score(stop_id, :food, 5)) }
+    first.bo.send(first.score(cadney_park, :food, 5))
+    second = first.next_run()
+    second.ann.send(second.score(glendambo, :food, 4))
+
+    var route = stuart_highway()
+    route.stops[0] = Stop { id: 99, name: "PIMBA ", minutes: 120 }
+    third = first.next_run(fuel_run(route))
+    third.ann.send(third.score(ingomar, :shade, 1))
+    expect third.ann.send(Server.scores.reusable(third.id)) == 2
+    third.ann.send(Server.scores.reuse(third.id))
+    expect third.points() == [2, 1, -2, 0, 0]
+  })
+}
+
+test "two stops on one run are different places, even if they have the same name" {
+  play(() => {
+    var route = stuart_highway()
+    route.stops[0].name = "Rest area"
+    route.stops[1].name = "Rest area"
+    convoy = new_convoy(fuel_run(route))
+    convoy.ann.send(convoy.score(route.stops[0].id, :shade, 5))
+    expect convoy.ann.send(Server.scores.reusable(convoy.id)) == 0
+  })
+}
+
+test "scores can't be reused by a stranger, or once the plan is posted" {
+  play(() => {
+    (convoy, (cy, _)) = (new_convoy(), invited("cy"))
+    expect cy.send(Server.scores.reuse(convoy.id)) fails e and e.kind is :not_found
+    convoy.dee.send(convoy.post())
+    expect convoy.ann.send(Server.scores.reuse(convoy.id)) fails e and e.kind is :forbidden
   })
 }

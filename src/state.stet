@@ -56,13 +56,20 @@ pub data Ballot { scores: Map<Int, Score> = Map() }
 
 pub fn Ballot.score_for(self, stop: Stop) -> Score { @scores.get(stop.id) else Score {} }
 
+pub data BallotIndexes { driver: store.Index<Text> }
+
+pub BallotIndexes is store.Indexes<(Text, Text), Private<Ballot>> {
+  fn add_keys(edit self, key: (Text, Text), _ballot: Private<Ballot>) { @driver.add(key.1) }
+}
+
 pub type State {
   // By user id. Show these to others, and not email addresses.
   pub names: store.Table<Text, UserName> = store.Table(),
   pub runs: store.Table<Text, Run, store.InMemory, RunIndexes> = store.Table(),  // by id
 
   // By run id, and then by driver id.
-  pub ballots: store.Table<(Text, Text), Private<Ballot>> = store.Table(),
+  pub ballots: store.Table<(Text, Text), Private<Ballot>, store.InMemory, BallotIndexes> =
+    store.Table(),
 }
 
 pub State is store.Tables

@@ -1,5 +1,6 @@
 // Where a driver gives each stop its stars. Each press is saved by itself.
 import icons { Icon }
+import widgets/toasts
 import ../../share/route { Place }
 import ../../share/scoring { Aspect, Stars }
 import ../../src/overviews { Overview }
@@ -17,6 +18,7 @@ pub view Scorecard(run: Overview) {
       "More than three stars is a vote to pull in, and fewer is a vote to keep driving. "
       "Skip any that you don't know, or press a star again to take it back."
     </p>
+    <ReuseOffer run_id={run.id}/>
   }
   if my_scores.is_empty() { <p class="empty">"This route has no stops to score."</p> }
   <ol class="scorecard">
@@ -34,6 +36,25 @@ pub view Scorecard(run: Overview) {
       </li>
     }
   </ol>
+}
+
+view ReuseOffer(run_id: Text) {
+  live reusable = Server.scores.reusable(run_id)
+
+  if @reusable is some(count) and count > 0 {
+    <div class="card row">
+      <p>"You've scored {count} of these stops on other runs."</p>
+      <button
+        class="primary end"
+        on.click={
+          await Server.scores.reuse(run_id)
+          toasts.show("Your scores are filled in. Change any that you like.", kind: :success)
+        }
+      >
+        "Use those scores"
+      </button>
+    </div>
+  }
 }
 
 view StopHeading(run: Overview, place: Place) {

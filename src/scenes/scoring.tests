@@ -76,3 +76,16 @@ test "the table has each stop's averages and points, and sorts by them" {
     expect tab.texts(css("tbody .points")) == ["−2", "0", "0", "0", "+2"]
   })
 }
+
+test "a driver brings their scores along from another run" {
+  play(() => {
+    first = new_convoy()
+    first.ann.send(first.score(ingomar, :food, 4))
+    tab = anns_scorecard(first.next_run())
+    expect tab.is_visible("You've scored 1 of these stops on other runs.")
+    tab.click("Use those scores")
+    expect tab.attribute("4 stars for food at Ingomar", "aria-pressed") == "true"
+    expect tab.is_visible("Your scores are filled in. Change any that you like.")
+    expect not tab.is_visible("Use those scores")
+  })
+}
