@@ -17,7 +17,7 @@
   border-radius: calc(var(--radius) * 1.5);
   background: var(--sand);
 }
-.landscape > h2 { margin: 0 0 .6rem }
+.landscape > .row { margin-bottom: .6rem }
 @media (width < 40rem) {
   .landscape .stats { gap: .5rem 1rem }
   .landscape .stats dd:first-of-type { font-size: 1.2rem }
@@ -27,8 +27,11 @@
 @media (width >= 56rem) { .with-aside { grid-template-columns: minmax(0, 1fr) 20rem } }
 
 .badge.in-plan { background: var(--sign); color: white }
+.crew .screen-only > small { display: block; margin-top: .5rem }
 .run-form { max-width: none }
-.stage-notice p { overflow-wrap: anywhere; white-space: pre-line }
+hgroup, .alert { overflow-wrap: anywhere }
+dialog form > p { margin: 0 }
+.stage-notice p { white-space: pre-line }
 
 /* There's little signal on the road, so a plan may go in the cab on paper. */
 @media print {

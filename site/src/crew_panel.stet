@@ -16,7 +16,7 @@ pub view CrewPanel(run: Overview) {
         for member in run.crew { <CrewRow run={run} member={member}/> }
       </ul>
     }
-    if run.may_manage { <DriverPicker run={run}/> }
+    if run.may_manage { <div class="screen-only"><DriverPicker run={run}/></div> }
   </aside>
 }
 

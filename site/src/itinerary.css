@@ -38,7 +38,7 @@
   padding-block: .6rem 1rem;
   font-size: .9rem;
 }
-.drive small { grid-column: 1 / -1; color: var(--muted-foreground) }
+.drive small { grid-column: 1 / -1; color: var(--muted-foreground); overflow-wrap: anywhere }
 .spare { color: var(--muted-foreground); text-align: end }
 .gauge { height: .45rem; overflow: hidden; border-radius: 1rem; background: var(--border) }
 .gauge div { height: 100%; background: light-dark(#d9923b, #c98a3e) }

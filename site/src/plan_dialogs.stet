@@ -19,7 +19,7 @@ pub view PostDialog(run: Overview, on.close) {
       <h2>"Post this plan?"</h2>
       <p><strong>"{plan_summary(run.details.route, run.plan)}."</strong></p>
       <p class="muted">
-        "So far, {turnout(run.crew)}. Posting closes the scoring, and fixes the plan until it's withdrawn."
+        "Posting closes the scoring ({turnout(run.crew)}), and fixes the plan until it's withdrawn."
       </p>
       <label>
         "Note for the convoy (optional)"

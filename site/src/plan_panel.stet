@@ -1,4 +1,5 @@
 // The plan drawn along the road, with the figures to check it against the limits.
+import icons { Icon }
 import ../../share/route { Place }
 import ../../src/overviews { Overview }
 import ./route_drawing { RouteDrawing }
@@ -6,15 +7,18 @@ import ./wording { duration, signed, turnout }
 
 pub view PlanPanel(run: Overview) {
   <div class="landscape">
-    <h2>
+    <div class="row">
       if run.stage is :posted(_) {
-        "Posted plan"
-      } else if run.plan is none {
-        "The road"
+        <h2>"Posted plan"</h2>
+        <button class="ghost small end screen-only" on.click={Window.print()}>
+          <Icon name={icons.printer}/>"Print"
+        </button>
       } else {
-        "Suggested plan"
+        <h2>
+          if run.plan is none { "The road" } else { "Suggested plan" }
+        </h2>
       }
-    </h2>
+    </div>
     <RouteDrawing route={run.details.route} plan={run.plan}/>
     if run.plan is some(stops) { <Figures run={run} stops={stops}/> }
   </div>

@@ -17,5 +17,6 @@
 
 .strip { margin-block: .5rem; padding: .7rem .8rem .5rem; border-radius: var(--radius); background: var(--sand) }
 .ends { display: flex; justify-content: space-between; gap: 1rem; font-size: .85rem; font-weight: 600 }
+.ends span { overflow-wrap: anywhere }
 .ends span:last-child { text-align: end }
 .reminder { display: flex; align-items: center; gap: .4rem; color: var(--primary-text); font-weight: 600 }

@@ -38,7 +38,7 @@ fn StopRow.new(run: Overview, place: Place) -> StopRow {
 pub view ScoreTable(run: Overview) {
   live rows = List.filled_by(run.tallies.size, i => StopRow(run, i + 1))
   live columns = [
-    column("name", "Place"),
+    column("name", "Place", width: 280),
     column("number_in_plan", "In the plan", cell_class: "card-top"),
     column("minutes", "From the start"),
     column("food", "Food"),

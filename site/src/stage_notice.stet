@@ -12,14 +12,17 @@ pub view StageNotice(stage: Stage) {
     </div>
     :withdrawn(notice) => <div class="alert warning" role="status">
       <Icon name={icons.undo_2}/>
-      <Wording verb="withdrew the posted plan" notice={notice}/>
+      <Wording verb="withdrew the posted plan" notice={notice}>
+        <p>"Until another is posted, the plan here is only a suggestion."</p>
+      </Wording>
     </div>
   }
 }
 
-view Wording(verb: Str, notice: Notice) {
+view Wording(verb: Str, notice: Notice, children: view()) {
   <div class="stage-notice">
     <strong>"{notice.dispatcher} {verb} on {locale.date_time(notice.at)}"</strong>
     if not notice.note.is_blank() { <p>{notice.note}</p> }
+    children()
   </div>
 }

@@ -1,9 +1,11 @@
 // What a run's screen shows of its plan. Each expected figure was worked out by hand.
 import test_tabs { css }
 import server/scenarios
+import ../../share/route { Route, Stop }
 import ../fixtures { cadney_park, fuel_run, glendambo, ingomar, new_convoy, stuart_highway }
 import ../main { play }
 import ../people { invited }
+import ../state { Details }
 
 with scenarios, test_tabs
 
@@ -86,5 +88,20 @@ test "when the schedule allows too few stops, the screen says how many it would 
     convoy = new_convoy(fuel_run(stuart_highway(most_stops: 1)))
     expect convoy.ann.open_tab(convoy.address()).texts(css(".no-plan p"))
       == ["Keeping every leg within 4h takes at least 2 stops, and the schedule allows 1."]
+  })
+}
+
+test "a driver's screens fit a phone, even with the largest route and long names" {
+  set_time_limit(120s)
+  play(() => {
+    stops = List.filled_by(60, id => Stop { id, name: "W".repeat(60), minutes: 30 })
+    route = Route { ..stuart_highway(most_stops: 60), origin: "W".repeat(60), stops }
+    convoy = new_convoy(Details { ..fuel_run(route), title: "W".repeat(80) })
+    tab = convoy.ann.open_tab(convoy.address())
+    tab.resize(360, 800)
+    for link in ["Itinerary", "Your scores", "All scores", "Runs"] {
+      tab.click(link)
+      expect not tab.overflows_horizontally(css("html"))
+    }
   })
 }
