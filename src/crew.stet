@@ -38,3 +38,13 @@ export mutation take_off(staff: Staff, edit db: State, id: Text, driver_id: Text
   run.driver_ids.retain(other => other != driver_id)
   db.runs.put(id, run)
 }
+
+// For someone whose account is being removed, who would otherwise be left as a driver with no name.
+pub fn take_off_every_run(edit db: State, driver_id: Str) {
+  for id in db.runs.all().keys() {
+    var run = db.runs.get(id) else continue
+    if not run.driver_ids.has(driver_id) { continue }
+    run.driver_ids.retain(other => other != driver_id)
+    db.runs.put(id, run)
+  }
+}

@@ -3,7 +3,7 @@ import server/scenarios
 import ./account { signed_in }
 import ./fixtures { new_convoy }
 import ./main { play }
-import ./people { invited }
+import ./people { id_of, invited }
 import ./overviews
 
 with scenarios
@@ -55,5 +55,17 @@ test "two dispatchers assign the same driver at once, and they're listed once" {
     })
 
     expect convoy.run().crew.map(member => member.name) == ["ann", "bo", "cy"]
+  })
+}
+
+test "a driver can be assigned before they accept, and comes off if their invitation is deleted" {
+  play(() => {
+    convoy = new_convoy()
+    convoy.dee.send(Server.people.invite("cy", "cy@example.com", :driver))
+    cy_id = id_of(convoy.dee, "cy")
+    convoy.dee.send(Server.crew.assign(convoy.id, cy_id))
+    convoy.dee.send(convoy.post())
+    convoy.dee.send(Server.people.withdraw(cy_id))
+    expect convoy.run().crew.map(member => member.name) == ["ann", "bo"]
   })
 }
