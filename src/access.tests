@@ -1,6 +1,6 @@
 import calls { Edit, Seen }
 import server/access_test { Customer }
-import server/scenarios { TestClient, anonymous }
+import server/scenarios { TestClient, anonymous, wait }
 import server/two_worlds
 import ./account { joined, signed_in }
 import ./fixtures { fuel_run, new_convoy, pimba }
@@ -9,6 +9,7 @@ import ./people { id_of, invited }
 import ./scores { Question }
 import ./state { Details }
 import ./runs { Version }
+import ./calendar
 import ./crew
 import ./plans
 
@@ -102,8 +103,14 @@ fn set_up_users(name: Str) -> Customer {
   expect signed_out.post("/_calls/sign_out", "").status() == 204
   ((clerk, _), (leaver, leaver_id)) =
     (invited("clerk-{name}", :dispatcher), invited("left-{name}", :dispatcher))
-  run_id = admin.send(Server.runs.create(Details { ..fuel_run(), title: "Run for {name}" }))
-  admin.send(Server.crew.assign(run_id, id_of(admin, name)))
+
+  // Each has a run that's yet to leave, and one that will be in their history after the wait.
+  for date in [fuel_run().date, calendar.today(Clock.now())] {
+    details = Details { ..fuel_run(), title: "Run for {name}", date }
+    admin.send(Server.crew.assign(admin.send(Server.runs.create(details)), id_of(admin, name)))
+  }
+
+  wait(24h)
   Customer {
     people: [user],
     staff: [copy admin, copy clerk],  // They may see every user's data.
