@@ -1,6 +1,6 @@
 // A dispatcher sets up a run, and changes it.
 import test_tabs { BrowserTab, css }
-import server/scenarios { wait }
+import server/scenarios { becomes_true, wait }
 import ../account { signed_in }
 import ../fixtures { new_convoy }
 import ../main { play }
@@ -104,5 +104,22 @@ test "a new run can start from another's route, but needs its own date" {
     tab.click("Create run")
     again = copy convoy.dee.send(Server.overviews.current())[1]
     expect again.details.route == convoy.run().details.route and again.crew.is_empty()
+  })
+}
+
+test "a driver's open screen follows an edit that removes stops" {
+  play(() => {
+    convoy = new_convoy()
+    (cab, office) =
+      (convoy.ann.open_tab(convoy.address()), convoy.dee.open_tab("{convoy.address()}/edit"))
+    (section, rows, expected) = each(
+      ("Your scores", ".scorecard h3", "Glendambo, Ingomar"),
+      ("All scores", "tbody strong", "Glendambo, Ingomar"),
+      ("Itinerary", ".halt h3", "Port Augusta, Glendambo, Ingomar, Marla"),
+    )
+    cab.click(section)
+    for number in [5, 4, 1] { office.click("Remove stop {number}") }
+    office.click("Save")
+    expect becomes_true(15s, () => cab.texts(css(rows)).join(", ") == expected)
   })
 }
