@@ -20,6 +20,7 @@ test "the drawing, the figures and the itinerary all show the best plan" {
 
     expect tab.is_visible("Port Augusta to Marla · Thu 4 Mar 2027, 5:30 am")
     expect tab.texts(css(".chosen .place")) == ["Pimba", "Ingomar"]
+    expect tab.texts(css(".chosen .dot")) == ["1", "2"]
     expect tab.texts(css(".arch")) == ["2h", "3h", "4h"]
     expect tab.texts(css(".stats dd")) == [
       "2",
@@ -61,6 +62,16 @@ test "each stop is drawn as far along the road as it is" {
       drawn_at = tab.bounding_box(css(".marker", text: label)).x - start
       expect (drawn_at - width * minutes / 540.0).abs() < 1.0
     }
+  })
+}
+
+test "a leg's gauge is filled by its share of the limit" {
+  play(() => {
+    convoy = new_convoy()
+    tab = convoy.dee.open_tab(convoy.address())
+    whole = tab.bounding_box(css(".drive:nth-child(2) .gauge")).width
+    filled = tab.bounding_box(css(".drive:nth-child(2) .gauge div")).width
+    expect (filled - whole * 200.0 / 240.0).abs() < whole / 100.0
   })
 }
 

@@ -18,6 +18,7 @@ test "a driver's stars redraw the plan, on their screen and on the dispatcher's"
     expect cab.count(css(".lit")) == 6
     expect cab.attribute("5 stars for shade at Ingomar", "aria-pressed") == "true"
     expect convoy.run().tallies[2].shade.stars == 5 and convoy.run().tallies[1].showers.stars == 1
+    expect cab.texts(css(".scorecard li:nth-child(3) .row > *")) == ["5h from the start", "Stop 2"]
     expect cab.texts(css(".chosen .place")) == ["Pimba", "Ingomar"]
     expect becomes_true(15s, () => office.texts(css(".chosen .place")) == ["Pimba", "Ingomar"])
     expect cab.is_visible("Your scores") and not office.is_visible("Your scores")
