@@ -13,8 +13,8 @@ import ./run_screen
 import ./runs_screen
 import ./sign_in { SignInForm }
 
-// The page's settings, which an ordinary app leaves as they are.
-const config = site.Config {}
+// A screen that was drawn ahead of time would have American dates, and not Australian ones.
+const config = site.Config { render: :in_browser }
 
 // This takes a screen's place if there's no such address, or if a query that the screen awaits is
 // refused.
