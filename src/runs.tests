@@ -82,6 +82,19 @@ test "a run can't be edited, posted or deleted from a screen that has missed an 
   })
 }
 
+test "an edit that has missed a change to the stops is refused, and not merged" {
+  play(() => {
+    convoy = new_convoy()
+    var longer_start = stuart_highway(), longer_finish = stuart_highway()
+    longer_start.stops[0].minutes += 30
+    longer_finish.final_minutes += 30
+    late_edit = editing(convoy, each(fuel_run(longer_finish), fuel_run(date: "2027-03-06")))
+    _ = convoy.dee.send(editing(convoy, fuel_run(longer_start)))
+    expect convoy.dee.send(late_edit) fails e and e.code == "changed_elsewhere"
+    expect convoy.run().details == fuel_run(longer_start)
+  })
+}
+
 test "a run that has left can still be corrected and posted, but not moved further back" {
   play(() => {
     convoy = new_convoy(fuel_run(date: "2027-03-01"))

@@ -1,0 +1,131 @@
+// Two dispatchers edit one run. A stop's minutes are from the place before it, so a road that was
+// pieced together from both of their edits could be shorter than the real one.
+import test_tabs { BrowserTab }
+import server/scenarios { wait }
+import ../account { signed_in }
+import ../fixtures { Convoy, day, new_convoy }
+import ../main { play }
+
+with scenarios, test_tabs
+
+const warning = "Someone else has changed the stops"
+
+fn two_forms(convoy: Convoy) -> (BrowserTab, BrowserTab) {
+  address = "{convoy.address()}/edit"
+  (convoy.dee.open_tab(address), signed_in("admin").open_tab(address))
+}
+
+// Each of these leaves the road 540 minutes long.
+type RoadEdit = remove(Int) | add_before(Int) | add_last
+
+fn make_edit(tab: BrowserTab, road_edit: RoadEdit) {
+  match road_edit {
+    :remove(number) => tab.click("Remove stop {number}")
+    :add_before(number) => {
+      tab.click("Add a stop before stop {number}")
+      split_stretch(tab, number, "Minutes to stop {number + 1}")
+    }
+    :add_last => {
+      tab.click("Add a stop")
+      split_stretch(tab, 6, "Minutes to the finish")
+    }
+  }
+}
+
+fn split_stretch(tab: BrowserTab, new_stop: Int, next_field: Str) {
+  tab.type("Stop {new_stop}", "Rest area")
+  tab.type("Minutes to stop {new_stop}", "25")
+  tab.type(next_field, "{(tab.value(next_field).to_int() else never) - 25}")
+}
+
+test "two edits to the stops are never merged, so the road stays as long as it was" {
+  set_time_limit(120s)
+  play(() => {
+    convoy = new_convoy()
+    (first, second) = two_forms(convoy)
+    edits: (RoadEdit, RoadEdit) = each(
+      (:remove(1), :remove(2)),
+      (:remove(2), :remove(1)),
+      (:remove(5), :remove(4)),
+      (:add_before(3), :remove(2)),
+      (:remove(2), :add_before(3)),
+      (:add_last, :remove(1)),
+    )
+    make_edit(first, edits.0)
+    make_edit(second, edits.1)
+    first.click("Save")
+    saved = copy convoy.run().details.route
+    wait(each(0s, 20s))  // The second form may or may not have heard yet.
+
+    // The second dispatcher insists, in any way that the form offers.
+    for _ in 0..3 {
+      if second.is_visible("Keep mine") { second.click("Keep mine") }
+      if second.is_visible("Save") { second.click("Save") }
+    }
+
+    expect convoy.run().details.route.total_minutes() == 540
+    expect convoy.run().details.route == saved and second.is_visible(warning)
+
+    second.click("Use their stops")
+    make_edit(second, edits.1)
+
+    // If they had typed in a field, the form stops one press to point out what has changed.
+    if edits.1 is not :remove(_) { second.click("Save") }
+    second.click("Save")
+    expect convoy.run().details.route != saved
+    expect convoy.run().details.route.total_minutes() == 540
+  })
+}
+
+test "taking someone else's stops keeps the rest of what was typed" {
+  play(() => {
+    convoy = new_convoy()
+    (first, second) = two_forms(convoy)
+    second.type("Leaves on", "2027-03-09")
+    second.click("Remove stop 2")
+    first.click("Remove stop 1")
+    first.click("Save")
+    wait(20s)
+    expect second.value("Stop 1") == "Pimba" and second.value("Stop 2") == "Ingomar"
+
+    second.click("Use their stops")
+    expect second.value("Stop 1") == "Glendambo" and not second.is_visible(warning)
+    expect second.value("Leaves on") == "2027-03-09"
+  })
+}
+
+test "an edit to the stops is merged with one to the date and the limits, in either order" {
+  play(() => {
+    convoy = new_convoy()
+    (road, schedule) = two_forms(convoy)
+    road.click("Remove stop 1")
+    schedule.type("Leaves on", "2027-03-09")
+    schedule.type("Most stops", "4")
+    (first, second) = each((road, schedule), (schedule, road))
+    first.click("Save")
+    wait(20s)
+    expect not second.is_visible(warning)
+    second.click("Save")  // The form stops this press, to point out what has changed.
+    second.click("Save")
+
+    details = copy convoy.run().details
+    expect details.route.stops.map(stop => Int(stop.minutes)) == [200, 100, 80, 100]
+    expect details.date == day("2027-03-09") and details.route.most_stops == 4
+  })
+}
+
+test "a dispatcher's own edit isn't taken for someone else's, if its reply is lost" {
+  play(() => {
+    convoy = new_convoy()
+    tab = convoy.dee.open_tab("{convoy.address()}/edit")
+    tab.click("Remove stop 1")
+    tab.set_network(:lost_reply(1))
+    tab.click("Save")
+    for _ in 0..45 {
+      expect not tab.is_visible(warning)
+      wait(1s)
+    }
+
+    expect tab.address() == convoy.address() and convoy.run().details.route.stops.size == 4
+  })
+}
