@@ -51,7 +51,7 @@ view RoadFields(edit route: Draft<Route>) {
   // would let through a leg that's really over the limit.
   fn remove_stop(index: Int) {
     removed = @route.stops.remove(index)
-    extra = removed.minutes.value() else return
+    extra = typed_in(removed.minutes)
     if index < @route.stops.size {
       lengthen(edit @route.stops[index].minutes, extra)
     } else {
@@ -106,9 +106,21 @@ view RoadFields(edit route: Draft<Route>) {
   </ol>
 }
 
-// The sum is entered as text, so that the form refuses one that's too large.
-fn lengthen(edit stretch: Draft<Minutes>, extra: Int) {
-  if stretch.value() is some(minutes) { editing.enter(edit stretch, "{minutes + extra}") }
+// This works on the fields' text, so that minutes which are too many or mistyped aren't dropped,
+// but stay for the form to refuse.
+fn lengthen(edit stretch: Draft<Minutes>, extra: Str) {
+  editing.enter(edit stretch, typed_sum(extra, typed_in(stretch)))
+}
+
+// A number comes without any commas that it was typed with.
+fn typed_in(field: Draft<Minutes>) -> Text {
+  if field.value() is some(minutes) { "{minutes}" } else { field.text().trim() }
+}
+
+fn typed_sum(first: Str, second: Str) -> Text {
+  if first.is_empty() or second.is_empty() { return "{first}{second}" }
+  if first.to_int() is some(a) and second.to_int() is some(b) { return "{i128(a) + b}" }
+  "{first} + {second}"
 }
 
 // Shows the minutes as hours too, which makes a slip of the finger easier to see.

@@ -2,7 +2,7 @@
 import test_tabs { BrowserTab, css }
 import server/scenarios { becomes_true, wait }
 import ../account { signed_in }
-import ../fixtures { new_convoy }
+import ../fixtures { new_convoy, stuart_highway }
 import ../main { play }
 import ../overviews
 
@@ -69,6 +69,43 @@ test "removing stops doesn't shorten the road" {
     tab.click("Save")
     expect tab.address() == convoy.address()
     expect convoy.run().details.route.total_minutes() == 540
+  })
+}
+
+test "removing stops doesn't shorten the road, even once a stretch is too long to save" {
+  play(() => {
+    convoy = new_convoy()
+    tab = convoy.dee.open_tab("{convoy.address()}/edit")
+    tab.type("Minutes to stop 1", "1,400")
+    tab.click("Remove stop 1")
+    tab.click("Remove stop 1")
+    expect tab.value("Minutes to stop 1") == "1580"
+    tab.click("Save")
+    expect tab.is_visible("Enter from 1 to 1,440 minutes.")
+    expect convoy.run().details.route == stuart_highway()
+  })
+}
+
+test "a removed stop's minutes aren't lost in a new row that's still blank" {
+  play(() => {
+    convoy = new_convoy()
+    tab = convoy.dee.open_tab("{convoy.address()}/edit")
+    tab.click("Add a stop before stop 2")
+    tab.click(each("Remove stop 1", "Remove stop 2"))
+    tab.click("Remove stop 1")
+    expect tab.value("Stop 1") == "Glendambo" and tab.value("Minutes to stop 1") == "200"
+  })
+}
+
+test "a removed stop's minutes aren't lost if they were mistyped" {
+  play(() => {
+    convoy = new_convoy()
+    tab = convoy.dee.open_tab("{convoy.address()}/edit")
+    tab.type("Minutes to stop 1", "2h")
+    tab.click("Remove stop 1")
+    expect tab.value("Minutes to stop 1") == "2h + 80"
+    tab.click("Save")
+    expect convoy.run().details.route == stuart_highway()
   })
 }
 
