@@ -35,7 +35,7 @@ export mutation assign(staff: Staff, edit db: State, edit tx: Tx, id: Text, driv
 
 export mutation take_off(staff: Staff, edit db: State, id: Text, driver_id: Text) {
   var run = access.run_to_manage(db, staff, id)
-  run.driver_ids.retain(other => other != driver_id)
+  run.take_off(driver_id)
   db.runs.put(id, run)
 }
 
@@ -44,7 +44,7 @@ pub fn take_off_every_run(edit db: State, driver_id: Str) {
   for id in db.runs.all().keys() {
     var run = db.runs.get(id) else continue
     if not run.driver_ids.has(driver_id) { continue }
-    run.driver_ids.retain(other => other != driver_id)
+    run.take_off(driver_id)
     db.runs.put(id, run)
   }
 }

@@ -43,6 +43,21 @@ fn Run.breaks_a_limit(self) -> Bool {
   @stage is :posted(posting) and not @details.route.allows(posting.stops)
 }
 
+fn Run.lists_each_driver_once(self) -> Bool {
+  @driver_ids.all(id => @driver_ids.count(other => other == id) <= 1)
+}
+
+pub fn Run.take_off(edit self, driver_id: Str) {
+  claim identical(self, Run { ..old self, driver_ids: @driver_ids })
+  claim if (old self).lists_each_driver_once() { @lists_each_driver_once() }
+
+  spec before = @driver_ids
+  @driver_ids.retain(other => other != driver_id)
+  prove every id in @driver_ids {
+    before.has(id) and @driver_ids.count(other => other == id) <= before.count(other => other == id)
+  }
+}
+
 pub fn Run.has_left(self, now: Moment) -> Bool { @details.date < calendar.today(now) }
 
 pub data RunIndexes { date: store.Index<time.Date> }
@@ -116,6 +131,19 @@ pub State is saved_state.Stored {
     kept_stays_fixed = tx.keeps_rule("a posted plan stays fixed until it's withdrawn", stays_fixed)
     proved require kept_stays_fixed
 
+    // Posting, withdrawing and deleting go by the revision to tell that a screen is out of date.
+    is_revised = runs.all_changes(before.runs, (_, old_run, new_run) => {
+      (some(was), some(run)) = (old_run, new_run) else return true
+      run.revision > was.revision
+        or (run.revision == was.revision and run.details == was.details and run.stage == was.stage)
+    })
+
+    kept_is_revised = tx.keeps_rule(
+      "a run's revision never goes down, and goes up when its details or stage change",
+      is_revised,
+    )
+    proved require kept_is_revised
+
     only_assigned = ballots.all_changes(before.ballots, (key, _, ballot) => {
       (run_id, driver_id) = key
       run = runs.get(run_id) else return ballot is none  // A deleted run's ballots go with it.
@@ -138,5 +166,13 @@ pub State is saved_state.Stored {
       after.runs.all_new_values(before.runs, run => run.breaks_a_limit(), breaks => not breaks)
     kept_plans_fit = checks.keeps_rule("a posted plan keeps its run's limits", plans_fit)
     proved require kept_plans_fit
+
+    // Otherwise their stars would count twice.
+    listed_once = after.runs.all_changes(before.runs, (_, old_run, new_run) => {
+      new_run?.lists_each_driver_once() != false or old_run?.lists_each_driver_once() == false
+    })
+
+    kept_listed_once = checks.keeps_rule("no driver is on a run twice", listed_once)
+    proved require kept_listed_once
   }
 }

@@ -18,8 +18,14 @@ fn is_allowed(user_id: Str, before: State, make_edit: fn(edit State)) -> Bool {
   tx.broken_rule is none
 }
 
-fn may_edit_run(user_id: Str, before: State, make_edit: fn(edit Run)) -> Bool {
-  is_allowed(user_id, before, db => { _ = db.runs.update("fuel", run => make_edit(edit run)) })
+// This raises the revision, as a mutation would, so that only the edit can break a rule.
+fn may_edit_run(user_id: Str, before: State, make_edit: fn(edit Run), raise_by: Int = 1) -> Bool {
+  is_allowed(user_id, before, db => {
+    _ = db.runs.update("fuel", run => {
+      make_edit(edit run)
+      run.revision += raise_by
+    })
+  })
 }
 
 test "only a dispatcher can set someone else's name" {
@@ -88,4 +94,22 @@ test "a posted plan keeps its run's limits" {
   expect may_edit_run("dee", open_state(), run => {
     run.stage = :posted(Posting { stops, notice })
   }) == (stops == [2, 4])
+}
+
+test "a run's revision never goes down, and goes up when its details or stage change" {
+  (before, step) = (open_state(), each(-1, 0, 1))
+  expect may_edit_run("dee", before, run => { run.driver_ids = [] }, raise_by: step) == (step >= 0)
+  expect may_edit_run("dee", before, run => {
+    run.details.route.stops[2].minutes += 1
+  }, raise_by: step) == (step > 0)
+
+  expect may_edit_run("dee", posted_state(), run => {
+    run.stage = :withdrawn(notice)
+  }, raise_by: step) == (step > 0)
+}
+
+test "no driver is on a run twice" {
+  driver_id = each("ann", "cy")
+  expect may_edit_run("dee", open_state(), run => run.driver_ids.push(driver_id))
+    == (driver_id == "cy")
 }
