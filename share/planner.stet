@@ -8,19 +8,29 @@ import ./route { Leg, Place, Route, leg_at }
 data Way { stops: List<Place>, points: Int, longest_leg: Int }
 
 // What a plan is worth. `points` has an item for each of the route's stops.
-spec fn worth(points: [Int], stops: [Place]) -> Int { stops.sum(place => points_at(points, place)) }
+pub spec fn worth(points: [Int], stops: [Place]) -> Int {
+  stops.sum(place => points_at(points, place))
+}
 
 // The origin and the destination aren't scored.
 fn points_at(points: [Int], place: Place) -> Int {
   if 1 <= place <= points.size { points[place - 1] } else { 0 }
 }
 
-// Returns the plan with the most points, or none if no plan fits.
+// Returns the plan with the most points, and then the fewest stops, or none if no plan fits.
 pub fn best_plan(route: Route, points: [Int]) -> List<Place>? {
   claim if result is some(best) { route.allows(best) }
   claim every other: List<Place> {
     if route.allows(other) {
       result is some(best) and worth(points, best) >= worth(points, other)
+    }
+  }
+
+  claim every other: List<Place> {
+    if route.allows(other)
+        and result is some(best)
+        and worth(points, best) == worth(points, other) {
+      best.size <= other.size
     }
   }
 
@@ -54,10 +64,10 @@ fn with_one_more_stop(
 
   var best = copy earlier[goal]
   for last_stop, way_there in earlier {
-    invariant is_real(route, points, goal, most + 1, best) and is_as_good(best, earlier[goal], 0)
+    invariant is_real(route, points, goal, most + 1, best) and is_as_good(best, earlier[goal], 0, 0)
     invariant every place in 0..last_stop {
       if route.can_drive(Leg { from: place, to: goal }) {
-        is_as_good(best, earlier[place], points_at(points, place))
+        is_as_good(best, earlier[place], points_at(points, place), 1)
       }
     }
 

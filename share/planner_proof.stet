@@ -11,11 +11,17 @@ spec fn is_real(route: Route, points: [Int], goal: Place, most: Int, way: Way?) 
   }
 }
 
-// Nothing that reaches `goal` in at most `most` stops is worth more.
+// The way has more points than this, or as many with no more stops.
+spec fn matches(way: Way?, points: Int, stop_count: Int) -> Bool {
+  way is some(found)
+    and (found.points > points or (found.points == points and found.stops.size <= stop_count))
+}
+
+// Nothing that reaches `goal` in at most `most` stops is better.
 spec fn is_unbeaten(route: Route, points: [Int], goal: Place, most: Int, way: Way?) -> Bool {
   every other: [Place] {
     if other.size <= most and route.can_reach(goal, other) {
-      way is some(found) and found.points >= worth(points, other)
+      matches(way, worth(points, other), other.size)
     }
   }
 }
@@ -27,9 +33,11 @@ spec fn are_best(route: Route, points: [Int], most: Int, ways: [Way?]) -> Bool {
   }
 }
 
-// `way` is worth at least as much as `other` with `extra` more points.
-spec fn is_as_good(way: Way?, other: Way?, extra: Int) -> Bool {
-  if other is some(rival) { way is some(found) and found.points >= rival.points + extra }
+// `way` is at least as good as `other` would be with these extra points and stops.
+spec fn is_as_good(way: Way?, other: Way?, extra_points: Int, extra_stops: Int) -> Bool {
+  if other is some(rival) {
+    matches(way, rival.points + extra_points, rival.stops.size + extra_stops)
+  }
 }
 
 proof fn adding_a_stop(
@@ -68,10 +76,10 @@ proof fn trying_each_last_stop_is_enough(
   best: Way?,
 ) {
   require most >= 0 and are_best(route, points, most, earlier) and 0 <= goal < earlier.size
-  require is_as_good(best, earlier[goal], 0)
+  require is_as_good(best, earlier[goal], 0, 0)
   require every place in 0..earlier.size {
     if route.can_drive(Leg { from: place, to: goal }) {
-      is_as_good(best, earlier[place], points_at(points, place))
+      is_as_good(best, earlier[place], points_at(points, place), 1)
     }
   }
 
@@ -79,7 +87,7 @@ proof fn trying_each_last_stop_is_enough(
 
   prove every other: [Place] {
     if other.size <= most + 1 and route.can_reach(goal, other) {
-      best is some(found) and found.points >= worth(points, other)
+      matches(best, worth(points, other), other.size)
     }
   } by {
     if other.size > 0 and route.can_reach(goal, other) {

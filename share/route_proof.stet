@@ -31,3 +31,33 @@ proof fn a_part_is_no_longer(minutes: [Int], start: Int, from: Int, to: Int, end
   require every stretch in minutes { stretch >= 0 }
   claim minutes[from..to].sum() <= minutes[start..end].sum()
 }
+
+// ## When a road can be driven at all
+
+// The leg goes from one place to the very next, and is still over the limit.
+pub spec fn Route.is_long_stretch(self, leg: Leg) -> Bool {
+  leg.to == leg.from + 1
+    and 0 <= leg.from < entered_minutes(self).size
+    and entered_minutes(self)[leg.from] > @longest_leg
+}
+
+pub spec fn Route.has_a_long_stretch(self) -> Bool {
+  any minutes in entered_minutes(self) { minutes > @longest_leg }
+}
+
+pub proof fn Route.a_long_stretch_stops_every_plan(self) {
+  claim every plan: List<Place> { not (@has_a_long_stretch() and @allows(plan)) }
+
+  if entered_minutes(self).find_where(minutes => minutes > @longest_leg) is some(from) {
+    prove every plan: List<Place> { not @allows(plan) } by {
+      if @allows(plan) { nobody_drives_too_long(self, plan, from, from + 1) }
+    }
+  }
+}
+
+pub proof fn Route.stopping_everywhere_is_enough(self) {
+  require @most_stops == @stops.size
+  claim @has_a_long_stretch() or any plan: List<Place> { @allows(plan) }
+
+  if not @has_a_long_stretch() { prove @allows(range_list(1, @end())) }
+}
