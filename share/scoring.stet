@@ -32,10 +32,23 @@ pub fn Score.set_stars(edit self, aspect: Aspect, stars: Stars?) {
 
 pub fn Score.is_blank(self) -> Bool { self == Score {} }
 
+// The points that one driver gives a stop, written out without the code's own sums.
+pub spec fn Score.worth(self) -> Int {
+  star_worth(@food) + star_worth(@showers) + star_worth(@shade)
+}
+
+spec fn star_worth(stars: Stars?) -> Int {
+  if stars is some(given) { given - 3 } else { 0 }
+}
+
 // All the stars that one aspect of a stop has been given, and how many drivers gave them.
 pub data Votes { stars: Int, drivers: Int }
 
 pub fn Votes.new(scores: [Score], aspect: Aspect) -> Votes {
+  claim result.stars == scores.sum(score => Int(score.stars(aspect) else 0))
+  claim result.drivers == scores.count(score => score.stars(aspect) is not none)
+  claim result.points() == scores.sum(score => star_worth(score.stars(aspect)))
+
   given = scores.filter_map(score => score.stars(aspect))
   Votes { stars: given.sum(stars => Int(stars)), drivers: given.size }
 }
@@ -50,6 +63,8 @@ fn Votes.points(self) -> Int { @stars - neutral_stars * @drivers }
 pub data Tally { food: Votes, showers: Votes, shade: Votes, drivers: Int }
 
 pub fn Tally.new(scores: [Score]) -> Tally {
+  claim result.points() == scores.sum(score => score.worth())
+
   Tally {
     food: Votes(scores, :food),
     showers: Votes(scores, :showers),

@@ -4,7 +4,8 @@ import calls
 import time
 import server/backend { Staff, Tx, User }
 import server/private_rows
-import ../share/scoring { Tally }
+import ../share/route { Stop }
+import ../share/scoring { Score, Tally }
 import ./roles { Role }
 import ./state { Ballot, Run, State }
 
@@ -87,8 +88,24 @@ pub fn recently_scored(db: State, user: User, count: Size) -> Map<Text, Run> {
   only_visible(user, scored)
 }
 
+// The stars that a driver has given a stop. Only claims can call this.
+pub spec fn saved_score(db: State, run_id: Str, driver_id: Str, stop_id: Int) -> Score {
+  stored = db.ballots.row((run_id, driver_id)) else return Score {}
+  ballot = stored.read(private_rows.read_as(stored.owner)) else return Score {}
+  ballot.scores.get(stop_id) else Score {}
+}
+
+pub spec fn stop_points(db: State, run_id: Str, run: Run, stop: Stop) -> Int {
+  run.driver_ids.sum(driver_id => saved_score(db, run_id, driver_id, stop.id).worth())
+}
+
 // A tally for each stop, from the drivers who are on the run now.
 pub fn tallies(db: State, run_id: Str, run: Run) -> List<Tally> {
+  claim result.size == run.details.route.stops.size
+  claim every i, stop in run.details.route.stops {
+    result[i].points() == stop_points(db, run_id, run, stop)
+  }
+
   ballots = run.driver_ids.map(driver_id => open_ballot(db, run_id, driver_id))
   run.details.route.stops.map(stop => Tally(ballots.map(ballot => ballot.score_for(stop))))
 }

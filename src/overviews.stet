@@ -28,19 +28,36 @@ pub data Overview {
   may_manage: Bool,
 }
 
+// It shows a saved run, with its posted plan if it has one, and otherwise the best.
+spec fn Overview.is_true_to(self, db: State) -> Bool {
+  db.runs.row(@id) is some(run)
+    and @details == run.details
+    and @stage == run.stage
+    and @version.id == @id
+    and @version.revision == run.revision
+    and plans.is_plan_to_show(db, @id, run, @plan)
+}
+
 export query one(user: User, db: State, now: Now, id: Text) -> Overview {
+  claim if succeeds { result.id == id and result.is_true_to(db) }
+
   overview(db, user, now, id, access.run_to_see(db, user, id))
 }
 
 // The runs that are yet to leave, and those that left in the past week, which may still be on the
 // road. The earliest comes first.
 export query current(user: User, db: State, now: Now) -> List<Overview> {
+  claim succeeds and every shown in result { shown.is_true_to(db) }
+
   access.runs_from(db, user, calendar.today(now - 168h))
     .map((id, run) => overview(db, user, now, id, run))
     .sorted_by(run => (run.details.date, run.details.leaves_at))
 }
 
 fn overview(db: State, user: User, now: Moment, id: Str, run: Run) -> Overview {
+  claim result.id == id
+  claim if identical(db.runs.row(id), some(run)) { result.is_true_to(db) }
+
   tallies = access.tallies(db, id, run)
   Overview {
     id,

@@ -13,10 +13,19 @@ pub type Note = state.Note
 pub type Notice = state.Notice
 pub type Stage = state.Stage
 
+spec fn tallied_points(tallies: [Tally], stops: [Place]) -> Int {
+  stops.sum(place => tallies.get(place - 1)?.points() else 0)
+}
+
 // The posted plan if there is one, and otherwise the best by these tallies, or none if none fits.
 pub fn plan_for(run: Run, tallies: [Tally]) -> List<Place>? {
   claim if not run.is_posted() and result is some(stops) { run.details.route.allows(stops) }
   claim if run.stage is :posted(posted) { result == some(posted.stops) }
+  claim every other: List<Place> {
+    if not run.is_posted() and run.details.route.allows(other) {
+      result is some(best) and tallied_points(tallies, best) >= tallied_points(tallies, other)
+    }
+  }
 
   if run.stage is :posted(posting) { return posting.stops }
   planner.best_plan(run.details.route, tallies.map(tally => tally.points()))
@@ -27,6 +36,14 @@ pub fn plan_for(run: Run, tallies: [Tally]) -> List<Place>? {
 pub data Proposal { run: Version, stops: List<Place> }
 
 export mutation post(staff: Staff, edit db: State, edit tx: Tx, seen: Seen<Proposal>, note: Note) {
+  // It posts the stops that the dispatcher saw, and only if they're the best by today's scores.
+  claim if succeeds {
+    (old db).runs.row(seen.value.run.id) is some(before)
+      and is_best(old db, seen.value.run.id, before, some(seen.value.stops))
+      and db.runs.row(seen.value.run.id)?.stage is some(:posted(saved))
+      and saved.stops == seen.value.stops
+  }
+
   id = seen.value.run.id
   var run = access.run_to_manage(db, staff, id)
   if run.stage is :posted(posting) {
@@ -64,4 +81,34 @@ export mutation withdraw(
 
 fn signed(db: State, tx: Tx, note: Note) -> Notice {
   Notice { dispatcher: account.name_of(db, tx.user_id), at: tx.now, note }
+}
+
+// ## The right plan
+// These go by the saved stars, and not by the tallies or the planner's own sums.
+
+// The points that the drivers who are on the run now have given these stops.
+spec fn plan_points(db: State, id: Str, run: Run, stops: [Place]) -> Int {
+  stops.sum(place => match run.details.route.stops.get(place - 1) {
+    some(stop) => access.stop_points(db, id, run, stop)
+    none => 0
+  })
+}
+
+// The plan fits, and no other that fits has more points. It's none only if none fits.
+spec fn is_best(db: State, id: Str, run: Run, plan: List<Place>?) -> Bool {
+  route = run.details.route
+  best = plan else return every other: List<Place> { not route.allows(other) }
+  route.allows(best) and every other: List<Place> {
+    if route.allows(other) {
+      plan_points(db, id, run, best) >= plan_points(db, id, run, other)
+    }
+  }
+}
+
+pub spec fn is_plan_to_show(db: State, id: Str, run: Run, plan: List<Place>?) -> Bool {
+  if run.stage is :posted(posting) {
+    plan == some(posting.stops)
+  } else {
+    is_best(db, id, run, plan)
+  }
 }
