@@ -44,6 +44,14 @@ export mutation post(staff: Staff, edit db: State, edit tx: Tx, seen: Seen<Propo
       and saved.stops == seen.value.stops
   }
 
+  // It's refused from a screen that's out of date, and accepted from one that isn't.
+  claim if succeeds { seen.value.run.is_latest(old db) }
+  claim if seen.value.run.is_latest(old db)
+      and suggestion(old db, seen.value.run.id) returns some(suggested)
+      and suggested == seen.value.stops {
+    succeeds
+  }
+
   id = seen.value.run.id
   var run = access.run_to_manage(db, staff, id)
   if run.stage is :posted(posting) {
@@ -69,6 +77,9 @@ export mutation withdraw(
   seen: Seen<Version>,
   note: Note,
 ) {
+  claim succeeds == (seen.value.is_latest(old db) and runs.is_posted(old db, seen.value.id))
+  claim if succeeds { db.runs.row(seen.value.id)?.stage is some(:withdrawn(_)) }
+
   id = seen.value.id
   var run = access.run_to_manage(db, staff, id)
   if not run.is_posted() { fail calls.invalid("There's no posted plan to withdraw.") }
@@ -84,7 +95,7 @@ fn signed(db: State, tx: Tx, note: Note) -> Notice {
 }
 
 // ## The right plan
-// These go by the saved stars, and not by the tallies or the planner's own sums.
+// Only claims use these. Their points come from the saved stars, and not from the tallies.
 
 // The points that the drivers who are on the run now have given these stops.
 spec fn plan_points(db: State, id: Str, run: Run, stops: [Place]) -> Int {
@@ -111,4 +122,10 @@ pub spec fn is_plan_to_show(db: State, id: Str, run: Run, plan: List<Place>?) ->
   } else {
     is_best(db, id, run, plan)
   }
+}
+
+// The stops that an up-to-date screen offers to post.
+fn suggestion(db: State, id: Str) -> List<Place>? {
+  run = try db.runs.get(id)
+  if run.is_posted() { none } else { plan_for(run, access.tallies(db, id, run)) }
 }

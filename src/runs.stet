@@ -13,6 +13,12 @@ pub data Version { id: Text, revision: Int }
 
 pub fn Version.new(id: Str, run: Run) -> Version { Version { id, revision: run.revision } }
 
+pub spec fn Version.is_latest(self, db: State) -> Bool {
+  db.runs.row(@id) is some(run) and run.revision == @revision
+}
+
+pub spec fn is_posted(db: State, id: Str) -> Bool { db.runs.row(id)?.stage is some(:posted(_)) }
+
 // What the form for a new run starts from: another run's details, or nothing.
 export query to_copy(staff: Staff, db: State, id: Text?) -> Details? {
   access.run_to_manage(db, staff, try id).details
@@ -49,6 +55,8 @@ export mutation update(
 }
 
 export mutation delete(staff: Staff, edit db: State, seen: Seen<Version>) {
+  claim succeeds == (seen.value.is_latest(old db) and not is_posted(old db, seen.value.id))
+
   id = seen.value.id
   run = access.run_to_manage(db, staff, id)
   check_not_posted(run)

@@ -10,8 +10,45 @@ import ./state { Run, State }
 // What a row of stars is about.
 pub data Question { run_id: Text, stop_id: Int, aspect: Aspect }
 
+spec fn may_score(db: State, run_id: Str, driver_id: Str, now: Moment) -> Bool {
+  db.runs.row(run_id) is some(run)
+    and run.driver_ids.has(driver_id)
+    and run.stage is not :posted(_)
+    and not run.has_left(now)
+}
+
+spec fn Question.is_on_the_route(self, db: State) -> Bool {
+  db.runs.row(@run_id) is some(run) and any stop in run.details.route.stops { stop.id == @stop_id }
+}
+
+spec fn Question.answer(self, db: State, driver_id: Str) -> Stars? {
+  score = access.saved_score(db, @run_id, driver_id, @stop_id)
+  match @aspect {
+    :food => score.food
+    :showers => score.showers
+    :shade => score.shade
+  }
+}
+
 // To take the stars back, pass none.
 export mutation give(user: User, edit db: State, edit tx: Tx, question: Question, stars: Stars?) {
+  claim succeeds
+    == (may_score(old db, question.run_id, tx.user_id, tx.now) and question.is_on_the_route(old db))
+
+  // It saves those stars, and changes no others. The server gives `user` and `tx` the same id.
+  claim if succeeds and user.id == tx.user_id {
+    every asked: Question {
+      every driver_id: Text {
+        asked.answer(db, driver_id)
+          == if asked == question and driver_id == user.id {
+            stars
+          } else {
+            asked.answer(old db, driver_id)
+          }
+      }
+    }
+  }
+
   Question { run_id, stop_id, aspect } = question
   run = access.run_to_score(db, tx, run_id)
   if not run.details.route.stops.any(stop => stop.id == stop_id) {
@@ -35,14 +72,33 @@ export query reusable(user: User, db: State, id: Text) -> Int {
 }
 
 export mutation reuse(user: User, edit db: State, edit tx: Tx, id: Text) {
+  // It never replaces a score that the driver has given.
+  claim if succeeds and user.id == tx.user_id {
+    every stop_id: Int {
+      access.saved_score(old db, id, user.id, stop_id) == Score {}
+        or access.saved_score(db, id, user.id, stop_id)
+          == access.saved_score(old db, id, user.id, stop_id)
+    }
+  }
+
   run = access.run_to_score(db, tx, id)
   var ballot = access.own_ballot(db, user, id)
-  for stop_id, score in scores_to_reuse(db, user, id, run) { ballot.scores[stop_id] = score }
+  spec before = ballot.scores
+  for stop_id, score in scores_to_reuse(db, user, id, run) {
+    invariant every other, given in before {
+      given == Score {} or ballot.scores.get(other) == given
+    }
+
+    ballot.scores[stop_id] = score
+  }
+
   db.ballots.put((id, tx.user_id), Private(tx.user_id, ballot))
 }
 
 // By stop id, for the stops that the driver has left blank on this run.
 fn scores_to_reuse(db: State, user: User, id: Str, run: Run) -> Map<Int, Score> {
+  claim every stop_id, _ in result { access.saved_score(db, id, user.id, stop_id) == Score {} }
+
   (ballot, remembered) = (access.own_ballot(db, user, id), latest_scores(db, user, id))
   var found = Map<Int, Score>()
   for stop in run.details.route.stops {
