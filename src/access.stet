@@ -13,6 +13,12 @@ pub fn may_manage_runs(user: User) -> Bool { user.role >= Role.dispatcher.rank()
 
 fn may_see(user: User, run: Run) -> Bool { may_manage_runs(user) or run.driver_ids.has(user.id) }
 
+// The same rule, for claims. It doesn't call `may_see`, or one slip would change both.
+pub spec fn is_visible(db: State, user: User, run_id: Str) -> Bool {
+  db.runs.row(run_id) is some(run)
+    and (user.role >= Role.dispatcher.rank() or run.driver_ids.has(user.id))
+}
+
 // A stranger is told the same whether or not the run exists.
 fn not_on_the_run() -> calls.CallError {
   calls.not_found("You aren't on that run, or it has been deleted.")
@@ -34,16 +40,28 @@ pub fn run_to_manage(db: State, _: Staff, id: Str) -> Run {
 
 // The runs that the user may see, by id, of those that leave on `first_day` or later.
 pub fn runs_from(db: State, user: User, first_day: time.Date) -> Map<Text, Run> {
+  claim every id, run in result {
+    is_visible(db, user, id) and identical(db.runs.row(id), some(run))
+  }
+
   only_visible(user, db.runs.all_by(it => it.date).from(first_day).to_map())
 }
 
 pub fn runs_before(db: State, user: User, day: time.Date) -> Map<Text, Run> {
+  claim every id, run in result {
+    is_visible(db, user, id) and identical(db.runs.row(id), some(run))
+  }
+
   only_visible(user, db.runs.all_by(it => it.date).before(day).to_map())
 }
 
 fn only_visible(user: User, take runs: Map<Text, Run>) -> Map<Text, Run> {
   claim every _, run in result {
     user.role >= Role.dispatcher.rank() or run.driver_ids.has(user.id)
+  }
+
+  claim every id, run in old runs {
+    if user.role >= Role.dispatcher.rank() or run.driver_ids.has(user.id) { result.has(id) }
   }
 
   runs.retain((_, run) => may_see(user, run))

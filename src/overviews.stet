@@ -39,6 +39,7 @@ spec fn Overview.is_true_to(self, db: State) -> Bool {
 }
 
 export query one(user: User, db: State, now: Now, id: Text) -> Overview {
+  claim succeeds == access.is_visible(db, user, id)
   claim if succeeds { result.id == id and result.is_true_to(db) }
 
   overview(db, user, now, id, access.run_to_see(db, user, id))
@@ -48,6 +49,7 @@ export query one(user: User, db: State, now: Now, id: Text) -> Overview {
 // road. The earliest comes first.
 export query current(user: User, db: State, now: Now) -> List<Overview> {
   claim succeeds and every shown in result { shown.is_true_to(db) }
+  claim succeeds and every shown in result { access.is_visible(db, user, shown.id) }
 
   access.runs_from(db, user, calendar.today(now - 168h))
     .map((id, run) => overview(db, user, now, id, run))
@@ -103,6 +105,8 @@ pub data PastRun {
 pub PastRun is fields.Fields
 
 export query history(user: User, db: State, now: Now) -> List<PastRun> {
+  claim succeeds and every shown in result { access.is_visible(db, user, shown.id) }
+
   access.runs_before(db, user, calendar.today(now)).map((id, run) => PastRun {
     id,
     title: run.details.title,

@@ -68,6 +68,8 @@ const runs_remembered = 50
 
 // How many stops `reuse` would fill in.
 export query reusable(user: User, db: State, id: Text) -> Int {
+  claim succeeds == access.is_visible(db, user, id)
+
   scores_to_reuse(db, user, id, access.run_to_see(db, user, id)).size
 }
 
