@@ -45,8 +45,7 @@ spec fn star_worth(stars: Stars?) -> Int {
 pub data Votes { stars: Int, drivers: Int }
 
 pub fn Votes.new(scores: [Score], aspect: Aspect) -> Votes {
-  claim result.stars == scores.sum(score => Int(score.stars(aspect) else 0))
-  claim result.drivers == scores.count(score => score.stars(aspect) is not none)
+  claim (result.stars, result.drivers) == stars_and_drivers(scores, aspect)
   claim result.points() == scores.sum(score => star_worth(score.stars(aspect)))
 
   given = scores.filter_map(score => score.stars(aspect))
@@ -62,7 +61,36 @@ fn Votes.points(self) -> Int { @stars - neutral_stars * @drivers }
 // What the whole convoy thinks of one stop. `drivers` is how many have scored any of it.
 pub data Tally { food: Votes, showers: Votes, shade: Votes, drivers: Int }
 
+// What a Tally has to hold, for claims. It's just sums and counts, so it doesn't say who gave what.
+pub spec data Totals { food: (Int, Int), showers: (Int, Int), shade: (Int, Int), drivers: Int }
+
+pub spec fn totals_of(scores: [Score]) -> Totals {
+  Totals {
+    food: stars_and_drivers(scores, :food),
+    showers: stars_and_drivers(scores, :showers),
+    shade: stars_and_drivers(scores, :shade),
+    drivers: scores.count(score => score != Score {}),
+  }
+}
+
+spec fn stars_and_drivers(scores: [Score], aspect: Aspect) -> (Int, Int) {
+  (
+    scores.sum(score => Int(score.stars(aspect) else 0)),
+    scores.count(score => score.stars(aspect) is not none),
+  )
+}
+
+pub spec fn Tally.totals(self) -> Totals {
+  Totals {
+    food: (@food.stars, @food.drivers),
+    showers: (@showers.stars, @showers.drivers),
+    shade: (@shade.stars, @shade.drivers),
+    drivers: @drivers,
+  }
+}
+
 pub fn Tally.new(scores: [Score]) -> Tally {
+  claim result.totals() == totals_of(scores)
   claim result.points() == scores.sum(score => score.worth())
 
   Tally {

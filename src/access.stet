@@ -5,7 +5,7 @@ import time
 import server/backend { Staff, Tx, User }
 import server/private_rows
 import ../share/route { Stop }
-import ../share/scoring { Score, Tally }
+import ../share/scoring { Score, Tally, Totals }
 import ./roles { Role }
 import ./state { Ballot, Run, State }
 
@@ -93,7 +93,13 @@ fn open_ballot(db: State, run_id: Str, driver_id: Str) -> Ballot {
   stored.read(private_rows.read_as(stored.owner)) else panic("an owner can read their own row")
 }
 
-pub fn own_ballot(db: State, user: User, run_id: Str) -> Ballot { open_ballot(db, run_id, user.id) }
+pub fn own_ballot(db: State, user: User, run_id: Str) -> Ballot {
+  claim every stop: Stop {
+    result.score_for(stop) == saved_score(db, run_id, user.id, stop.id)
+  }
+
+  open_ballot(db, run_id, user.id)
+}
 
 // The newest runs that the user has scored, by id, leaving out any that they can no longer see.
 pub fn recently_scored(db: State, user: User, count: Size) -> Map<Text, Run> {
@@ -117,6 +123,14 @@ pub spec fn stop_points(db: State, run_id: Str, run: Run, stop: Stop) -> Int {
   run.driver_ids.sum(driver_id => saved_score(db, run_id, driver_id, stop.id).worth())
 }
 
+pub spec fn totals(db: State, run_id: Str, run: Run, stop: Stop) -> Totals {
+  scoring.totals_of(run.driver_ids.map(driver_id => saved_score(db, run_id, driver_id, stop.id)))
+}
+
+pub spec fn progress(db: State, run_id: Str, run: Run, driver_id: Str) -> Int {
+  run.details.route.stops.count(stop => saved_score(db, run_id, driver_id, stop.id) != Score {})
+}
+
 // A tally for each stop, from the drivers who are on the run now.
 pub fn tallies(db: State, run_id: Str, run: Run) -> List<Tally> {
   claim result.size == run.details.route.stops.size
@@ -124,11 +138,17 @@ pub fn tallies(db: State, run_id: Str, run: Run) -> List<Tally> {
     result[i].points() == stop_points(db, run_id, run, stop)
   }
 
+  claim every i, stop in run.details.route.stops {
+    result[i].totals() == totals(db, run_id, run, stop)
+  }
+
   ballots = run.driver_ids.map(driver_id => open_ballot(db, run_id, driver_id))
   run.details.route.stops.map(stop => Tally(ballots.map(ballot => ballot.score_for(stop))))
 }
 
 pub fn stops_scored(db: State, run_id: Str, run: Run, driver_id: Str) -> Int {
+  claim result == progress(db, run_id, run, driver_id)
+
   ballot = open_ballot(db, run_id, driver_id)
   run.details.route.stops.count(stop => not ballot.score_for(stop).is_blank())
 }

@@ -13,12 +13,24 @@ import server/http
 import server/private_rows
 import server/saved_state
 import ./access
+import ./overviews
 import ./people
+import ./plans
+import ./privacy
 import ./routes
 import ./state { database }
 
 // Only this one function can look inside a driver's ballot.
 claim never uses private_rows.read_as except [access.open_ballot]
+
+// Only these three exports use other people's ballots. privacy.stet proves what the queries give
+// away, so a query that's added here needs a proof there.
+claim never uses private_rows.read_as except [
+  access.own_ballot,
+  overviews.one,
+  overviews.current,
+  plans.post,
+]
 
 fn main() {
   system.private_file_modes()  // so that this machine's other users can't read what it saves

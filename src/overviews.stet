@@ -50,10 +50,12 @@ export query one(user: User, db: State, now: Now, id: Text) -> Overview {
 export query current(user: User, db: State, now: Now) -> List<Overview> {
   claim succeeds and every shown in result { shown.is_true_to(db) }
   claim succeeds and every shown in result { access.is_visible(db, user, shown.id) }
+  claim succeeds and every shown in result { identical(shown, one(user, db, now, shown.id)) }
 
   access.runs_from(db, user, calendar.today(now - 168h))
-    .map((id, run) => overview(db, user, now, id, run))
-    .sorted_by(run => (run.details.date, run.details.leaves_at))
+    .into_list()
+    .sorted_by(((_, run)) => (run.details.date, run.details.leaves_at))
+    .map(((id, run)) => overview(db, user, now, id, run))
 }
 
 fn overview(db: State, user: User, now: Moment, id: Str, run: Run) -> Overview {
