@@ -34,7 +34,9 @@ dialog form > p { margin: 0 }
 .stage-notice p { white-space: pre-line }
 
 /* There's little signal on the road, so a plan may go in the cab on paper. */
+@media screen { .paper-only { display: none } }
 @media print {
+  :root { color-scheme: light }
   .screen-only, [role=tablist] { display: none }
   main { print-color-adjust: exact }
 }

@@ -29,7 +29,7 @@ view CrewRow(run: Overview, member: CrewMember) {
     </div>
     if run.may_manage {
       <button
-        class="ghost icon"
+        class="ghost icon screen-only"
         aria-label="Take {member.name} off this run"
         data-tip="Take off this run"
         on.click={await Server.crew.take_off(run.id, member.id)}

@@ -77,6 +77,13 @@
   .place { top: .4rem; max-width: 6.5rem; rotate: 90deg; font-size: .75rem }
 }
 
+/* Paper can't scroll, so a long road is squeezed to fit. The itinerary names its numbered stops. */
+@media print {
+  .drawing.crowded { padding: .9rem 1rem }
+  .crowded .stretch { width: 0; min-width: 0 }
+  .crowded .place, .crowded .marker:not(.chosen, .terminal) { display: none }
+}
+
 .thumbnail { padding: .5rem }
 .thumbnail :is(.sky, .place) { display: none }
 .thumbnail :is(.road, .start) { height: .6rem }

@@ -50,10 +50,17 @@ view Sections(run: Overview) {
         <Itinerary route={run.details.route} plan={run.plan} tallies={run.tallies}/>
         <CrewPanel run={run}/>
       </div>
-      :scorecard => <Scorecard run={run}/>
-      :all_scores => <ScoreTable run={run}/>
+      :scorecard => <div class="stack screen-only"><Scorecard run={run}/></div>
+      :all_scores => <div class="stack screen-only"><ScoreTable run={run}/></div>
     }
   </tabs.Panel>
+
+  // A printed plan has the itinerary, whichever tab is open.
+  if @section != :itinerary {
+    <div class="paper-only">
+      <Itinerary route={run.details.route} plan={run.plan} tallies={run.tallies}/>
+    </div>
+  }
 }
 
 view Heading(run: Overview) {
