@@ -1,10 +1,11 @@
 import tasks
 import server/scenarios
 import ./account { signed_in }
-import ./fixtures { new_convoy }
+import ./fixtures { fuel_run, new_convoy }
 import ./main { play }
 import ./people { id_of, invited }
 import ./overviews
+import ./runs
 
 with scenarios
 
@@ -48,13 +49,14 @@ test "only a driver whose account is enabled is offered, or can be assigned" {
 
 test "two dispatchers assign the same driver at once, and they're listed once" {
   play(() => {
-    (convoy, (_, cy_id)) = (new_convoy(), invited("cy"))
-    dispatchers = [copy convoy.dee, signed_in("admin")]
-    simulate(only: [], () => {
-      _ = tasks.map_index(2, i => dispatchers[i].post_call(Server.crew.assign(convoy.id, cy_id)))
-    })
-
-    expect convoy.run().crew.map(member => member.name) == ["ann", "bo", "cy"]
+    dispatchers = [invited("dee", :dispatcher).0, signed_in("admin")]
+    dee = dispatchers[0]
+    dee.send(Server.people.invite("cy", "cy@example.com", :driver))
+    id = dee.send(Server.runs.create(fuel_run()))
+    assigning = Server.crew.assign(id, id_of(dee, "cy"))
+    replies = simulate(only: [], () => tasks.map_index(2, i => dispatchers[i].post_call(assigning)))
+    expect replies.all(reply => reply.status() == 200)
+    expect dee.send(Server.overviews.one(id)).crew.map(member => member.name) == ["cy"]
   })
 }
 

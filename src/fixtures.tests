@@ -1,11 +1,12 @@
 // What the tests share. A scene starts on Monday 2027-03-01, at 5 pm in Perth.
 import calls { ExportCall, Seen }
 import time
-import server/scenarios { TestClient }
+import server/scenarios { TestClient, anonymous }
 import ../share/route { Route, Stop }
 import ../share/scoring { Aspect, Stars }
+import ./account { joined, signed_in }
 import ./overviews { Overview }
-import ./people { invited }
+import ./people { id_of, invited }
 import ./scores { Question }
 import ./state { Details }
 import ./plans { Proposal }
@@ -65,6 +66,15 @@ pub fn new_convoy(details: Details = fuel_run()) -> Convoy {
   dee.send(Server.crew.assign(id, ann_id))
   dee.send(Server.crew.assign(id, bo_id))
   Convoy { id, dee, ann, ann_id, bo, bo_id }
+}
+
+// A race test replays its setup for each order that it tries, so a shorter one lets it try more.
+// Here the admin stands in for Dee, Ann joins by herself, and Bo is just a visitor.
+pub fn quick_convoy() -> Convoy {
+  (dee, ann) = (signed_in("admin"), joined("ann"))
+  (id, ann_id) = (dee.send(Server.runs.create(fuel_run())), id_of(dee, "ann"))
+  dee.send(Server.crew.assign(id, ann_id))
+  Convoy { id, dee, ann, ann_id, bo: anonymous(), bo_id: "" }
 }
 
 // Another run for the same people.

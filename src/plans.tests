@@ -1,7 +1,7 @@
 import tasks
 import server/scenarios { kill, start }
 import ./account { signed_in }
-import ./fixtures { fuel_run, glendambo, ingomar, new_convoy, stuart_highway }
+import ./fixtures { fuel_run, glendambo, ingomar, new_convoy, quick_convoy, stuart_highway }
 import ./main { play }
 import ./crew
 
@@ -80,7 +80,7 @@ test "a late post doesn't undo a withdrawal, nor a late withdrawal a new post" {
 
 test "of two posts and a score that would change the plan, sent at once, just one succeeds" {
   play(() => {
-    convoy = new_convoy()
+    convoy = quick_convoy()
     senders = [copy convoy.dee, signed_in("admin"), copy convoy.ann]
     sent = [convoy.post(), convoy.post(), convoy.score(glendambo, :food, 1)]
     replies = simulate(only: [], () => tasks.map_index(3, i => senders[i].post_call(sent[i])))

@@ -1,7 +1,8 @@
 import calls { ExportCall }
+import tasks
 import server/scenarios { anonymous, wait }
 import ./account { joined, signed_in }
-import ./fixtures { Convoy, fuel_run, ingomar, new_convoy, pimba, stuart_highway }
+import ./fixtures { Convoy, fuel_run, ingomar, new_convoy, pimba, quick_convoy, stuart_highway }
 import ./main { play }
 
 with scenarios
@@ -103,5 +104,30 @@ test "a run that has left can still be corrected and posted, but not moved furth
       and e.message == "That day has already passed."
     _ = convoy.dee.send(editing(convoy, fuel_run(stuart_highway(most_stops: 2), "2027-03-01")))
     convoy.dee.send(convoy.post())
+  })
+}
+
+test "of two edits to the road and a post, sent at once, just one succeeds" {
+  play(() => {
+    convoy = quick_convoy()
+    var routes = [stuart_highway(), stuart_highway(), stuart_highway()]
+    routes[0].stops[0].minutes += 30
+    routes[1].final_minutes += 30
+    sent = [
+      Server.runs.update(convoy.id, Edit.of(fuel_run(), fuel_run(routes[0]))),
+      Server.runs.update(convoy.id, Edit.of(fuel_run(), fuel_run(routes[1]))),
+    ]
+    posting = convoy.post()
+    replies = simulate(only: [], () => {
+      tasks.map_index(3, i => if i < 2 {
+        convoy.dee.post_call(sent[i])
+      } else {
+        convoy.dee.post_call(posting)
+      })
+    })
+
+    expect replies.count(reply => reply.status() == 200) == 1
+    (winner, run) = (replies.find_where(reply => reply.status() == 200) else never, convoy.run())
+    expect run.details.route == routes[winner] and (run.stage is :posted(_)) == (winner == 2)
   })
 }

@@ -1,11 +1,15 @@
 import tasks
 import server/scenarios { anonymous, kill, start, wait }
+import ./account { joined, signed_in }
 import ./crew
 import ../share/route { Stop }
-import ./fixtures { cadney_park, fuel_run, glendambo, ingomar, new_convoy, pimba, stuart_highway }
+import ./fixtures {
+  cadney_park, fuel_run, glendambo, ingomar, new_convoy, pimba, quick_convoy, stuart_highway,
+}
 import ./main { play }
 import ./people { invited }
 import ./runs
+import ./overviews
 
 with scenarios
 
@@ -76,6 +80,7 @@ test "scoring closes when the run's day ends" {
   })
 }
 
+// This is too long to run in many orders, so the next two try each of its races by itself.
 test "scores that arrive at once all count, and outlast a restart" {
   play(() => {
     convoy = new_convoy()
@@ -90,6 +95,31 @@ test "scores that arrive at once all count, and outlast a restart" {
     kill()
     start([])
     expect convoy.points() == [12, 0, 0, 0, 0]
+  })
+}
+
+test "one driver's scores that arrive at once all count" {
+  play(() => {
+    convoy = quick_convoy()
+    simulate(only: [], () => {
+      _ = tasks.map_index(3, i => convoy.ann.post_call(convoy.score(pimba, Aspect.all[i], 5)))
+    })
+
+    expect convoy.points() == [6, 0, 0, 0, 0]
+  })
+}
+
+test "two drivers' scores that arrive at once both count" {
+  play(() => {
+    (admin, drivers) = (signed_in("admin"), [joined("ann"), joined("bo")])
+    run_id = admin.send(Server.runs.create(fuel_run()))
+    for driver in admin.send(Server.crew.drivers()) {
+      admin.send(Server.crew.assign(run_id, driver.id))
+    }
+
+    giving = Server.scores.give(Question { run_id, stop_id: pimba, aspect: :food }, 5)
+    _ = simulate(only: [], () => tasks.map_index(2, i => drivers[i].post_call(giving)))
+    expect admin.send(Server.overviews.one(run_id)).tallies[0].points() == 4
   })
 }
 
