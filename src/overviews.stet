@@ -28,7 +28,7 @@ pub data Overview {
   may_manage: Bool,
 }
 
-// It shows a saved run, with its posted plan if it has one, and otherwise the best.
+// It shows a saved run and its totals, with its posted plan if it has one, and otherwise the best.
 spec fn Overview.is_true_to(self, db: State) -> Bool {
   db.runs.row(@id) is some(run)
     and @details == run.details
@@ -36,6 +36,10 @@ spec fn Overview.is_true_to(self, db: State) -> Bool {
     and @version.id == @id
     and @version.revision == run.revision
     and plans.is_plan_to_show(db, @id, run, @plan)
+    and @tallies.size == run.details.route.stops.size
+    and every i, stop in run.details.route.stops {
+      @tallies[i].totals() == access.totals(db, @id, run, stop)
+    }
 }
 
 export query one(user: User, db: State, now: Now, id: Text) -> Overview {

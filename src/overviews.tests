@@ -1,3 +1,4 @@
+import time
 import server/scenarios { wait }
 import ./account { signed_in }
 import ./fixtures { fuel_run, new_convoy }
@@ -17,6 +18,19 @@ test "runs are current until a week after they leave, and the earliest is first"
     current = signed_in("admin").send(Server.overviews.current())
     expect current.map(run => (Int(run.details.date.day), run.has_left))
       == [(2, true), (8, true), (9, false)]
+  })
+}
+
+test "runs on the same day are listed by the time that they leave" {
+  play(() => {
+    admin = signed_in("admin")
+    for hour in [9, 17, 5] {
+      leaves_at = time.TimeOfDay.of(hour, 0, 0) else never
+      _ = admin.send(Server.runs.create(Details { ..fuel_run(), title: "At {hour}", leaves_at }))
+    }
+
+    expect admin.send(Server.overviews.current()).map(run => Text(run.details.title))
+      == ["At 5", "At 9", "At 17"]
   })
 }
 
