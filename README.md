@@ -7,24 +7,46 @@ A web app for a road train company. A dispatcher lists a route's stops, the minu
 Open http://127.0.0.1:8081, sign in as that admin, and invite dispatchers and drivers under People. `stet run` prints the mail that it would send. Drivers can also create their own accounts. Admins give out roles, and can demote or disable each other. The tests and `--watch` need Node 22.15 or later, and one script needs Python 3.9.
 
 ## What's proved
-`stet prove` shows these, for calls that return. The proofs about saved data trust Stet's store and sign-in.
+`stet prove` shows these, for calls that return. The proofs trust Stet's store and sign-in, and stop at the values that the server or the planner gives the page.
 
-- **A suggested plan keeps both limits.** Between any two places with no stop in between, the minutes that the dispatcher entered add up to no more than the driving limit, whatever the scores. It has no more stops than are allowed.
-- **The planner finds a plan whenever one fits, and none that fits has more points.** Turning stars into points, handing those to the planner, and settling ties are only tested.
-- **No mutation** can save a posted plan that breaks a limit, or change a posted plan or its route without withdrawing it.
-- **No mutation** lets anyone but a dispatcher or an admin change a run. None saves a score unless it's from that driver, who is on the run, and no plan is posted.
+**Plans**
+- A suggested plan keeps both limits. Between any two places with no stop in between, the saved minutes add up to no more than the driving limit, whatever the scores. It has no more stops than are allowed.
+- The server suggests a plan exactly when one fits, and none that fits has more points. Only such a plan can be posted. The points are those of the saved stars of the drivers who are on the run at that moment, and so are the totals that are sent with it.
+- Of the plans with the most points, the planner picks one with the fewest stops. This is proved of the planner alone.
+- When no plan fits, the reason names all the stretches that are over the limit, and no others. If there are none, it gives the fewest stops that would do.
+
+**Saved data.** These cover every mutation, including any that's added later, and are also checked at each save. None can:
+- save a posted plan that breaks a limit, or change a posted plan or its run's details without withdrawing it;
+- let anyone but a dispatcher or an admin change a run;
+- save a score unless it's from that driver, who is on the run, and no plan is posted;
+- change a run's details or stage without raising its revision, or lower that;
+- put a driver on a run twice.
+
+**Requests**
+- A dispatcher's post, withdrawal or deletion is refused if it's for an earlier revision. For the latest, it's accepted if the run is at the right stage and, for a post, the stops are the suggested ones.
+- While scoring is open, a driver on the run can score any of its stops. That saves those stars and changes no others. Reusing scores never replaces one that they've given.
+
+**Privacy**
+- A run can be opened by its drivers and by dispatchers, and by nobody else. The first screen and the history list no run that the user can't open. A stranger gets the same refusal whether or not the run exists.
+- The replies for those three screens depend on other drivers' stars only through each stop's totals and the number of stops that each driver has scored. Those can still give stars away, as NOTES.md says in rule 9. The reply for one run doesn't depend on any other run.
+- The compiler checks that no other query, and no mutation but posting, reads someone else's stars. It doesn't stop a new query from showing a run, so src/access.tests tries every export for that.
+
+## What's checked at run time
+Each save checks that only a dispatcher sets someone else's name. Each request is checked for the sizes of names, notes, minutes and routes.
 
 ## What's only tested
 `stet test --scripts` covers the rest.
 
-- The planner's choice, ties included, is compared with trying every plan on small routes.
-- Drivers see only their own runs, and nobody is shown another driver's stars. The filter on runs is proved, and the compiler checks that just one function opens a ballot. That each query uses them rightly is tested.
-- Screens that are out of date, people acting at once, lost replies, past dates, crashes and restarts.
-- The reason given when no plan fits, and all that the page shows. Printing isn't tested.
+- The last tie-break, by the longest leg. The planner is compared with trying every plan on small routes.
+- All that goes by the date: when scoring closes, and that the first screen and the history have every run that they should, in order.
+- That mutations' replies give nothing away, who can be assigned, which scores are reused, and accounts.
+- That an edit which has missed another is refused, that the form doesn't merge two edits to the stops, and that removing a stop doesn't shorten the road.
+- People acting at once, lost replies, crashes and restarts. A race is tried in a sample of its orders. The gate calls the longest, in src/scores.tests, "partly tested", so two shorter tests try its races in more orders.
+- All that the page shows. Printing is tested with the print styles at a sheet's width, but not its colours, its page breaks or the browser's print dialog.
 
 ## Finding your way
 - share/ has the route, the scoring and the planner, which both sides use. Start at share/route.stet.
-- src/ is the server. src/state.stet has the saved data and its rules, and src/access.stet says who may see what.
+- src/ is the server. src/state.stet has the saved data and its rules, src/access.stet says who may see what, and src/privacy.stet proves what the replies keep hidden.
 - site/src/ is the page, and src/scenes/ tests it against the real server.
 
 The page uses Stet's look, data table, dialogs, tabs, menus, tooltips, toasts, combobox and icons. It leaves out three parts that might seem to fit:
