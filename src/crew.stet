@@ -34,7 +34,9 @@ export mutation assign(staff: Staff, edit db: State, edit tx: Tx, id: Text, driv
 }
 
 export mutation take_off(staff: Staff, edit db: State, id: Text, driver_id: Text) {
-  claim if succeeds { db.runs.row(id) is some(saved) and not saved.driver_ids.has(driver_id) }
+  claim if succeeds {
+    db.runs.row(id) is some(saved) and not saved.driver_ids.has(driver_id)
+  }
 
   var run = access.run_to_manage(db, staff, id)
   run.take_off(driver_id)

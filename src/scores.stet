@@ -57,7 +57,11 @@ export mutation give(user: User, edit db: State, edit tx: Tx, question: Question
 
   var ballot = access.own_ballot(db, user, run_id)
   ballot.scores.get_or_insert(stop_id, Score {}).set_stars(aspect, stars)
+  spec given = ballot.scores
   db.ballots.put((run_id, tx.user_id), Private(tx.user_id, ballot))
+  prove every other: Int {
+    access.saved_score(db, run_id, tx.user_id, other) == (given.get(other) else Score {})
+  }
 }
 
 // ## Scores from other runs

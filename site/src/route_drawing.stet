@@ -9,7 +9,13 @@ pub view RouteDrawing(route: Route, plan: List<Place>?, is_small: Bool = false) 
   live stops = plan else []
   live legs = if plan is none { route.stretches() } else { route.legs(@stops) }
 
-  <div class="drawing" class.thumbnail={is_small} class.crowded={route.stops.size > most_names_on_paper} role="img" aria-label={plan_summary(route, plan)}>
+  <div
+    class="drawing"
+    class.thumbnail={is_small}
+    class.crowded={route.stops.size > most_names_on_paper}
+    role="img"
+    aria-label={plan_summary(route, plan)}
+  >
     <div class="start"><Marker route={route} stops={@stops} place={0}/></div>
     for leg in @legs key leg.from {
       minutes = route.minutes_between(leg.from, leg.to)
