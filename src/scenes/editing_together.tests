@@ -1,6 +1,6 @@
 // Two dispatchers edit one run. A stop's minutes are from the place before it, so a road that was
 // pieced together from both of their edits could be shorter than the real one.
-import test_tabs { BrowserTab }
+import test_tabs { BrowserTab, css }
 import server/scenarios { wait }
 import ../account { signed_in }
 import ../fixtures { Convoy, day, new_convoy }
@@ -74,6 +74,36 @@ test "two edits to the stops are never merged, so the road stays as long as it w
     second.click("Save")
     expect convoy.run().details.route != saved
     expect convoy.run().details.route.total_minutes() == 540
+  })
+}
+
+test "minutes that were typed before a reload aren't mixed with someone else's stops" {
+  play(() => {
+    convoy = new_convoy()
+    (first, second) = two_forms(convoy)
+    second.type("Leaves on", "2027-03-09")
+    second.type("Minutes to stop 1", "100")
+    second.type("Minutes to stop 2", "100")
+    first.click("Remove stop 2")
+    first.click("Save")
+    second.reload()
+    expect second.value("Minutes to stop 1") == "120" and second.value("Minutes to stop 2") == "180"
+    expect second.has_text(css("#notices"), "You had typed: “100 100”")
+    expect second.value("Leaves on") == "2027-03-09"
+  })
+}
+
+test "a new start isn't left with the minutes from the old one" {
+  play(() => {
+    convoy = new_convoy()
+    (first, second) = two_forms(convoy)
+    second.type("Start", "Adelaide")
+    second.type("Minutes to stop 1", "330")
+    first.click("Remove stop 4")
+    first.click("Save")
+    wait(20s)
+    second.click("Use their stops")
+    expect second.value("Minutes to stop 1") == "120" and second.value("Start") == "Port Augusta"
   })
 }
 
