@@ -3,7 +3,7 @@
 import test_tabs { BrowserTab, css }
 import server/scenarios { wait }
 import ../account { signed_in }
-import ../fixtures { Convoy, day, new_convoy }
+import ../fixtures { Convoy, day, new_convoy, quick_convoy, stuart_highway }
 import ../main { play }
 
 with scenarios, test_tabs
@@ -15,8 +15,17 @@ fn two_forms(convoy: Convoy) -> (BrowserTab, BrowserTab) {
   (convoy.dee.open_tab(address), signed_in("admin").open_tab(address))
 }
 
+type StopNumber = Int where 1 <= it <= 5
+
 // Each of these leaves the road 540 minutes long.
-type RoadEdit = remove(Int) | add_before(Int) | add_last
+pub type RoadEdit =
+  | remove(StopNumber)
+  | add_before(StopNumber)
+  | add_last
+  | bring_forward(StopNumber)
+  | rename(StopNumber)
+  | change_start
+  | change_finish
 
 fn make_edit(tab: BrowserTab, road_edit: RoadEdit) {
   match road_edit {
@@ -29,13 +38,66 @@ fn make_edit(tab: BrowserTab, road_edit: RoadEdit) {
       tab.click("Add a stop")
       split_stretch(tab, 6, "Minutes to the finish")
     }
+    :bring_forward(number) => {
+      next = if number == 5 { "the finish" } else { "stop {number + 1}" }
+      add_minutes(tab, "Minutes to stop {number}", -20)
+      add_minutes(tab, "Minutes to {next}", 20)
+    }
+    :rename(number) => tab.type("Stop {number}", "Woomera")
+    :change_start => tab.type("Start", "Whyalla")
+    :change_finish => tab.type("Finish", "Oodnadatta")
   }
 }
 
 fn split_stretch(tab: BrowserTab, new_stop: Int, next_field: Str) {
   tab.type("Stop {new_stop}", "Rest area")
   tab.type("Minutes to stop {new_stop}", "25")
-  tab.type(next_field, "{(tab.value(next_field).to_int() else never) - 25}")
+  add_minutes(tab, next_field, -25)
+}
+
+fn add_minutes(tab: BrowserTab, field: Str, extra: Int) {
+  tab.type(field, "{(tab.value(field).to_int() else never) + extra}")
+}
+
+// Saves in any way that the form offers.
+fn insist(tab: BrowserTab) {
+  for _ in 0..3 {
+    if tab.is_visible("Keep mine") { tab.click("Keep mine") }
+    if tab.is_visible("Save") { tab.click("Save") }
+  }
+}
+
+// What becomes of the second dispatcher's form while the first one saves.
+pub type Meanwhile = stays_open | is_reloaded | is_left_and_gone_back_to
+
+test "no part of an edit that began from an earlier road gets into the saved one" (
+  earlier: RoadEdit,
+  later: RoadEdit,
+  meanwhile: Meanwhile,
+) {
+  set_time_limit(120s)
+  play(() => {
+    convoy = quick_convoy()
+    (first, second) = two_forms(convoy)
+    make_edit(first, earlier)
+    make_edit(second, later)
+    if meanwhile is :is_left_and_gone_back_to { second.click("People") }
+    first.click("Save")
+    saved = copy convoy.run().details.route
+    expect saved != stuart_highway()
+
+    match meanwhile {
+      :stays_open => {}
+      :is_reloaded => second.reload()
+      :is_left_and_gone_back_to => second.back()
+    }
+
+    insist(second)
+    expect convoy.run().details.route == saved
+    if second.is_visible(warning) { second.click("Use their stops") }
+    insist(second)
+    expect convoy.run().details.route == saved and second.address() == convoy.address()
+  })
 }
 
 test "two edits to the stops are never merged, so the road stays as long as it was" {
@@ -57,12 +119,7 @@ test "two edits to the stops are never merged, so the road stays as long as it w
     saved = copy convoy.run().details.route
     wait(each(0s, 20s))  // The second form may or may not have heard yet.
 
-    // The second dispatcher insists, in any way that the form offers.
-    for _ in 0..3 {
-      if second.is_visible("Keep mine") { second.click("Keep mine") }
-      if second.is_visible("Save") { second.click("Save") }
-    }
-
+    insist(second)
     expect convoy.run().details.route.total_minutes() == 540
     expect convoy.run().details.route == saved and second.is_visible(warning)
 
