@@ -40,7 +40,7 @@ Each save checks that only a dispatcher sets someone else's name. Each request i
 - The last tie-break, by the longest leg. The planner is compared with trying every plan on small routes.
 - All that goes by the date: when scoring closes, and that the first screen and the history have every run that they should, in order.
 - That mutations' replies give nothing away, who can be assigned, which scores are reused, and accounts.
-- That an edit which has missed another is refused, that the form doesn't merge two edits to the stops, and that removing a stop doesn't shorten the road.
+- That an edit which has missed another is refused, that the form doesn't merge two edits to the road, and that removing a stop doesn't shorten the road.
 - People acting at once, lost replies, crashes and restarts. A race is tried in a sample of its orders. The gate calls the longest, in src/scores.tests, "partly tested", so two shorter tests try its races in more orders.
 - All that the page shows. Printing is tested with the print styles at a sheet's width, but not its colours, its page breaks or the browser's print dialog.
 

@@ -6,10 +6,12 @@ import ../../share/route { max_stops, Minutes, Route, Stop }
 import ../../src/runs { Details }
 import ./layout { Field }
 import ./no_plan { NoPlan }
+import ./road { Road }
 import ./route_drawing { RouteDrawing }
 import ./wording { duration }
 
-pub view RunFields(edit details: Draft<Details>) {
+// `began_with` is the saved road that's being edited, if there is one.
+pub view RunFields(edit details: Draft<Details>, began_with: Road? = none) {
   <div class="columns">
     <section class="stack">
       <h2>"The run"</h2>
@@ -30,7 +32,10 @@ pub view RunFields(edit details: Draft<Details>) {
       <p class="muted">
         "List every place where the convoy could pull in, with the drive to each from the one before."
       </p>
-      <RoadFields route={edit @details.route}/>
+
+      // After a reload or Back, the page puts back what was typed, a field at a time. The key keeps
+      // it from doing so on a road that has changed since.
+      <RoadFields key={began_with} route={edit @details.route}/>
     </section>
   </div>
   if @details.route.value() is some(route) { <Preview route={route}/> }

@@ -2,9 +2,9 @@
 import editing { Draft }
 import icons { Icon }
 import router
-import ../../share/route { Minutes, Route, Stops }
 import ../../src/runs { Details }
 import ./layout { Shell }
+import ./road { Road }
 import ./run_fields { RunFields }
 
 // `from` is the id of a run whose route is to be driven again.
@@ -37,44 +37,23 @@ view NewRunScreen(from: Text? = none) at "/runs/new" in Shell {
   </form>
 }
 
-// The part of a route that says how long it is.
-data Stretches { stops: Stops, final_minutes: Minutes }
-
-fn Stretches.new(route: Route) -> Stretches {
-  Stretches { stops: route.stops, final_minutes: route.final_minutes }
-}
-
-fn stretches_in(route: Draft<Route>) -> Stretches? {
-  Stretches { stops: try route.stops.value(), final_minutes: try route.final_minutes.value() }
-}
-
-fn with_stretches(details: Details, stretches: Stretches) -> Details {
-  Stretches { stops, final_minutes } = stretches
-  Details { ..details, route: Route { ..details.route, stops, final_minutes } }
-}
-
-// A form merges other people's changes into its draft, a field at a time. But each stop's minutes
-// are from the place before, so merging two edits to the stops can lose part of the road. Once this
-// dispatcher has changed the stops, the draft is therefore kept on those that they began with. The
-// server refuses an edit that began from anything but what's saved.
+// A form merges other people's changes into its draft, a field at a time, but merging two edits to
+// the road can lose part of it. Once this dispatcher has changed the road, the draft is therefore
+// kept on the one that they began with. The server refuses an edit that began from anything but
+// what's saved.
 view EditRunScreen(id: Text) at "/runs/{id}/edit" in Shell {
   live details = await Server.runs.to_edit(id)
-  live saved = Stretches(@details.route)
+  live saved = Road(@details.route)
   var began_with = @saved
-  var draft = Draft.of(with_stretches(@details, @began_with))
-  live typed = stretches_in(@draft.route)
+  var draft = Draft.of(Details { ..@details, route: @began_with.with_limits_of(@details.route) })
+  live typed = Road.typed_in(@draft.route)
   live has_clash = @saved != @began_with and @typed != @began_with and @typed != @saved
 
-  task follow_saved_stops {
+  task follow_saved_road {
     run while not @has_clash
     restart on @saved
 
     @began_with = @saved
-  }
-
-  fn drop_own_stops() {
-    @draft.route.stops.set(@began_with.stops)
-    @draft.route.final_minutes.set(@began_with.final_minutes)
   }
 
   <title>"Edit {@details.title}"</title>
@@ -88,8 +67,8 @@ view EditRunScreen(id: Text) at "/runs/{id}/edit" in Shell {
       router.push("/runs/{id}")
     }
   >
-    <RunFields details={edit @draft}/>
-    if @has_clash { <StopsClash on.give_way={drop_own_stops()}/> }
+    <RunFields details={edit @draft} began_with={@began_with}/>
+    if @has_clash { <RoadClash on.give_way={@began_with.enter_in(edit @draft.route)}/> }
     <footer>
       <button class="primary">"Save"</button>
       <button type="button" on.click={router.push("/runs/{id}")}>"Cancel"</button>
@@ -97,16 +76,16 @@ view EditRunScreen(id: Text) at "/runs/{id}/edit" in Shell {
   </form>
 }
 
-view StopsClash(on.give_way) {
+view RoadClash(on.give_way) {
   <div class="alert warning" role="alert">
     <Icon name={icons.triangle_alert}/>
     <div>
-      <strong>"Someone else has changed the stops"</strong>
+      <strong>"Someone else has changed the road"</strong>
       <p>
-        "Mixing their stops with yours could lose part of the road. "
-        "Start from theirs, and then make your changes to the stops again."
+        "Mixing their road with yours could lose part of it. "
+        "Start from theirs, and then make your changes to the road again."
       </p>
-      <button type="button" on.click={on.give_way()}>"Use their stops"</button>
+      <button type="button" on.click={on.give_way()}>"Use their road"</button>
     </div>
   </div>
 }

@@ -8,7 +8,7 @@ import ../main { play }
 
 with scenarios, test_tabs
 
-const warning = "Someone else has changed the stops"
+const warning = "Someone else has changed the road"
 
 fn two_forms(convoy: Convoy) -> (BrowserTab, BrowserTab) {
   address = "{convoy.address()}/edit"
@@ -94,7 +94,7 @@ test "no part of an edit that began from an earlier road gets into the saved one
 
     insist(second)
     expect convoy.run().details.route == saved
-    if second.is_visible(warning) { second.click("Use their stops") }
+    if second.is_visible(warning) { second.click("Use their road") }
     insist(second)
     expect convoy.run().details.route == saved and second.address() == convoy.address()
   })
@@ -123,11 +123,8 @@ test "two edits to the stops are never merged, so the road stays as long as it w
     expect convoy.run().details.route.total_minutes() == 540
     expect convoy.run().details.route == saved and second.is_visible(warning)
 
-    second.click("Use their stops")
+    second.click("Use their road")
     make_edit(second, edits.1)
-
-    // If they had typed in a field, the form stops one press to point out what has changed.
-    if edits.1 is not :remove(_) { second.click("Save") }
     second.click("Save")
     expect convoy.run().details.route != saved
     expect convoy.run().details.route.total_minutes() == 540
@@ -145,7 +142,7 @@ test "minutes that were typed before a reload aren't mixed with someone else's s
     first.click("Save")
     second.reload()
     expect second.value("Minutes to stop 1") == "120" and second.value("Minutes to stop 2") == "180"
-    expect second.has_text(css("#notices"), "You had typed: “100 100”")
+    expect second.texts(css("#notices"))[0].contains("You had typed: “100 100”")
     expect second.value("Leaves on") == "2027-03-09"
   })
 }
@@ -159,7 +156,7 @@ test "a new start isn't left with the minutes from the old one" {
     first.click("Remove stop 4")
     first.click("Save")
     wait(20s)
-    second.click("Use their stops")
+    second.click("Use their road")
     expect second.value("Minutes to stop 1") == "120" and second.value("Start") == "Port Augusta"
   })
 }
@@ -175,7 +172,7 @@ test "taking someone else's stops keeps the rest of what was typed" {
     wait(20s)
     expect second.value("Stop 1") == "Pimba" and second.value("Stop 2") == "Ingomar"
 
-    second.click("Use their stops")
+    second.click("Use their road")
     expect second.value("Stop 1") == "Glendambo" and not second.is_visible(warning)
     expect second.value("Leaves on") == "2027-03-09"
   })

@@ -1,0 +1,34 @@
+// The places of a route, and the minutes between them. Each stretch is measured from the place
+// before it, so these only make sense together.
+import editing { Draft }
+import ../../share/route { Minutes, PlaceName, Route, Stops }
+
+pub data Road { origin: PlaceName, stops: Stops, destination: PlaceName, final_minutes: Minutes }
+
+pub fn Road.new(route: Route) -> Road {
+  // A new field won't compile until it's listed here.
+  Route { origin, stops, destination, final_minutes, longest_leg: _, most_stops: _ } = route
+  Road { origin, stops, destination, final_minutes }
+}
+
+// Returns none while any of its fields is blank or mistyped.
+pub fn Road.typed_in(draft: Draft<Route>) -> Road? {
+  Road {
+    origin: try draft.origin.value(),
+    stops: try draft.stops.value(),
+    destination: try draft.destination.value(),
+    final_minutes: try draft.final_minutes.value(),
+  }
+}
+
+pub fn Road.enter_in(self, edit draft: Draft<Route>) {
+  draft.origin.set(@origin)
+  draft.stops.set(@stops)
+  draft.destination.set(@destination)
+  draft.final_minutes.set(@final_minutes)
+}
+
+pub fn Road.with_limits_of(self, route: Route) -> Route {
+  Road { origin, stops, destination, final_minutes } = self
+  Route { ..route, origin, stops, destination, final_minutes }
+}
