@@ -43,6 +43,15 @@ test "a new run is previewed as it's typed, and is created once even if the repl
   })
 }
 
+test "a new run's stops outlast a reload" {
+  play(() => {
+    tab = signed_in("admin").open_tab("/runs/new")
+    fill_in(tab)
+    tab.reload()
+    expect tab.value("Name") == "Cattle run" and tab.value("Stop 2") == "Adelaide River"
+  })
+}
+
 test "each mistake is explained, and what was typed stays" {
   play(() => {
     tab = signed_in("admin").open_tab("/runs/new")
