@@ -35,6 +35,7 @@ The brief leaves these open. Each says what the app does today.
 - A route has up to 60 stops. A stretch, and the driving limit, are from 1 to 1,440 minutes.
 - A driver can fill a run's blank stops with their own scores from the 50 newest runs that they've scored. Stops are matched by name, ignoring case, and nothing is filled in until they ask.
 - A run stays on the first screen for a week after it leaves, and is in the history from the day after it leaves.
+- A new run's form is kept on that device, for that account, until it's created or canceled. An unsaved edit to an existing run may not outlast a reload, and then the page quotes what was typed.
 - "Run this route again" copies the name, time, route and limits, but not the date, drivers or scores.
 - A printed run has the itinerary, whichever tab is open, and never the driver's own stars. If it has over 18 stops, its drawing leaves out their names.
 - An invited driver can be assigned before they accept. Deleting their invitation takes them off every run.

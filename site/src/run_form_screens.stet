@@ -1,4 +1,5 @@
 // The screens on which a dispatcher sets up a run, or changes one.
+import drafts
 import editing { Draft }
 import icons { Icon }
 import router
@@ -29,10 +30,11 @@ view NewRunScreen(from: Text? = none) at "/runs/new" in Shell {
       router.push("/runs/{id}")
     }
   >
+    <drafts.Autosave name="new run {from else ""}"/>
     <RunFields details={edit @draft}/>
     <footer>
       <button class="primary">"Create run"</button>
-      <button type="button" on.click={router.push("/")}>"Cancel"</button>
+      <button type="button" on.click={form.reset(); router.push("/")}>"Cancel"</button>
     </footer>
   </form>
 }
@@ -40,7 +42,7 @@ view NewRunScreen(from: Text? = none) at "/runs/new" in Shell {
 // A form merges other people's changes into its draft, a field at a time, but merging two edits to
 // the road can lose part of it. Once this dispatcher has changed the road, the draft is therefore
 // kept on the one that they began with. The server refuses an edit that began from anything but
-// what's saved.
+// what's saved. It has no Autosave, which would put a draft back beside someone else's change.
 view EditRunScreen(id: Text) at "/runs/{id}/edit" in Shell {
   live details = await Server.runs.to_edit(id)
   live saved = Road(@details.route)
