@@ -152,6 +152,20 @@ test "two stops on one run are different places, even if they have the same name
   })
 }
 
+test "two stops with the same name each get their own scores back" {
+  play(() => {
+    var route = stuart_highway()
+    route.stops[0].name = "Rest area"
+    route.stops[1].name = "Rest area"
+    first = new_convoy(fuel_run(route))
+    first.ann.send(first.score(route.stops[0].id, :shade, 5))
+    first.ann.send(first.score(route.stops[1].id, :shade, 1))
+    again = first.next_run(fuel_run(route))
+    again.ann.send(Server.scores.reuse(again.id))
+    expect again.points() == [2, -2, 0, 0, 0]
+  })
+}
+
 test "scores can't be reused by a stranger, or once the plan is posted" {
   play(() => {
     (convoy, (cy, _)) = (new_convoy(), invited("cy"))
