@@ -70,9 +70,9 @@ pub fn new_convoy(details: Details = fuel_run()) -> Convoy {
 
 // A race test replays its setup for each order that it tries, so a shorter one lets it try more.
 // Here the admin stands in for Dee, Ann joins by herself, and Bo is just a visitor.
-pub fn quick_convoy() -> Convoy {
+pub fn quick_convoy(details: Details = fuel_run()) -> Convoy {
   (dee, ann) = (signed_in("admin"), joined("ann"))
-  (id, ann_id) = (dee.send(Server.runs.create(fuel_run())), id_of(dee, "ann"))
+  (id, ann_id) = (dee.send(Server.runs.create(details)), id_of(dee, "ann"))
   dee.send(Server.crew.assign(id, ann_id))
   Convoy { id, dee, ann, ann_id, bo: anonymous(), bo_id: "" }
 }

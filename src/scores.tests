@@ -2,7 +2,7 @@ import tasks
 import server/scenarios { anonymous, kill, start, wait }
 import ./account { joined, signed_in }
 import ./crew
-import ../share/route { Stop }
+import ../share/route { Route, Stop }
 import ./fixtures {
   cadney_park, fuel_run, glendambo, ingomar, new_convoy, pimba, quick_convoy, stuart_highway,
 }
@@ -163,6 +163,47 @@ test "two stops with the same name each get their own scores back" {
     again = first.next_run(fuel_run(route))
     again.ann.send(Server.scores.reuse(again.id))
     expect again.points() == [2, -2, 0, 0, 0]
+  })
+}
+
+// There are few names, so that stops often share one.
+pub type Name = bore | creek | tank
+pub type Opinions = List<(Name, Stars?)> where 1 <= it.size <= 4
+
+// One of the two runs may go without the road's first stop.
+pub type FirstStop = on_both | dropped | added
+
+test "reused stars only ever go to the place that they were given to" (
+  opinions: Opinions,
+  first_stop: FirstStop,
+  is_retyped: Bool,
+) {
+  play(() => {
+    stops = List.filled_by(opinions.size, id => Stop { id, name: opinions[id].0.name, minutes: 10 })
+    earlier_stops = stops[Int(first_stop is :added)..]
+    later_stops = stops[Int(first_stop is :dropped)..]
+
+    // A route that's typed in again has new ids, and one that's run again keeps them.
+    renumbered = later_stops.map(stop => Stop { ..stop, id: stop.id + 100 * Int(is_retyped) })
+    earlier = quick_convoy(fuel_run(Route { ..stuart_highway(), stops: earlier_stops }))
+    for stop in earlier_stops {
+      earlier.ann.send(earlier.score(stop.id, :food, opinions[stop.id].1))
+    }
+
+    later = earlier.dee.send(Server.runs.create(fuel_run(Route {
+      ..stuart_highway(),
+      stops: renumbered,
+    })))
+
+    earlier.dee.send(Server.crew.assign(later, earlier.ann_id))
+    earlier.ann.send(Server.scores.reuse(later))
+
+    reused = earlier.ann.send(Server.overviews.one(later)).my_scores else never
+    for i, stop in later_stops {
+      given = if earlier_stops.has(stop) { opinions[stop.id].1 } else { none }
+      can_be_told_apart = not is_retyped or stops.count(other => other.name == stop.name) == 1
+      expect reused[i].food == if can_be_told_apart { given } else { none }
+    }
   })
 }
 
