@@ -33,7 +33,7 @@ The brief leaves these open. Each says what the app does today.
 - A stop keeps its scores when it's renamed. Removing a stop in the form adds its minutes to the next stretch, so the road stays as long as it was.
 - Two dispatchers' edits to a run's road (its start, stops, finish and minutes) are never merged, even after a reload, since that could lose part of it. Whoever saves second has to take the other's road, and make their change again. Edits to the other fields are merged in the form.
 - A route has up to 60 stops. A stretch, and the driving limit, are from 1 to 1,440 minutes.
-- A driver can fill a run's blank stops with their own scores from the 50 newest runs that they've scored. Stops are matched by name, ignoring case, and nothing is filled in until they ask.
+- A driver can fill a run's blank stops with their own scores from the 50 newest runs that they've scored. Nothing is filled in until they ask. Stops are matched by name, ignoring case. A name that's on either route twice is only matched between copies made by "Run this route again".
 - A run stays on the first screen for a week after it leaves, and is in the history from the day after it leaves.
 - A new run's form is kept on that device, for that account, until it's created or canceled. An unsaved edit to an existing run may not outlast a reload, and then the page quotes what was typed.
 - "Run this route again" copies the name, time, route and limits, but not the date, drivers or scores.

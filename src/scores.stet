@@ -3,6 +3,7 @@ import calls
 import unicode
 import server/backend { Tx, User }
 import server/private_rows { Private }
+import ../share/route { Stop }
 import ../share/scoring { Aspect, Score, Stars }
 import ./access
 import ./state { Run, State }
@@ -105,27 +106,55 @@ export mutation reuse(user: User, edit db: State, edit tx: Tx, id: Text) {
 fn scores_to_reuse(db: State, user: User, id: Str, run: Run) -> Map<Int, Score> {
   claim every stop_id, _ in result { access.saved_score(db, id, user.id, stop_id) == Score {} }
 
-  (ballot, remembered) = (access.own_ballot(db, user, id), latest_scores(db, user, id))
+  (ballot, stops) = (access.own_ballot(db, user, id), run.details.route.stops)
+  remembered = latest_scores(db, user, id, stops)
   var found = Map<Int, Score>()
-  for stop in run.details.route.stops {
-    score = remembered.get(unicode.name_key(stop.name)) else continue
+  for stop in stops {
+    score = remembered.get(stop.id) else continue
     if ballot.score_for(stop).is_blank() { found[stop.id] = score }
   }
 
   found
 }
 
-// By the stop's name, from the newest other run on which the driver scored it.
-fn latest_scores(db: State, user: User, this_run_id: Str) -> Map<Text, Score> {
-  var latest = Map<Text, Score>()
+// By the id of each of these stops, from the newest other run on which the driver scored it.
+fn latest_scores(db: State, user: User, this_run_id: Str, stops: [Stop]) -> Map<Int, Score> {
+  var latest = Map<Int, Score>()
   for id, run in access.recently_scored(db, user, runs_remembered) {
     if id == this_run_id { continue }
     ballot = access.own_ballot(db, user, id)
-    for stop in run.details.route.stops {
-      (name, score) = (unicode.name_key(stop.name), ballot.score_for(stop))
-      if not score.is_blank() and not latest.has(name) { latest[name] = score }
+    for stop_id, same_place in same_places(stops, run.details.route.stops) {
+      score = ballot.score_for(same_place)
+      if not score.is_blank() and not latest.has(stop_id) { latest[stop_id] = score }
     }
   }
 
   latest
+}
+
+// By the id of each stop, the one of `others` that's the same place. A name isn't enough if either
+// route has it twice, as with "Rest area". Then the ids have to match too, as they do when a route
+// is run again.
+fn same_places(stops: [Stop], others: [Stop]) -> Map<Int, Stop> {
+  others_by_name = by_name(others)
+  var matched = Map<Int, Stop>()
+  for name, namesakes in by_name(stops) {
+    candidates = others_by_name.get(name) else continue
+    is_name_enough = namesakes.size == 1 and candidates.size == 1
+    for stop in namesakes {
+      matched[stop.id] =
+        candidates.first_where(other => is_name_enough or other.id == stop.id) else continue
+    }
+  }
+
+  matched
+}
+
+fn by_name(stops: [Stop]) -> Map<Text, List<Stop>> {
+  var named = Map<Text, List<Stop>>()
+  for stop in stops {
+    named.get_or_insert(unicode.name_key(stop.name), []).push(stop)
+  }
+
+  named
 }
