@@ -118,6 +118,27 @@ test "a removed stop's minutes aren't lost if they were mistyped" {
   })
 }
 
+test "a removed stop's minutes don't stand in for a stretch that hasn't been entered" {
+  play(() => {
+    tab = signed_in("admin").open_tab("/runs/new")
+    fill_in(tab)
+    tab.type("Minutes to the finish", "")
+    tab.click("Remove stop 2")
+    tab.click("Create run")
+    expect tab.address() == "/runs/new" and tab.value("Minutes to the finish") == "75 +"
+  })
+}
+
+test "a stray minus in a removed stop's minutes doesn't shorten the next stretch" {
+  play(() => {
+    convoy = new_convoy()
+    tab = convoy.dee.open_tab("{convoy.address()}/edit")
+    tab.type("Minutes to stop 2", "-80")
+    tab.click("Remove stop 2")
+    expect tab.value("Minutes to stop 2") == "-80 + 100"
+  })
+}
+
 test "a stop can be added between two others" {
   play(() => {
     convoy = new_convoy()
