@@ -2,7 +2,7 @@
 import test_tabs { BrowserTab, css }
 import server/scenarios { becomes_true, wait }
 import ../account { signed_in }
-import ../fixtures { new_convoy, stuart_highway }
+import ../fixtures { new_convoy, quick_convoy, stuart_highway }
 import ../main { play }
 import ../overviews
 
@@ -136,6 +136,38 @@ test "a stray minus in a removed stop's minutes doesn't shorten the next stretch
     tab.type("Minutes to stop 2", "-80")
     tab.click("Remove stop 2")
     expect tab.value("Minutes to stop 2") == "-80 + 100"
+  })
+}
+
+// What a field for minutes may hold, and the drive that it stands for.
+table Entry | typed: Str | minutes: Int? {
+  valid     | "90"       | 90
+  too_many  | "1441"     | none
+  zero      | "0"        | none
+  negative  | "-30"      | none
+  mistyped  | "2h"       | none
+  blank     | ""         | none
+}
+
+test "removing a stop only gives a stretch that can be saved if both drives are known" {
+  set_time_limit(120s)
+  play(() => {
+    convoy = quick_convoy()
+    tab = convoy.dee.open_tab("{convoy.address()}/edit")
+    (removed, next) = (Entry.all[each(0..Entry.all.size)], Entry.all[each(0..Entry.all.size)])
+    tab.type("Minutes to stop 1", removed.typed)
+    tab.type("Minutes to stop 2", next.typed)
+    tab.click("Remove stop 1")
+    tab.click("Save")
+
+    // A blank row has no drive of its own, or one that was added by mistake couldn't be removed.
+    removed_minutes = if removed is :blank { some(0) } else { removed.minutes }
+    route = copy convoy.run().details.route
+    if removed_minutes is some(first) and next.minutes is some(second) {
+      expect route.name_of(1) == "Glendambo" and route.minutes_between(0, 1) == first + second
+    } else {
+      expect route == stuart_highway()
+    }
   })
 }
 
