@@ -30,7 +30,7 @@ The brief leaves these open. Each says what the app does today.
 - Only an enabled account with the driver's role can be assigned. Someone who is later promoted or disabled stays on their runs until they're taken off.
 - Drivers can be assigned and taken off while a plan is posted. That may change the plan's points, but never its stops.
 - The scores of a driver who is taken off a run stop counting, and count again if they're put back.
-- A stop keeps its scores when it's renamed. Removing a stop in the form adds its minutes to the next stretch, so the road stays as long as it was.
+- A stop keeps its scores when it's renamed. Removing a stop in the form adds its minutes to the next stretch, so the road stays as long as it was. If that stretch is blank, or either is mistyped, it has to be corrected before the run is saved. A removed stop whose minutes are blank adds nothing.
 - Two dispatchers' edits to a run's road (its start, stops, finish and minutes) are never merged, even after a reload, since that could lose part of it. Whoever saves second has to take the other's road, and make their change again. Edits to the other fields are merged in the form.
 - A route has up to 60 stops. A stretch, and the driving limit, are from 1 to 1,440 minutes.
 - A driver can fill a run's blank stops with their own scores from the 50 newest runs that they've scored. Nothing is filled in until they ask. Stops are matched by name, ignoring case. A name that's on either route twice is only matched between copies made by "Run this route again".

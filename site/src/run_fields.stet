@@ -122,10 +122,16 @@ fn typed_in(field: Draft<Minutes>) -> Text {
   if field.value() is some(minutes) { "{minutes}" } else { field.text().trim() }
 }
 
-fn typed_sum(first: Str, second: Str) -> Text {
-  if first.is_empty() or second.is_empty() { return "{first}{second}" }
-  if first.to_int() is some(a) and second.to_int() is some(b) { return "{i128(a) + b}" }
-  "{first} + {second}"
+// A removed row that was left blank adds nothing. A stretch that stays has to be filled in, so a
+// blank one becomes "75 +".
+fn typed_sum(removed: Str, staying: Str) -> Text {
+  extra = removed.strip_suffix(" +") else removed
+  if extra.is_empty() { return staying }
+  if extra.to_int() is some(a) and staying.to_int() is some(b) and a > 0 and b > 0 {
+    return "{i128(a) + b}"
+  }
+
+  "{extra} + {staying}".trim()
 }
 
 // Shows the minutes as hours too, which makes a slip of the finger easier to see.
