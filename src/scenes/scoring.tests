@@ -78,6 +78,20 @@ test "the table has each stop's averages and points, and sorts by them" {
   })
 }
 
+test "the table's points are in view, from a phone to a desk" {
+  set_time_limit(120s)
+  play(() => {
+    convoy = new_convoy()
+    tab = convoy.dee.open_tab(convoy.address())
+    tab.click("All scores")
+    for width in [1_280, 1_100, 1_024, 800, 390] {
+      tab.resize(width, 900)
+      points = tab.bounding_boxes(css("tbody .points"))[0]
+      expect points.x + points.width <= F64(width)
+    }
+  })
+}
+
 test "a driver brings their scores along from another run" {
   play(() => {
     first = new_convoy()
