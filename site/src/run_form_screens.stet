@@ -34,7 +34,15 @@ view NewRunScreen(from: Text? = none) at "/runs/new" in Shell {
     <RunFields details={edit @draft}/>
     <footer>
       <button class="primary">"Create run"</button>
-      <button type="button" on.click={form.reset(); router.push("/")}>"Cancel"</button>
+      <button
+        type="button"
+        on.click={
+          form.reset()
+          router.push("/")
+        }
+      >
+        "Cancel"
+      </button>
     </footer>
   </form>
 }
@@ -70,7 +78,9 @@ view EditRunScreen(id: Text) at "/runs/{id}/edit" in Shell {
     }
   >
     <RunFields details={edit @draft} began_with={@began_with}/>
-    if @has_clash { <RoadClash on.give_way={@began_with.enter_in(edit @draft.route)}/> }
+    if @has_clash {
+      <RoadClash on.give_way={@began_with.enter_in(edit @draft.route)}/>
+    }
     <footer>
       <button class="primary">"Save"</button>
       <button type="button" on.click={router.push("/runs/{id}")}>"Cancel"</button>
