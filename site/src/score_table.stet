@@ -1,7 +1,7 @@
 // What the convoy thinks of every stop, whether or not it's in the plan.
 import fields
-import extra/data_table { column }
-import ../../share/route { Place }
+import extra/data_table { column, Query }
+import ../../share/route { max_stops, Place }
 import ../../src/overviews { Overview }
 import ./labels { PlanBadge, Points }
 import ./wording { average, duration }
@@ -36,10 +36,12 @@ fn StopRow.new(run: Overview, place: Place) -> StopRow {
 }
 
 pub view ScoreTable(run: Overview) {
+  // One page holds every stop. A table with no pages has fixed widths, which don't fit a tablet.
+  var query = Query { page_size: max_stops }
   live rows = List.filled_by(run.tallies.size, i => StopRow(run, i + 1))
   live columns = [
-    column("name", "Place", width: 280),
-    column("number_in_plan", "In the plan", cell_class: "card-top"),
+    column("name", "Place", cell_class: "wrap"),
+    column("number_in_plan", "In plan", cell_class: "card-top"),
     column("minutes", "From the start"),
     column("food", "Food"),
     column("showers", "Showers"),
@@ -51,15 +53,16 @@ pub view ScoreTable(run: Overview) {
     @rows,
     row => "{row.place}",
     @columns,
+    query: @query,
     default_sort: "minutes",
-    is_paged: false,
+    on.query: @query = value,
   )
 
   <p class="muted">
     "Each star above three earns a stop a point, and each star below three costs it one. "
     "Of the plans that fit, the one with the most points is suggested."
   </p>
-  <data_table.Table table={@table} label="The convoy's scores" empty="This route has no stops.">
+  <data_table.Table table={@table} class="in-pane" label="The convoy's scores" empty="This route has no stops.">
     view cell(row, field) {
       match field {
         "number_in_plan" => if row.number_in_plan is some(number) { <PlanBadge number={number}/> }

@@ -1,7 +1,8 @@
 // A driver scores the stops.
 import test_tabs { BrowserTab, css }
 import server/scenarios { becomes_true, wait }
-import ../fixtures { Convoy, glendambo, ingomar, new_convoy }
+import ../../share/route { Route, Stop }
+import ../fixtures { Convoy, fuel_run, glendambo, ingomar, new_convoy, stuart_highway }
 import ../main { play }
 
 with scenarios, test_tabs
@@ -84,11 +85,24 @@ test "the table's points are in view, from a phone to a desk" {
     convoy = new_convoy()
     tab = convoy.dee.open_tab(convoy.address())
     tab.click("All scores")
-    for width in [1_280, 1_100, 1_024, 800, 390] {
+    for width in [1_280, 1_100, 1_024, 900, 850, 800, 770, 390] {
       tab.resize(width, 900)
       points = tab.bounding_boxes(css("tbody .points"))[0]
       expect points.x + points.width <= F64(width)
     }
+  })
+}
+
+test "the table has every stop of the longest route" {
+  set_time_limit(120s)
+  play(() => {
+    stops = List.filled_by(60, id => Stop { id, name: "Roadhouse {id}", minutes: 30 })
+    convoy = new_convoy(fuel_run(Route { ..stuart_highway(), stops }))
+    tab = convoy.dee.open_tab(convoy.address())
+    tab.click("All scores")
+    expect tab.count(css("tbody strong")) == 60
+    tab.click(css("th button", text: "Points"))
+    expect tab.count(css("tbody strong")) == 60
   })
 }
 
