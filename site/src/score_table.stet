@@ -62,7 +62,12 @@ pub view ScoreTable(run: Overview) {
     "Each star above three earns a stop a point, and each star below three costs it one. "
     "Of the plans that fit, the one with the most points is suggested."
   </p>
-  <data_table.Table table={@table} class="in-pane" label="The convoy's scores" empty="This route has no stops.">
+  <data_table.Table
+    table={@table}
+    class="in-pane"
+    label="The convoy's scores"
+    empty="This route has no stops."
+  >
     view cell(row, field) {
       match field {
         "number_in_plan" => if row.number_in_plan is some(number) { <PlanBadge number={number}/> }
