@@ -38,6 +38,11 @@ export mutation take_off(staff: Staff, edit db: State, id: Text, driver_id: Text
     db.runs.row(id) is some(saved) and not saved.driver_ids.has(driver_id)
   }
 
+  // The other drivers stay on, so their stars still count.
+  claim if succeeds and (old db).runs.row(id) is some(before) and db.runs.row(id) is some(saved) {
+    every other in before.driver_ids { other == driver_id or saved.driver_ids.has(other) }
+  }
+
   var run = access.run_to_manage(db, staff, id)
   run.take_off(driver_id)
   db.runs.put(id, run)

@@ -46,6 +46,13 @@ export query one(user: User, db: State, now: Now, id: Text) -> Overview {
   claim succeeds == access.is_visible(db, user, id)
   claim if succeeds { result.id == id and result.is_true_to(db) }
 
+  // Where several plans are as good, it shows the one that `plans.post` accepts.
+  claim if succeeds
+      and result.stage is not :posted(_)
+      and plans.suggestion(db, id) returns offered {
+    result.plan == offered
+  }
+
   overview(db, user, now, id, access.run_to_see(db, user, id))
 }
 

@@ -125,7 +125,7 @@ pub spec fn is_plan_to_show(db: State, id: Str, run: Run, plan: List<Place>?) ->
 }
 
 // The stops that an up-to-date screen offers to post.
-fn suggestion(db: State, id: Str) -> List<Place>? {
+pub fn suggestion(db: State, id: Str) -> List<Place>? {
   run = try db.runs.get(id)
   if run.is_posted() { none } else { plan_for(run, access.tallies(db, id, run)) }
 }
