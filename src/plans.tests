@@ -3,6 +3,7 @@ import server/scenarios { kill, start }
 import ./account { signed_in }
 import ./fixtures { fuel_run, glendambo, ingomar, new_convoy, quick_convoy, stuart_highway }
 import ./main { play }
+import ./people { id_of }
 import ./crew
 
 with scenarios
@@ -24,6 +25,27 @@ test "a posted plan outlasts new scores, a change of drivers and a restart, unti
     convoy.dee.send(convoy.withdraw())
     expect convoy.run().plan == some([2, 4])
     convoy.bo.send(convoy.score(ingomar, :food, 1))
+  })
+}
+
+// The saved rules let any of a dispatcher's changes withdraw a plan, or remove an unposted run.
+test "a dispatcher's other work leaves a run and its plan as they were" {
+  play(() => {
+    convoy = new_convoy()
+    other = convoy.next_run()
+    convoy.ann.send(convoy.score(ingomar, :food, 5))
+    if each(false, true) { convoy.dee.send(convoy.post()) }
+    before = convoy.run()
+
+    convoy.dee.send(Server.people.invite("cy", "cy@example.com", :driver))
+    cy_id = id_of(convoy.dee, "cy")
+    convoy.dee.send(Server.crew.assign(convoy.id, cy_id))
+    convoy.dee.send(Server.people.withdraw(cy_id))
+    convoy.dee.send(Server.people.set_disabled(convoy.bo_id, true))
+    convoy.dee.send(other.post())
+    convoy.dee.send(other.withdraw())
+    convoy.dee.send(Server.runs.delete(Seen.of(other.run().version)))
+    expect convoy.run() == before
   })
 }
 
