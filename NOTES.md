@@ -7,6 +7,10 @@ The brief leaves these open. Each says what the app does today.
 - **Is "the dispatcher" one person?** No. Dispatchers work shifts, so any of them can edit, post or withdraw any run. The convoy is shown who posted or withdrew a plan.
 - **Can drivers score after a plan is posted?** No. Scoring opens again if the plan is withdrawn.
 - **How long is a stop?** The app doesn't know. Any stop ends a leg, and every length of time is driving time, so there are no arrival times and no overnight rests.
+- **Should stars be secret?** They aren't. A dispatcher can learn a driver's exact stars by taking them off and putting them back, and nobody is told. With two drivers, each can work out the other's. Hiding the totals until several have scored would narrow that.
+- **Is a renamed stop the same place?** Yes, so it keeps its stars, even if Pimba is typed over with Woomera. The form could ask, or the stars could be cleared.
+- **Should a disabled driver's stars count?** They do, until a dispatcher takes them off the run, and its list of drivers doesn't mark them.
+- **Is a "Rest area" on one road the same place as one on another?** Reusing scores takes it to be, if each route has just one. It could match only between copies of a route.
 
 ## Rules that always hold
 1. No leg of a suggested or posted plan is longer than the driving limit, however popular a stop is. That includes the first leg and the last.

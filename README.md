@@ -7,11 +7,11 @@ A web app for a road train company. A dispatcher lists a route's stops, the minu
 Open http://127.0.0.1:8081, sign in as that admin, and invite dispatchers and drivers under People. `stet run` prints the mail that it would send. Drivers can also create their own accounts. Admins give out roles, and can demote or disable each other. The tests and `--watch` need Node 22.15 or later, and one script needs Python 3.9.
 
 ## What's proved
-`stet prove` shows these, for calls that return. The proofs trust Stet's store and sign-in, and stop at the values that the server or the planner gives the page.
+`stet prove` shows these, for calls that return. The proofs trust Stet's store and sign-in, and stop at the values that the server or the planner gives the page. They take the saved minutes as true. That those are the ones a dispatcher meant is only tested.
 
 **Plans**
 - A suggested plan keeps both limits. Between any two places with no stop in between, the saved minutes add up to no more than the driving limit, whatever the scores. It has no more stops than are allowed.
-- The server suggests a plan exactly when one fits, and none that fits has more points. Only such a plan can be posted. The points are those of the saved stars of the drivers who are on the run at that moment, and so are the totals that are sent with it.
+- The server suggests a plan exactly when one fits, and none that fits has more points. Posting accepts only that plan. The points are those of the saved stars of the drivers who are on the run at that moment, and so are the totals that are sent with it.
 - Of the plans with the most points, the planner picks one with the fewest stops. This is proved of the planner alone.
 - When no plan fits, the reason names all the stretches that are over the limit, and no others. If there are none, it gives the fewest stops that would do.
 
@@ -24,10 +24,11 @@ Open http://127.0.0.1:8081, sign in as that admin, and invite dispatchers and dr
 
 **Requests**
 - A dispatcher's post, withdrawal or deletion is refused if it's for an earlier revision. For the latest, it's accepted if the run is at the right stage and, for a post, the stops are the suggested ones.
+- Taking a driver off a run leaves its other drivers on.
 - While scoring is open, a driver on the run can score any of its stops. That saves those stars and changes no others. Reusing scores never replaces one that they've given.
 
 **Privacy**
-- A run can be opened by its drivers and by dispatchers, and by nobody else. The first screen and the history list no run that the user can't open. A stranger gets the same refusal whether or not the run exists.
+- A run can be opened by its drivers and by dispatchers, and by nobody else. The first screen and the history list no run that the user can't open. A stranger who tries to open one gets the same refusal whether or not it exists.
 - The replies for those three screens depend on other drivers' stars only through each stop's totals and the number of stops that each driver has scored. Those can still give stars away, as NOTES.md says in rule 9. The reply for one run doesn't depend on any other run.
 - The compiler checks that no other query, and no mutation but posting, reads someone else's stars. It doesn't stop a new query from showing a run, so src/access.tests tries every export for that.
 
@@ -40,7 +41,8 @@ Each save checks that only a dispatcher sets someone else's name. Each request i
 - The last tie-break, by the longest leg. The planner is compared with trying every plan on small routes.
 - All that goes by the date: when scoring closes, and that the first screen and the history have every run that they should, in order.
 - That mutations' replies give nothing away, who can be assigned, which scores are reused, and accounts.
-- That an edit which has missed another is refused, that the form doesn't merge two edits to the road, and that removing a stop doesn't shorten the road.
+- That a new or edited run is saved as it was typed. So an edit which has missed another is refused, the form doesn't merge two edits to the road, removing a stop doesn't shorten the road, and a new run's form outlasts a reload.
+- That nothing but Withdraw withdraws a plan, and that deleting a run leaves the others alone.
 - People acting at once, lost replies, crashes and restarts. A race is tried in a sample of its orders. The gate calls the longest, in src/scores.tests, "partly tested", so two shorter tests try its races in more orders.
 - All that the page shows. Printing is tested with the print styles at a sheet's width, but not its colours, its page breaks or the browser's print dialog.
 
