@@ -83,6 +83,9 @@ pub fn the_list_hides_stars(a: State, b: State, user: User, now: Now) -> ProofOn
     prove from_a.size == from_b.size
     prove every i, shown in from_a { identical(shown, from_b[i]) } by {
       prove shown.id == from_b[i].id
+      prove look_alike(a, b, user, shown.id)
+      prove identical(shown, overviews.one(user, a, now, shown.id))
+      prove identical(from_b[i], overviews.one(user, b, now, shown.id))
       a_run_hides_stars_and_other_runs(a, b, user, now, shown.id)
     }
   }
