@@ -1,9 +1,12 @@
 // A dispatcher removes stops while some of the form's minutes are blank.
+import calls { Edit }
 import test_tabs { BrowserTab, css }
 import server/scenarios
-import ../fixtures { new_convoy, quick_convoy }
+import ../../share/route { Route }
+import ../fixtures { fuel_run, new_convoy, quick_convoy, stuart_highway }
 import ../main { play }
 import ../overviews
+import ../runs
 
 with scenarios, test_tabs
 
@@ -67,5 +70,98 @@ test "the minutes of the stop before don't stand in for a saved stop's own" {
     tab.click("Remove stop 3")
     expect tab.value("Stop 3") == "Coober Pedy" and tab.value("Minutes to stop 3") == "100 +"
     expect asks_for_minutes(tab, 3)
+  })
+}
+
+// ## Any run of slips
+
+// How far along the road each place really is.
+table true_distance(place: Str) -> Int? {
+  "Pimba"       => 120
+  "Glendambo"   => 200
+  "Ingomar"     => 300
+  "Coober Pedy" => 380
+  "Cadney Park" => 480
+  "Marla"       => 540
+  else          => none
+}
+
+// With so few, one step often meets what another has left.
+type RowNumber = Int where 1 <= it <= 3
+
+// None of these types any minutes.
+pub type Slip = clear(RowNumber) | remove(RowNumber) | add_before(RowNumber) | reload
+pub type Slips = List<Slip> where it.size <= 8
+pub type Form = editing | copying | copying_a_run_that_changes
+
+fn names_in(tab: BrowserTab) -> List<Text> {
+  List.filled_by(tab.count(css(".tools")), i => tab.value("Stop {i + 1}"))
+}
+
+fn make_slip(tab: BrowserTab, slip: Slip) {
+  names = names_in(tab)
+  match slip {
+    :clear(row) if row <= names.size => {
+      // README.md gives the limit: an added row that's been cleared takes its minutes with it.
+      if true_distance(names[row - 1]) is not none { tab.type("Minutes to stop {row}", "") }
+    }
+    :remove(row) if row <= names.size => tab.click("Remove stop {row}")
+    :add_before(row) if row <= names.size => tab.click("Add a stop before stop {row}")
+    :reload => reload(tab)
+    else => {}
+  }
+}
+
+fn reload(tab: BrowserTab) {
+  tab.reload()
+  if tab.is_visible("Continue here") { tab.click("Continue here") }
+}
+
+// Removes the added rows, and types the true minutes in just the fields that the form would refuse.
+fn tidy_up(tab: BrowserTab) {
+  for i, name in reverse names_in(tab) {
+    if true_distance(name) is none { tab.click("Remove stop {i + 1}") }
+  }
+
+  var behind = 0
+  for i, name in names_in(tab) + ["Marla"] {
+    distance = true_distance(name) else panic("an added row wouldn't go")
+    field = if name == "Marla" { "Minutes to the finish" } else { "Minutes to stop {i + 1}" }
+    if tab.value(field).to_int() is none { tab.type(field, "{distance - behind}") }
+    behind = distance
+  }
+}
+
+test "whatever is cleared and removed, the places that are left are as far along as ever" (
+  form: Form,
+  slips: Slips,
+) {
+  set_time_limit(120s)
+  play(() => {
+    convoy = quick_convoy()
+    address = if form is :editing {
+      "{convoy.address()}/edit"
+    } else {
+      "/runs/new?from={convoy.id}"
+    }
+
+    tab = convoy.dee.open_tab(address)
+    tab.type("Leaves on", "2027-03-11")
+    if form is :copying_a_run_that_changes {
+      no_stops = fuel_run(Route { ..stuart_highway(), stops: [], final_minutes: 540 })
+      _ = convoy.dee.send(Server.runs.update(convoy.id, Edit.of(fuel_run(), no_stops)))
+      reload(tab)
+      expect names_in(tab).size == 5
+    }
+
+    for slip in slips { make_slip(tab, slip) }
+    tidy_up(tab)
+    tab.click(if form is :editing { "Save" } else { "Create run" })
+    expect tab.is_visible("Post plan")
+
+    saved = copy (convoy.dee.send(Server.overviews.current()).last() else never).details.route
+    for place in 1..=saved.end() {
+      expect saved.minutes_between(0, place) == true_distance(saved.name_of(place))
+    }
   })
 }
