@@ -22,6 +22,7 @@ The brief leaves these open. Each says what the app does today.
 7. Only dispatchers create, edit and delete runs, assign drivers, and post and withdraw plans.
 8. A driver sees only the runs that they're assigned to. Dispatchers see them all.
 9. Nobody is shown another driver's stars. They see the convoy's averages and points, and how many stops each driver has scored. It isn't a secret ballot, though. The stars can be worked out in a small convoy, or from how the totals move when a driver scores or is taken off.
+10. Removing a stop that came with the run never shortens the road, unless the dispatcher types other minutes.
 
 ## Other rules
 - Anyone can join, as a driver. They see nothing until they're assigned to a run.
@@ -34,7 +35,8 @@ The brief leaves these open. Each says what the app does today.
 - Only an enabled account with the driver's role can be assigned. Someone who is later promoted or disabled stays on their runs until they're taken off.
 - Drivers can be assigned and taken off while a plan is posted. That may change the plan's points, but never its stops.
 - The scores of a driver who is taken off a run stop counting, and count again if they're put back.
-- A stop keeps its scores when it's renamed. Removing a stop in the form adds its minutes to the next stretch, so the road stays as long as it was. If that stretch is blank, or either is mistyped, it has to be corrected before the run is saved. A removed stop whose minutes are blank adds nothing.
+- A stop keeps its scores when it's renamed. Removing a stop in the form adds its minutes to the next stretch, so the road stays as long as it was. If that stretch is blank, or either is mistyped, it has to be corrected before the run is saved.
+- A stop that came with the run being edited or copied can't be removed while its own minutes are blank, even if it has been given those of the stop before, as in "100 +". Its row stays, and asks for them. A row that was added in this form, and whose minutes are blank, goes and adds nothing.
 - Two dispatchers' edits to a run's road (its start, stops, finish and minutes) are never merged, even after a reload, since that could lose part of it. Whoever saves second has to take the other's road, and make their change again. Edits to the other fields are merged in the form.
 - A route has up to 60 stops. A stretch, and the driving limit, are from 1 to 1,440 minutes.
 - A driver can fill a run's blank stops with their own scores from the 50 newest runs that they've scored. Nothing is filled in until they ask. Stops are matched by name, ignoring case. A name that's on either route twice is only matched between copies made by "Run this route again".

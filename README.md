@@ -6,6 +6,9 @@ A web app for a road train company. A dispatcher lists a route's stops, the minu
 
 Open http://127.0.0.1:8081, sign in as that admin, and invite dispatchers and drivers under People. `stet run` prints the mail that it would send. Drivers can also create their own accounts. Admins give out roles, and can demote or disable each other. The tests and `--watch` need Node 22.15 or later, and one script needs Python 3.9.
 
+## Limits to know of
+- A row that was added in the form, and whose minutes are blank, adds nothing when it's removed. So if you move part of a stretch into a new row, clear it and then remove it, the road is that much shorter. A stop that came with the run can't be removed until its minutes are entered.
+
 ## What's proved
 `stet prove` shows these, for calls that return. The proofs trust Stet's store and sign-in, and stop at the values that the server or the planner gives the page. They take the saved minutes as true. That those are the ones a dispatcher meant is only tested.
 
@@ -41,7 +44,7 @@ Each save checks that only a dispatcher sets someone else's name. Each request i
 - The last tie-break, by the longest leg. The planner is compared with trying every plan on small routes.
 - All that goes by the date: when scoring closes, and that the first screen and the history have every run that they should, in order.
 - That mutations' replies give nothing away, who can be assigned, which scores are reused, and accounts.
-- That a new or edited run is saved as it was typed. So an edit which has missed another is refused, the form doesn't merge two edits to the road, removing a stop doesn't shorten the road, and a new run's form outlasts a reload.
+- That a new or edited run is saved as it was typed. So an edit which has missed another is refused, the form doesn't merge two edits to the road, removing a stop that came with the run doesn't shorten the road, and a new run's form outlasts a reload.
 - That nothing but Withdraw withdraws a plan, and that deleting a run leaves the others alone.
 - People acting at once, lost replies, crashes and restarts. A race is tried in a sample of its orders. The gate calls the longest, in src/scores.tests, "partly tested", so two shorter tests try its races in more orders.
 - All that the page shows. Printing is tested with the print styles at a sheet's width, but not its colours, its page breaks or the browser's print dialog.

@@ -42,12 +42,13 @@ pub view RunFields(edit details: Draft<Details>, began_with: Road? = none) {
 }
 
 view RoadFields(edit route: Draft<Route>) {
+  var refused_id: Int? = none  // the last stop whose removal was refused
   live is_full = @route.stops.size >= max_stops
 
   fn insert_stop(index: Int) {
     var stop = Draft<Stop>.blank()
     id = Random.below(1 << 50)
-    stop.id.set(id)
+    editing.enter(edit stop.id, "{id}", shown: added_mark)
     @route.stops.insert(index, stop)
     Window.focus("stop-{id}")
   }
@@ -55,6 +56,12 @@ view RoadFields(edit route: Draft<Route>) {
   // The road is no shorter without the stop, so its minutes go to the next stretch. Dropping them
   // would let through a leg that's really over the limit.
   fn remove_stop(index: Int) {
+    if needs_minutes(@route.stops[index]) {
+      @refused_id = @route.stops[index].id.value()
+      Window.focus("minutes-{@refused_id else 0}")
+      return
+    }
+
     removed = @route.stops.remove(index)
     extra = typed_in(removed.minutes)
     if index < @route.stops.size {
@@ -74,7 +81,11 @@ view RoadFields(edit route: Draft<Route>) {
           value={edit @route.stops[i].name}
           required
         />
-        <MinutesField label="Minutes to stop {i + 1}" minutes={edit @route.stops[i].minutes}/>
+        <MinutesField
+          label="Minutes to stop {i + 1}"
+          id="minutes-{stop.id.value() else 0}"
+          minutes={edit @route.stops[i].minutes}
+        />
         <div class="tools">
           <button
             type="button"
@@ -96,6 +107,11 @@ view RoadFields(edit route: Draft<Route>) {
             <Icon name={icons.x}/>
           </button>
         </div>
+        if stop.id.value() == @refused_id and needs_minutes(stop) {
+          <p class="remark danger" role="alert">
+            "Enter the minutes first, so that they can be added to the next stretch."
+          </p>
+        }
       </li>
     }
     <li class="adding">
@@ -111,6 +127,19 @@ view RoadFields(edit route: Draft<Route>) {
   </ol>
 }
 
+// A row that's added in this form has this as the text of its id, which no field shows. Being in
+// the draft, it outlasts a reload, even if the run that's being copied has changed. It isn't saved.
+const added_mark = "added"
+
+fn is_added(stop: Draft<Stop>) -> Bool { stop.id.text() == added_mark }
+
+// Whether removing it would lose a drive that came with the run. A field that reads "75 +" has only
+// the minutes of the stop before, and is still waiting for its own.
+fn needs_minutes(stop: Draft<Stop>) -> Bool {
+  typed = typed_in(stop.minutes)
+  not is_added(stop) and (typed.is_empty() or typed.ends_with(" +"))
+}
+
 // This works on the fields' text, so that minutes which are too many or mistyped aren't dropped,
 // but stay for the form to refuse.
 fn lengthen(edit stretch: Draft<Minutes>, extra: Str) {
@@ -122,7 +151,7 @@ fn typed_in(field: Draft<Minutes>) -> Text {
   if field.value() is some(minutes) { "{minutes}" } else { field.text().trim() }
 }
 
-// A removed row that was left blank adds nothing. A stretch that stays has to be filled in, so a
+// An added row that was left blank adds nothing. A stretch that stays has to be filled in, so a
 // blank one becomes "75 +".
 fn typed_sum(removed: Str, staying: Str) -> Text {
   extra = removed.strip_suffix(" +") else removed
@@ -135,12 +164,12 @@ fn typed_sum(removed: Str, staying: Str) -> Text {
 }
 
 // Shows the minutes as hours too, which makes a slip of the finger easier to see.
-view MinutesField(label: Str, edit minutes: Draft<Minutes>) {
+view MinutesField(label: Str, edit minutes: Draft<Minutes>, ...input) {
   <div>
     <label>
       {label}
       <span class="input">
-        <input aria-label={label} inputmode="numeric" value={edit @minutes} required/>
+        <input aria-label={label} inputmode="numeric" value={edit @minutes} required .../>
         if @minutes.value() is some(entered) {
           <span class="hours muted">{duration(entered)}</span>
         }

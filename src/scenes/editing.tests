@@ -160,10 +160,8 @@ test "removing a stop only gives a stretch that can be saved if both drives are 
     tab.click("Remove stop 1")
     tab.click("Save")
 
-    // A blank row has no drive of its own, or one that was added by mistake couldn't be removed.
-    removed_minutes = if removed is :blank { some(0) } else { removed.minutes }
     route = copy convoy.run().details.route
-    if removed_minutes is some(first) and next.minutes is some(second) {
+    if removed.minutes is some(first) and next.minutes is some(second) {
       expect route.name_of(1) == "Glendambo" and route.minutes_between(0, 1) == first + second
     } else {
       expect route == stuart_highway()

@@ -1,7 +1,7 @@
 // A dispatcher removes stops while some of the form's minutes are blank.
 import calls { Edit }
 import test_tabs { BrowserTab, css }
-import server/scenarios
+import server/scenarios { becomes_true }
 import ../../share/route { Route }
 import ../fixtures { fuel_run, new_convoy, quick_convoy, stuart_highway }
 import ../main { play }
@@ -70,6 +70,26 @@ test "the minutes of the stop before don't stand in for a saved stop's own" {
     tab.click("Remove stop 3")
     expect tab.value("Stop 3") == "Coober Pedy" and tab.value("Minutes to stop 3") == "100 +"
     expect asks_for_minutes(tab, 3)
+  })
+}
+
+test "a row counts as added until it's saved, even if someone else's edit comes in" {
+  play(() => {
+    convoy = quick_convoy()
+    tab = convoy.dee.open_tab("{convoy.address()}/edit")
+    for _ in 0..2 { tab.click("Add a stop") }
+    tab.type("Stop 6", "Rest area")
+    tab.type("Minutes to stop 6", "25")
+    later = fuel_run(date: "2027-03-09")
+    _ = convoy.dee.send(Server.runs.update(convoy.id, Edit.of(fuel_run(), later)))
+    expect becomes_true(20s, () => tab.value("Leaves on") == "2027-03-09")
+    tab.click("Remove stop 7")
+    for _ in 0..2 { tab.click("Save") }  // The first press only points out what has changed.
+
+    tab.click("Edit")
+    tab.type("Minutes to stop 6", "")
+    tab.click("Remove stop 6")
+    expect tab.value("Stop 6") == "Rest area" and asks_for_minutes(tab, 6)
   })
 }
 
