@@ -67,3 +67,103 @@ test "on a phone, the road to Darwin has its pins and times apart, and says that
     expect is_in_view(tab, css(".place")) and not tab.is_visible(hint)
   })
 }
+
+// ## Any route
+
+table Drive | minutes: Int {
+  shortest  | 1
+  usual     | 95
+  longest   | 1_439
+}
+
+type RunLength = Int where 1 <= it <= 30
+
+// Some stops in a row, each the same drive from the last. The plan takes in any that are liked.
+pub data Cluster { count: RunLength, drive: Drive, is_liked: Bool }
+pub type Clusters = List<Cluster> where it.size <= 3
+
+fn boxes_of(tab: BrowserTab, selector: Str) -> List<BoundingBox> {
+  if tab.is_visible(css(selector)) { tab.bounding_boxes(css(selector)) } else { [] }
+}
+
+// Names that slant can be apart while their boxes overlap, so this measures across the slant.
+fn are_names_apart(names: [BoundingBox], degrees: F64) -> Bool {
+  (sine, cosine) = (degrees.to_radians().sin(), degrees.to_radians().cos())
+  every i in 1..names.size {
+    (left, right) = (names[i - 1], names[i])
+    thickness = (left.height * cosine - left.width * sine) / (cosine * cosine - sine * sine)
+    not left.overlaps(right) or (right.x - left.x) * sine >= thickness
+  }
+}
+
+fn expect_no_overlap(tab: BrowserTab, width: Int) {
+  (pins_and_times, names) = (boxes_of(tab, ".dot, .arch span"), boxes_of(tab, ".place"))
+  expect pins_and_times.size >= 2 and are_apart(pins_and_times)
+  expect are_names_apart(names, if width < 640 { 90.0 } else { 40.0 })
+  expect names.all(name => pins_and_times.all(other => not other.overlaps(name)))
+  expect not tab.overflows_horizontally(css("html"))
+}
+
+// Looks at the run's screen, its printout and its card on the first screen.
+fn expect_readable(clusters: [Cluster], longest_leg: Int) {
+  drives = clusters.flat_map(cluster => List.filled(cluster.count, cluster))
+  name = "W".repeat(60)
+  stops = List.filled_by(min(drives.size, 60), id => {
+    Stop { id, name, minutes: drives[id].drive.minutes }
+  })
+
+  route = Route {
+    origin: name,
+    stops,
+    destination: name,
+    final_minutes: 1,
+    longest_leg,
+    most_stops: 60,
+  }
+
+  convoy = quick_convoy(fuel_run(route))
+  for stop in stops {
+    if drives[stop.id].is_liked { convoy.ann.send(convoy.score(stop.id, :food, 5)) }
+  }
+
+  tab = convoy.dee.open_tab(convoy.address())
+  for width in [320, 390, 640, 1_280] {
+    tab.resize(width, 800)
+    expect_no_overlap(tab, width)
+    expect tab.overflows_horizontally(css(".drawing")) == tab.is_visible(css(".scroll-hint"))
+  }
+
+  tab.resize(700, 1_000)
+  tab.set_printing(true)
+  expect_no_overlap(tab, 700)
+  expect not tab.overflows_horizontally(css(".drawing")) and not tab.is_visible(css(".scroll-hint"))
+
+  tab.set_printing(false)
+  tab.click("Runs")
+  for width in [320, 1_280] {
+    tab.resize(width, 800)
+    expect_no_overlap(tab, width)
+    expect not tab.overflows_horizontally(css(".drawing"))
+  }
+}
+
+test "no pins, times or names overlap, and a road that's cut off says so" (
+  clusters: Clusters,
+  has_plan: Bool,
+) {
+  set_time_limit(120s)
+  play(() => expect_readable(clusters, if has_plan { 1_440 } else { 90 }))
+}
+
+test "that holds with the most stops, and with the most that are named on paper" {
+  set_time_limit(120s)
+  play(() => {
+    count = each(9, 30)
+    (drive, is_liked, longest_leg) = each(
+      (Drive.shortest, true, 1_440),
+      (Drive.shortest, false, 1_440),
+      (Drive.longest, false, 90),
+    )
+    expect_readable(List.filled(2, Cluster { count, drive, is_liked }), longest_leg)
+  })
+}
