@@ -43,5 +43,6 @@ The brief leaves these open. Each says what the app does today.
 - A run stays on the first screen for a week after it leaves, and is in the history from the day after it leaves.
 - A new run's form is kept on that device, for that account, until it's created or canceled. An unsaved edit to an existing run may not outlast a reload, and then the page quotes what was typed.
 - "Run this route again" copies the name, time, route and limits, but not the date, drivers or scores.
-- A printed run has the itinerary, whichever tab is open, and never the driver's own stars. If it has over 18 stops, its drawing leaves out their names.
+- A printed run has the itinerary, whichever tab is open, and never the driver's own stars. If it has over 18 stops, its drawing leaves out their names. A road that's too wide for the sheet goes on in another row.
+- No two pins, times or names in a drawing overlap, so a short stretch or leg may be drawn longer than it is. A road that's then too wide for the screen scrolls sideways, and says so. On the first screen the dots shrink instead, and a route of over 18 stops shows only the plan's.
 - An invited driver can be assigned before they accept. Deleting their invitation takes them off every run.

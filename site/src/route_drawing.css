@@ -1,12 +1,31 @@
-.drawing { display: flex; align-items: end; overflow-x: auto; padding: .9rem 5.5rem 7.8rem 1rem }
+/* --pitch is the least distance between two places, which keeps their dots and their names apart. */
+.drawing { --pitch: 1.6rem; container-type: inline-size; overflow-x: auto }
+.track { min-width: min-content }
+.legs { display: flex; align-items: end; padding: .9rem 6.5rem 7.8rem 1rem }
 .start { position: relative; height: 1.1rem }
 .leg { flex-basis: 0 }
 
-.sky { position: relative; height: 2.4rem }
+/* This has a width only if the track is wider than the drawing. Measuring those in code would make
+   every scene need Chromium. */
+.overhang { position: sticky; left: 0; container-type: inline-size; width: clamp(0px, 100% - 100cqw, 1px) }
+.scroll-hint {
+  display: none;
+  width: 16rem;
+  margin: 0 0 .5rem;
+  color: var(--primary-text);
+  font-size: .9rem;
+  font-weight: 600;
+  overflow-wrap: anywhere;
+}
+@container (width >= 0.5px) { .scroll-hint { display: block } }
+
+/* A leg is at least as wide as its arch, which holds its time and keeps its two pins apart. */
+.sky { height: 2.4rem }
 .arch {
-  position: absolute;
-  inset: 0 3px .6rem;
   display: flex;
+  min-width: 2rem;
+  height: 1.8rem;
+  margin-inline: 3px;
   justify-content: center;
   align-items: start;
   border: 2px solid currentColor;
@@ -16,12 +35,12 @@
 }
 .arch span {
   translate: 0 -50%;
-  padding-inline: min(.4rem, 3%);
+  padding-inline: .2rem;
   background: var(--sand);
-  font-size: clamp(.65rem, 1.5vw, .95rem);
+  font-size: clamp(.8rem, 1.5vw, .95rem);
   font-weight: 700;
   line-height: 1;
-  text-align: center;
+  white-space: nowrap;
 }
 
 .road {
@@ -34,8 +53,7 @@
 .too-long .arch { color: var(--destructive) }
 .too-long .road { background: repeating-linear-gradient(135deg, #c62828 0 7px, #fff 0 12px) }
 
-/* The width keeps neighbouring names apart, even where the stops are close together. */
-.stretch { position: relative; width: 1.5rem; min-width: 1.5rem; flex-basis: 0 }
+.stretch { position: relative; width: var(--pitch); min-width: var(--pitch); flex-basis: 0 }
 
 .marker { position: absolute; z-index: 1; top: 50%; right: 0 }
 .dot {
@@ -56,13 +74,14 @@
 .terminal .dot { --size: 1.6rem; border-color: white; border-radius: .35rem; background: var(--primary) }
 .place {
   position: absolute;
-  top: .7rem;
+  top: .95rem;
   max-width: 10rem;
   overflow: hidden;
   rotate: 40deg;
   transform-origin: 0 50%;
   color: var(--muted-foreground);
   font-size: .85rem;
+  line-height: 1.2;
   text-overflow: ellipsis;
   white-space: nowrap;
 }
@@ -70,23 +89,27 @@
 .terminal .place { max-width: 6.5rem; color: var(--foreground); font-weight: 700 }
 
 @media (width < 40rem) {
-  .drawing { padding: .9rem .8rem 7.2rem }
-  .stretch { width: .9rem; min-width: .9rem }
+  .drawing { --pitch: 1.1rem }
+  .legs { padding: .9rem .8rem 7.2rem }
   .dot { --size: .65rem; font-size: .75rem }
   .chosen .dot, .terminal .dot { --size: 1.4rem }
-  .place { top: .4rem; max-width: 6.5rem; rotate: 90deg; font-size: .75rem }
+  .place { top: .5rem; max-width: 6.5rem; rotate: 90deg; font-size: .75rem }
 }
 
-/* Paper can't scroll, so a long road is squeezed to fit. The itinerary names its numbered stops. */
+/* Paper can't scroll, so a long road goes on in another row. The itinerary names its numbered stops. */
 @media print {
-  .drawing.crowded { padding: .9rem 1rem }
-  .crowded .stretch { width: 0; min-width: 0 }
+  .legs { flex-wrap: wrap; row-gap: 7.6rem }
+  @media (width >= 40rem) { .place { max-width: 7.8rem } }
+  .crowded .legs { row-gap: 1.5rem; padding: .9rem 1rem }
+  .crowded .stretch:not(:has(.chosen, .terminal)) { --pitch: 0rem }
   .crowded .place, .crowded .marker:not(.chosen, .terminal) { display: none }
 }
 
-.thumbnail { padding: .5rem }
+/* A thumbnail's dots shrink until they all fit. */
+.thumbnail .legs { --pitch: min(1.1rem, 100cqw / var(--thumbnail-dots)); flex-wrap: nowrap; padding: .5rem calc(var(--pitch) * .45) }
 .thumbnail :is(.sky, .place) { display: none }
 .thumbnail :is(.road, .start) { height: .6rem }
-.thumbnail .stretch { width: 0; min-width: 0 }
-.thumbnail .dot { --size: .5rem; border-width: 1.5px; font-size: 0 }
-.thumbnail :is(.chosen, .terminal) .dot { --size: 1rem }
+.thumbnail .dot { --size: calc(var(--pitch) * .45); border-width: calc(var(--pitch) * .09); font-size: 0 }
+.thumbnail :is(.chosen, .terminal) .dot { --size: calc(var(--pitch) * .9) }
+.thumbnail.crowded .stretch:not(:has(.chosen, .terminal)) { --pitch: 0rem }
+.thumbnail.crowded .marker:not(.chosen, .terminal) { display: none }

@@ -58,7 +58,7 @@ test "on a phone, the road to Darwin has its pins and times apart, and says that
     expect are_apart(tab.bounding_boxes(css(".chosen .dot")))
     expect are_apart(tab.bounding_boxes(css(".arch span")))
 
-    (hint, darwin) = ("Scroll sideways to reach Darwin", css(".place", text: "Darwin"))
+    (hint, darwin) = ("Scroll sideways to reach Darwin →", css(".place", text: "Darwin"))
     expect tab.is_visible(hint) and is_in_view(tab, css(".scroll-hint"))
     tab.scroll_by(css(".drawing"), 2_000.0, 0.0)
     expect becomes_true(2s, () => is_in_view(tab, darwin))
