@@ -1,8 +1,11 @@
 // A dispatcher chooses a run's drivers.
 import test_tabs { css }
 import server/scenarios { becomes_true }
+import ../account { signed_in }
 import ../fixtures { ingomar, new_convoy, pimba }
 import ../main { play }
+import ../crew
+import ../people
 import ../people { invited }
 
 with scenarios, test_tabs
@@ -36,5 +39,19 @@ test "a driver who is taken off loses the run, even if they have it open" {
       15s,
       () => cab.is_visible("You aren't on that run, or it has been deleted."),
     )
+  })
+}
+
+test "a promoted driver who is taken off while at their scores is shown the itinerary" {
+  play(() => {
+    convoy = new_convoy()
+    signed_in("admin").send(Server.people.set_role(convoy.ann_id, :dispatcher))
+    tab = convoy.ann.open_tab(convoy.address())
+    tab.click("Your scores")
+    convoy.dee.send(Server.crew.take_off(convoy.id, convoy.ann_id))
+    expect becomes_true(15s, () => not tab.is_visible("Your scores"))
+    expect tab.texts(css("[role=tab][aria-selected=true]")) == ["Itinerary"]
+    expect tab.texts(css("[role=tabpanel] .halt h3"))
+      == ["Port Augusta", "Glendambo", "Coober Pedy", "Marla"]
   })
 }
