@@ -32,15 +32,16 @@ table Section | label: Str {
 
 view Sections(run: Overview) {
   // A driver who can score has most likely come to do that.
-  var section: Section = if run.scoring_refusal is none { :scorecard } else { :itinerary }
+  var chosen: Section = if run.scoring_refusal is none { :scorecard } else { :itinerary }
   live offered = Section.all.filter(it => it != :scorecard or run.my_scores is not none)
+  live section: Section = if @offered.has(@chosen) { @chosen } else { :itinerary }
 
   <tabs.Tabs
     id="sections"
     aria-label="About this run"
     items={@offered}
     selected={@section}
-    on.select={@section = value}
+    on.select={@chosen = value}
   >
     view label(item) { {item.label} }
   </tabs.Tabs>
