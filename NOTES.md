@@ -1,16 +1,7 @@
 # Notes
 
 ## Open questions
-The brief leaves these open. Each says what the app does today.
-
-- **Should the convoy use every stop that the schedule allows?** No. Three stars is neutral: each star above that earns a stop a point, and each star below costs it one. So the convoy only pulls in at a disliked stop when a plan needs it.
-- **Is "the dispatcher" one person?** No. Dispatchers work shifts, so any of them can edit, post or withdraw any run. The convoy is shown who posted or withdrew a plan.
-- **Can drivers score after a plan is posted?** No. Scoring opens again if the plan is withdrawn.
-- **How long is a stop?** The app doesn't know. Any stop ends a leg, and every length of time is driving time, so there are no arrival times and no overnight rests.
-- **Should stars be secret?** They aren't. A dispatcher can learn a driver's exact stars by taking them off and putting them back, and nobody is told. With two drivers, each can work out the other's. Hiding the totals until several have scored would narrow that.
-- **Is a renamed stop the same place?** Yes, so it keeps its stars, even if Pimba is typed over with Woomera. The form could ask, or the stars could be cleared.
-- **Should a disabled driver's stars count?** They do, until a dispatcher takes them off the run, and its list of drivers doesn't mark them.
-- **Is a "Rest area" on one road the same place as one on another?** Reusing scores takes it to be, if each route has just one. It could match only between copies of a route.
+None.
 
 ## Rules that always hold
 1. No leg of a suggested or posted plan is longer than the driving limit, however popular a stop is. That includes the first leg and the last.
@@ -23,23 +14,31 @@ The brief leaves these open. Each says what the app does today.
 8. A driver sees only the runs that they're assigned to. Dispatchers see them all.
 9. Nobody is shown another driver's stars. They see the convoy's averages and points, and how many stops each driver has scored. It isn't a secret ballot, though. The stars can be worked out in a small convoy, or from how the totals move when a driver scores or is taken off.
 10. Removing a stop that came with the run never shortens the road, unless the dispatcher types other minutes.
+11. A stop that a dispatcher has called a different place has only the stars that drivers give it afterwards.
+12. A driver is never told whether another driver's account is disabled.
 
 ## Other rules
 - Anyone can join, as a driver. They see nothing until they're assigned to a run.
 - An admin is a dispatcher who can also give out roles.
+- Any dispatcher can edit, post or withdraw any run. The convoy is shown who posted or withdrew a plan.
+- A stop has no length. Any stop ends a leg, and every length of time is driving time, so there are no arrival times and no overnight rests.
 - A leg that's exactly as long as the limit is allowed.
 - Of plans with the same points, the one with the fewest stops wins, and then the one whose longest leg is shortest.
-- A driver gives a stop 1 to 5 stars for each of food, showers and shade. Whatever they leave blank is neutral.
+- A driver gives a stop 1 to 5 stars for each of food, showers and shade. Three stars is neutral, and so is a blank. Each star above that earns a stop a point, and each star below costs it one, so the convoy only pulls in at a disliked stop when a plan needs it.
+- While scoring is open, "Your scores" tells a driver, above the first stop, that others may be able to work out their stars from the totals.
+- Posting a plan closes scoring, and withdrawing it opens scoring again.
 - A run's date can't be set to a day that has passed, and scoring closes when its day ends. Days end at midnight in Perth, the last on the mainland. A dispatcher can still withdraw, edit and post after that, since the convoy may be on the road.
 - A plan isn't posted or withdrawn, and a run isn't deleted, if the run or its plan's stops have changed since the dispatcher saw them.
 - Only an enabled account with the driver's role can be assigned. Someone who is later promoted or disabled stays on their runs until they're taken off.
+- A disabled driver's stars count until they're taken off. The run's list of drivers marks them "Account disabled" for as long as they are, for dispatchers and admins only. The mark isn't printed, since a printout goes to the drivers.
 - Drivers can be assigned and taken off while a plan is posted. That may change the plan's points, but never its stops.
 - The scores of a driver who is taken off a run stop counting, and count again if they're put back.
-- A stop keeps its scores when it's renamed. Removing a stop in the form adds its minutes to the next stretch, so the road stays as long as it was. If that stretch is blank, or either is mistyped, it has to be corrected before the run is saved.
+- A stop keeps its scores when it's renamed. In the edit form its row says so, and offers "It's a different place", unless only the case or the surrounding spaces have changed. Pressing that makes it an unscored stop once the run is saved, with the same position and minutes, whatever it's then called. That counts as an edit to the road.
+- Removing a stop in the form adds its minutes to the next stretch, so the road stays as long as it was. If that stretch is blank, or either is mistyped, it has to be corrected before the run is saved.
 - A stop that came with the run being edited or copied can't be removed while its own minutes are blank, even if it has been given those of the stop before, as in "100 +". Its row stays, and asks for them. A row that was added in this form, and whose minutes are blank, goes and adds nothing.
 - Two dispatchers' edits to a run's road (its start, stops, finish and minutes) are never merged, even after a reload, since that could lose part of it. Whoever saves second has to take the other's road, and make their change again. Edits to the other fields are merged in the form.
 - A route has up to 60 stops. A stretch, and the driving limit, are from 1 to 1,440 minutes.
-- A driver can fill a run's blank stops with their own scores from the 50 newest runs that they've scored. Nothing is filled in until they ask. Stops are matched by name, ignoring case. A name that's on either route twice is only matched between copies made by "Run this route again".
+- A driver can fill a run's blank stops with their own scores from the 50 newest runs that they've scored. Nothing is filled in until they ask. Stops are matched by name, ignoring case, even on different roads. A name that's on either route twice is only matched between copies made by "Run this route again".
 - A run stays on the first screen for a week after it leaves, and is in the history from the day after it leaves.
 - A new run's form is kept on that device, for that account, until it's created or canceled. An unsaved edit to an existing run may not outlast a reload, and then the page quotes what was typed.
 - "Run this route again" copies the name, time, route and limits, but not the date, drivers or scores.

@@ -1,6 +1,6 @@
 # Where the Convoy Stops
 
-A web app for a road train company. A dispatcher lists a route's stops, the minutes between them, the longest permitted leg and the most stops allowed. The run's drivers score each stop for food, showers and shade. The app draws the best-scoring plan that fits, or says why none does, and the dispatcher posts it for the convoy. NOTES.md has the rules and the open questions.
+A web app for a road train company. A dispatcher lists a route's stops, the minutes between them, the longest permitted leg and the most stops allowed. The run's drivers score each stop for food, showers and shade. The app draws the best-scoring plan that fits, or says why none does, and the dispatcher posts it for the convoy. NOTES.md has the rules.
 
     ADMIN_EMAIL=you@example.com ADMIN_PASSWORD=a-long-password stet run --watch
 
@@ -8,6 +8,7 @@ Open http://127.0.0.1:8081, sign in as that admin, and invite dispatchers and dr
 
 ## Limits to know of
 - A row that was added in the form, and whose minutes are blank, adds nothing when it's removed. So if you move part of a stretch into a new row, clear it and then remove it, the road is that much shorter. A stop that came with the run can't be removed until its minutes are entered.
+- Reusing scores matches a name that's on each route once, even on different roads. So a vague name such as "Rest area" can match the wrong place.
 
 ## What's proved
 `stet prove` shows these, for calls that return. The proofs trust Stet's store and sign-in, and stop at the values that the server or the planner gives the page. They take the saved minutes as true. That those are the ones a dispatcher meant is only tested.
