@@ -1,6 +1,7 @@
 // The fields of a run, with a preview that says whether a plan would fit.
 import editing { Draft }
 import icons { Icon }
+import unicode
 import ../../share/planner
 import ../../share/route { max_stops, Minutes, Route, Stop }
 import ../../src/runs { Details }
@@ -35,21 +36,28 @@ pub view RunFields(edit details: Draft<Details>, began_with: Road? = none) {
 
       // After a reload or Back, the page puts back what was typed, a field at a time. The key keeps
       // it from doing so on a road that has changed since.
-      <RoadFields key={began_with} route={edit @details.route}/>
+      <RoadFields key={began_with} route={edit @details.route} began_with={began_with}/>
     </section>
   </div>
   if @details.route.value() is some(route) { <Preview route={route}/> }
 }
 
-view RoadFields(edit route: Draft<Route>) {
+view RoadFields(edit route: Draft<Route>, began_with: Road?) {
   var refused_id: Int? = none  // the last stop whose removal was refused
   live is_full = @route.stops.size >= max_stops
 
   fn insert_stop(index: Int) {
     var stop = Draft<Stop>.blank()
-    id = Random.below(1 << 50)
+    id = new_stop_id()
     editing.enter(edit stop.id, "{id}", shown: added_mark)
     @route.stops.insert(index, stop)
+    Window.focus("stop-{id}")
+  }
+
+  // Scores are kept by id, so with a new one the stop has none.
+  fn make_different_place(index: Int) {
+    id = new_stop_id()
+    @route.stops[index].id.set(id)
     Window.focus("stop-{id}")
   }
 
@@ -112,6 +120,9 @@ view RoadFields(edit route: Draft<Route>) {
             "Enter the minutes first, so that they can be added to the next stretch."
           </p>
         }
+        if began_with is some(road) and not is_added(stop) {
+          <ScoresRemark stop={stop} saved={road.stops} on.different={make_different_place(i)}/>
+        }
       </li>
     }
     <li class="adding">
@@ -126,6 +137,22 @@ view RoadFields(edit route: Draft<Route>) {
     </li>
   </ol>
 }
+
+// Says what will become of a saved stop's scores, once it has been renamed.
+view ScoresRemark(stop: Draft<Stop>, saved: List<Stop>, on.different) {
+  if saved.first_where(it => it.id == stop.id.value()) is some(was) {
+    if stop.name.value() is some(name) and unicode.name_key(name) != unicode.name_key(was.name) {
+      <p class="remark row">
+        <span role="status">"It keeps the scores given to {was.name}."</span>
+        <button type="button" class="small" on.click={on.different()}>"It's a different place"</button>
+      </p>
+    }
+  } else {
+    <p class="remark" role="status">"As a different place, it will be unscored once you save."</p>
+  }
+}
+
+fn new_stop_id() -> Int { Random.below(1 << 50) }
 
 // A row that's added in this form has this as the text of its id, which no field shows. Being in
 // the draft, it outlasts a reload, even if the run that's being copied has changed. It isn't saved.

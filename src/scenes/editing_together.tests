@@ -24,6 +24,7 @@ pub type RoadEdit =
   | add_last
   | bring_forward(StopNumber)
   | rename(StopNumber)
+  | make_different_place(StopNumber)
   | change_start
   | change_finish
 
@@ -44,6 +45,10 @@ fn make_edit(tab: BrowserTab, road_edit: RoadEdit) {
       add_minutes(tab, "Minutes to {next}", 20)
     }
     :rename(number) => tab.type("Stop {number}", "Woomera")
+    :make_different_place(number) => {
+      tab.type("Stop {number}", "Woomera")
+      tab.click("It's a different place")
+    }
     :change_start => tab.type("Start", "Whyalla")
     :change_finish => tab.type("Finish", "Oodnadatta")
   }
