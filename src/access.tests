@@ -12,6 +12,9 @@ import ./runs { Version }
 import ./calendar
 import ./crew
 import ./plans
+import ./account
+import ./people
+import ./reset
 
 // This fails if a user can see or change what's another's, or use what's only for staff. It finds
 // each export by itself.
@@ -50,6 +53,28 @@ test "a driver who isn't on a run can't tell that it was scored or posted" with 
     })
 
     for outsider in [cy, anonymous()] { try_other_writes(outsider, convoy.id) }
+  })
+}
+
+test "a driver can't tell whether another's account is disabled" with scenarios {
+  set_time_limit(5m)
+  two_worlds.run(play, worlds => {
+    convoy = new_convoy()
+    convoy.ann.send(convoy.score(pimba, :food, 5))
+
+    // Otherwise she has the same password as Bo, who could then try to sign in as her.
+    convoy.ann.send(Server.account.change_password("a-password", "only-ann-knows-this"))
+    _ = worlds.secretly(owner: convoy.dee, outsiders: [convoy.bo, anonymous()], () => {
+      convoy.dee.post_call(Server.people.set_disabled(convoy.ann_id, true))
+    })
+
+    for outsider in [convoy.bo, anonymous()] {
+      try_other_writes(outsider, convoy.id)
+      _ = outsider.post_call(Server.crew.disabled(convoy.id))
+      _ = outsider.post_call(Server.account.sign_in("ann@example.com", "a-wrong-guess"))
+      _ = outsider.post_call(Server.account.join("Ann", "ann@example.com", "a-wrong-guess", none))
+      _ = outsider.post_call(Server.reset.send_link("ann@example.com"))
+    }
   })
 }
 

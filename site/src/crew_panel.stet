@@ -26,6 +26,7 @@ view CrewRow(run: Overview, member: CrewMember) {
     <div>
       <span class="name">{member.name}</span>
       <small>"Scored {member.stops_scored} of {run.tallies.size.with_noun("stop", "stops")}"</small>
+      if run.may_manage { <DisabledMark run_id={run.id} driver_id={member.id}/> }
     </div>
     if run.may_manage {
       <button
@@ -38,6 +39,15 @@ view CrewRow(run: Overview, member: CrewMember) {
       </button>
     }
   </li>
+}
+
+// It isn't printed, since a dispatcher's printout goes to the drivers.
+view DisabledMark(run_id: Text, driver_id: Text) {
+  live disabled_ids = Server.crew.disabled(run_id)
+
+  if (@disabled_ids else []).has(driver_id) {
+    <span class="badge warning screen-only">"Account disabled"</span>
+  }
 }
 
 view DriverPicker(run: Overview) {

@@ -1,10 +1,11 @@
 // A dispatcher chooses a run's drivers.
 import test_tabs { css }
-import server/scenarios { becomes_true }
+import server/scenarios { becomes_true, wait }
 import ../account { signed_in }
 import ../fixtures { ingomar, new_convoy, pimba }
 import ../main { play }
 import ../crew
+import ../overviews
 import ../people
 import ../people { invited }
 
@@ -53,5 +54,46 @@ test "a promoted driver who is taken off while at their scores is shown the itin
     expect tab.texts(css("[role=tab][aria-selected=true]")) == ["Itinerary"]
     expect tab.texts(css("[role=tabpanel] .halt h3"))
       == ["Port Augusta", "Glendambo", "Coober Pedy", "Marla"]
+  })
+}
+
+test "a disabled driver's stars count, and only dispatchers and admins see that they're disabled" {
+  play(() => {
+    convoy = new_convoy()
+    convoy.ann.send(convoy.score(pimba, :food, 5))
+    office = each(convoy.dee, signed_in("admin")).open_tab(convoy.address())
+    cab = convoy.bo.open_tab(convoy.address())
+    cab.click("Itinerary")
+    (shown, sent) =
+      (cab.texts(css(".crew, .stats")), convoy.bo.send(Server.overviews.one(convoy.id)))
+    wait(5s)
+    received = cab.received_text()
+    expect not office.is_visible("Account disabled")
+
+    convoy.dee.send(Server.people.set_disabled(convoy.ann_id, true))
+    wait(15s)
+    expect office.texts(css(".crew li > div"))
+      == ["ann Scored 1 of 5 stops Account disabled", "bo Scored 0 of 5 stops"]
+    expect office.texts(css(".chosen .place")) == ["Pimba", "Ingomar"]
+    expect office.texts(css(".stats dd"))[6] == "+2"
+    expect cab.texts(css(".crew, .stats")) == shown and cab.received_text() == received
+    expect convoy.bo.send(Server.overviews.one(convoy.id)) == sent
+
+    convoy.dee.send(Server.people.set_disabled(convoy.ann_id, false))
+    expect becomes_true(15s, () => not office.is_visible("Account disabled"))
+  })
+}
+
+test "a dispatcher who is made a driver again no longer sees whose account is disabled" {
+  play(() => {
+    (convoy, admin) = (new_convoy(), signed_in("admin"))
+    admin.send(Server.people.set_role(convoy.bo_id, :dispatcher))
+    admin.send(Server.people.set_disabled(convoy.ann_id, true))
+    tab = convoy.bo.open_tab(convoy.address())
+    tab.click("Itinerary")
+    expect tab.is_visible("Account disabled")
+    admin.send(Server.people.set_role(convoy.bo_id, :driver))
+    expect becomes_true(15s, () => not tab.is_visible("Account disabled"))
+    expect tab.texts(css(".crew .name")) == ["ann", "bo"]
   })
 }

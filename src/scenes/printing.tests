@@ -4,6 +4,7 @@ import server/scenarios
 import ../../share/route { Route, Stop }
 import ../fixtures { fuel_run, new_convoy, stuart_highway }
 import ../main { play }
+import ../people
 
 with scenarios, test_tabs
 
@@ -59,5 +60,18 @@ test "a long road isn't cut off at the edge of the paper" {
     put_on_paper(tab)
     expect not tab.overflows_horizontally(css(".drawing"))
     expect not tab.overflows_horizontally(css("html"))
+  })
+}
+
+test "a dispatcher's printout doesn't tell the drivers whose account is disabled" {
+  set_time_limit(120s)
+  play(() => {
+    convoy = new_convoy()
+    convoy.dee.send(Server.people.set_disabled(convoy.ann_id, true))
+    convoy.dee.send(convoy.post())
+    tab = convoy.dee.open_tab(convoy.address())
+    expect tab.is_visible("Account disabled")
+    put_on_paper(tab)
+    expect tab.texts(css(".crew .name")) == ["ann", "bo"] and not tab.is_visible("Account disabled")
   })
 }
