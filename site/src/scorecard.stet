@@ -18,6 +18,9 @@ pub view Scorecard(run: Overview) {
       "More than three stars is a vote to pull in, and fewer is a vote to keep driving. "
       "Skip any that you don't know, or press a star again to take it back."
     </p>
+    <p class="muted">
+      "Your stars aren't shown with your name, but dispatchers and other drivers may be able to work them out from the totals."
+    </p>
     <ReuseOffer run_id={run.id}/>
   }
   if my_scores.is_empty() { <p class="empty">"This route has no stops to score."</p> }

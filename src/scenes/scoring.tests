@@ -26,6 +26,14 @@ test "a driver's stars redraw the plan, on their screen and on the dispatcher's"
   })
 }
 
+test "a driver is told, above the first stop, that their stars may be worked out" {
+  play(() => {
+    shown = anns_scorecard(new_convoy()).texts(css("[role=tabpanel] :is(p, h3)"))
+    warning = "Your stars aren't shown with your name, but dispatchers and other drivers may be able to work them out from the totals."
+    expect shown[1..3] == [warning, "Pimba"]
+  })
+}
+
 test "pressing the same star again takes it back, even before the first press has arrived" {
   play(() => {
     convoy = new_convoy()
