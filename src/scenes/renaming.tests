@@ -1,8 +1,9 @@
 // A dispatcher types another name over a stop that has been scored.
 import test_tabs { BrowserTab, css }
 import server/scenarios { wait }
+import ../../share/route { Route, Stop }
 import ../account { signed_in }
-import ../fixtures { Convoy, day, new_convoy, pimba }
+import ../fixtures { Convoy, day, fuel_run, new_convoy, pimba, quick_convoy, stuart_highway }
 import ../main { play }
 import ../crew
 
@@ -160,5 +161,21 @@ test "a different place still can't be removed while its minutes are blank" {
     tab.type("Minutes to stop 1", "")
     tab.click("Remove stop 1")
     expect tab.value("Stop 1") == "Woomera" and tab.is_focused("Minutes to stop 1")
+  })
+}
+
+test "the largest route's form fits a phone, with a long name in its row and the road below" {
+  set_time_limit(120s)
+  play(() => {
+    stops = List.filled_by(60, id => Stop { id, name: "W".repeat(60), minutes: 30 })
+    convoy = quick_convoy(fuel_run(Route { ..stuart_highway(most_stops: 60), stops }))
+    convoy.ann.send(convoy.score(59, :food, 5))
+    tab = convoy.dee.open_tab("{convoy.address()}/edit")
+    tab.resize(360, 800)
+    tab.type("Stop 60", "Woomera")
+    expect tab.is_visible(css(".scroll-hint")) and not tab.overflows_horizontally(css("html"))
+    tab.click(offer)
+    tab.click("Save")
+    expect convoy.points() == List.filled(60, 0)
   })
 }
