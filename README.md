@@ -46,9 +46,11 @@ Each save checks that only a dispatcher sets someone else's name. Each request i
 - All that goes by the date: when scoring closes, and that the first screen and the history have every run that they should, in order.
 - That mutations' replies give nothing away, who can be assigned, which scores are reused, and accounts.
 - That a new or edited run is saved as it was typed. So an edit which has missed another is refused, the form doesn't merge two edits to the road, removing a stop that came with the run doesn't shorten the road, and a new run's form outlasts a reload.
+- That a stop which has been called a different place starts with no stars. The form gives it a new random id, and the proofs take the ids as given.
+- That only dispatchers and admins are told whose account is disabled. src/access.tests compares all that a driver is sent with and without that.
 - That nothing but Withdraw withdraws a plan, and that deleting a run leaves the others alone.
 - People acting at once, lost replies, crashes and restarts. A race is tried in a sample of its orders. The gate calls the longest, in src/scores.tests, "partly tested", so two shorter tests try its races in more orders.
-- All that the page shows. Printing is tested with the print styles at a sheet's width, but not its colours, its page breaks or the browser's print dialog.
+- All that the page shows. The drawing is checked for overlaps on generated routes, from 320 to 1,280 px, in Chromium alone. Printing is tested with the print styles at a sheet's width, but not its colours, its page breaks or the browser's print dialog.
 
 ## Finding your way
 - share/ has the route, the scoring and the planner, which both sides use. Start at share/route.stet.
@@ -58,7 +60,7 @@ Each save checks that only a dispatcher sets someone else's name. Each request i
 The page uses Stet's look, data table, dialogs, tabs, menus, tooltips, toasts, combobox and icons. It leaves out three parts that might seem to fit:
 - extra/sortable, since each stop's minutes are from the one before, so dragging it elsewhere would make them wrong.
 - MultiSelect, since each driver needs a row that shows their progress. A plain combobox adds them.
-- extra/zoomable, since the drawing keeps its text at reading size, and scrolls sideways if it has to.
+- extra/zoomable, since the drawing keeps its text at reading size, and says so if it has to scroll sideways.
 
 ## Putting it online
 Stet's pages are experimental, and `stet doc KNOWN.pages` lists their known bugs.
