@@ -25,9 +25,8 @@ fn can_be_assigned(member: Member) -> Bool {
 // The ids of a run's drivers whose accounts are disabled. That's kept out of the run's overview,
 // which its drivers are sent too.
 export query disabled(staff: Staff, id: Text) -> List<Text> {
-  access.run_to_manage(database.state(), staff, id).driver_ids.filter(driver_id => {
-    database.members().get(driver_id)?.disabled == true
-  })
+  access.run_to_manage(database.state(), staff, id).driver_ids
+    .filter(driver_id => database.members().get(driver_id)?.disabled == true)
 }
 
 export mutation assign(staff: Staff, edit db: State, edit tx: Tx, id: Text, driver_id: Text) {

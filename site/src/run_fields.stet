@@ -144,7 +144,9 @@ view ScoresRemark(stop: Draft<Stop>, saved: List<Stop>, on.different) {
     if stop.name.value() is some(name) and unicode.name_key(name) != unicode.name_key(was.name) {
       <p class="remark row">
         <span role="status">"It keeps the scores given to {was.name}."</span>
-        <button type="button" class="small" on.click={on.different()}>"It's a different place"</button>
+        <button type="button" class="small" on.click={on.different()}>
+          "It's a different place"
+        </button>
       </p>
     }
   } else {
