@@ -1,6 +1,7 @@
 // The fields of a run, with a preview that says whether a plan would fit.
 import editing { Draft }
 import icons { Icon }
+import text_search
 import unicode
 import ../../share/planner
 import ../../share/route { max_stops, Minutes, Route, Stop }
@@ -141,7 +142,8 @@ view RoadFields(edit route: Draft<Route>, began_with: Road?) {
 // Says what will become of a saved stop's scores, once it has been renamed.
 view ScoresRemark(stop: Draft<Stop>, saved: List<Stop>, on.different) {
   if saved.first_where(it => it.id == stop.id.value()) is some(was) {
-    if stop.name.value() is some(name) and unicode.name_key(name) != unicode.name_key(was.name) {
+    if stop.name.value() is some(name)
+        and not text_search.equals_no_case(unicode.trim(name), unicode.trim(was.name)) {
       <p class="remark row">
         <span role="status">"It keeps the scores given to {was.name}."</span>
         <button type="button" class="small" on.click={on.different()}>

@@ -43,7 +43,7 @@ test "nothing is offered for a change of case or spaces, an added row or a copie
   play(() => {
     convoy = scored_convoy()
     tab = form_with_woomera(convoy)
-    for name in ["PIMBA", "  pimba ", "Pimba"] {
+    for name in ["PIMBA", "  pimba ", "Pimba\u{a0}", "Pimba"] {
       tab.type("Stop 1", name)
       expect tab.count(css(".remark")) == 0
     }
