@@ -10,12 +10,20 @@ pub type PlaceName = Text
 
 pub type Minutes = Int where 1 <= it <= 1_440, "Enter from 1 to 1,440 minutes."
 pub type StopCount = Int where 0 <= it <= max_stops, "Enter a number from 0 to 60."
+pub type NightCount = Int where 0 <= it <= 6, "Enter a number from 0 to 6."
 
 // `minutes` is the drive from the place before. Scores are kept by `id`, so they stay with a stop
 // when others are added or removed.
-pub data Stop { key id: Int, name: PlaceName, minutes: Minutes }
+pub data Stop { key id: Int, name: PlaceName, minutes: Minutes, can_sleep: Bool = false }
 
 pub type Stops = List<Stop> where it.size <= max_stops, "A route can have up to 60 stops."
+
+pub data Timetable {
+  break_minutes: Minutes,
+  longest_day: Minutes,  // the most driving in a day
+  shortest_rest: Minutes,
+  most_nights: NightCount,
+}
 
 pub data Route {
   origin: PlaceName,
@@ -24,6 +32,7 @@ pub data Route {
   final_minutes: Minutes,  // from the last stop to the destination
   longest_leg: Minutes,
   most_stops: StopCount,
+  timetable: Timetable? = none,
 } where Set.of(stops.map(stop => stop.id)).size == stops.size, "A stop is listed twice."
 
 // ## Places
@@ -56,7 +65,7 @@ pub fn Route.total_minutes(self) -> Int { @minutes_between(0, @end()) }
 // ## Plans
 // A plan lists the places where the convoy stops, in order, without the origin or the destination.
 
-// A drive with no stop in it.
+// A drive with no stop in it. A day is written the same way, as a drive with no night in it.
 pub data Leg { from: Place, to: Place }
 
 // The leg at `index`, of a drive from the origin to `goal` that makes these stops.
@@ -90,4 +99,31 @@ pub fn Route.can_reach(self, goal: Place, stops: [Place]) -> Bool {
 // Whether the plan keeps both limits.
 pub fn Route.allows(self, stops: [Place]) -> Bool {
   stops.size <= @most_stops and @can_reach(@end(), stops)
+}
+
+// ## Nights
+// A plan's nights follow from its stops. With no timetable, the whole road counts as one day.
+
+pub fn Route.can_sleep_at(self, place: Place) -> Bool {
+  @timetable is not none and 1 <= place <= @stops.size and @stops[place - 1].can_sleep
+}
+
+// Whether the drive goes forward along this road, and is within the daily limit.
+pub fn Route.is_within_a_day(self, drive: Leg) -> Bool {
+  if not (0 <= drive.from < drive.to <= @end()) { return false }
+  timetable = @timetable else return true
+  @minutes_between(drive.from, drive.to) <= timetable.longest_day
+}
+
+// Which of these stops are nights, if each day goes as far as it can. Returns none if the convoy
+// would run out of driving with nowhere to sleep.
+pub fn Route.nights(self, stops: [Place]) -> List<Place>? {
+  var nights = List<Place>(), from = 0
+  while not @is_within_a_day(Leg { from, to: @end() }) {
+    beds = stops.filter(to => @can_sleep_at(to) and @is_within_a_day(Leg { from, to }))
+    from = try beds.max()
+    nights.push(from)
+  }
+
+  nights
 }

@@ -14,6 +14,14 @@ pub fn road(stretches: [Int], longest_leg: Int, most_stops: Int) -> Route {
   }
 }
 
+// The same route with its timetable on, and these places ticked.
+pub fn with_nights(route: Route, longest_day: Int, most_nights: Int, ticked: [Place]) -> Route {
+  var timed = copy route
+  timed.timetable = Timetable { break_minutes: 30, longest_day, shortest_rest: 420, most_nights }
+  for place in ticked { timed.stops[place - 1].can_sleep = true }
+  timed
+}
+
 test "a plan's legs run from the origin, through its stops, to the destination" {
   route = road([10, 20, 40, 80], 100, 3)
   legs = route.legs([1, 3])
@@ -36,4 +44,22 @@ test "a plan can't have too many stops" {
 
 test "a plan can't go backward, stop twice in one place, or stop off the road" {
   expect not road([5, 5, 5], 100, 2).allows(each([2, 1], [1, 1], [0, 1], [1, 3], [-1, 1], [1, 9]))
+}
+
+test "each day goes as far as it can, and may be as long as the limit" {
+  (longest_day, nights): (Int, List<Place>) =
+    each((540, []), (539, [4]), (380, [4]), (379, [2]), (339, [2, 4]), (200, [2, 4]))
+  route = with_nights(road([120, 80, 100, 80, 100, 60], 240, 3), longest_day, 2, [2, 4])
+  expect route.nights([2, 4]) == some(nights)
+}
+
+test "the convoy only sleeps at a stop that's both ticked and in the plan" {
+  route = with_nights(road([10, 10, 10, 10], 100, 3), 30, 2, [1, 3])
+  expect route.nights([1, 2]) == some([1])
+  expect route.nights([2]) is none
+}
+
+test "with the timetable off there are no nights, whatever is ticked" {
+  route = Route { ..with_nights(road([900, 900], 900, 1), 900, 1, [1]), timetable: none }
+  expect route.nights([1]) == some([]) and not route.can_sleep_at(1)
 }
