@@ -1,11 +1,17 @@
-// Picks the stops. It finds the best way to reach each place with no stops, then with at most one,
-// and so on up to the most that the schedule allows.
-part planner_proof
+// Picks the stops. It finds the best ways to drive each possible day, by joining legs at breaks.
+// Then it joins days at nights in the same way, one night at a time.
+import ./route { Leg, Place, Route }
 
-import ./route { Leg, Place, Route, leg_at }
-
-// A way to reach some place. Its points and longest leg are kept so as not to add them up again.
+// A way to drive from one place to another. Its points and longest leg are kept so as not to add
+// them up again.
 data Way { stops: List<Place>, points: Int, longest_leg: Int }
+
+// The ways between two places that are worth keeping. Each has more stops than the one before, and
+// more points. It's empty if there's no way.
+type Ways = List<Way>
+
+// Ways by the place that they're from, and then by the place that they're to.
+type Chart = List<List<Ways>>
 
 // What a plan is worth. `points` has an item for each of the route's stops.
 pub spec fn worth(points: [Int], stops: [Place]) -> Int {
@@ -17,7 +23,8 @@ fn points_at(points: [Int], place: Place) -> Int {
   if 1 <= place <= points.size { points[place - 1] } else { 0 }
 }
 
-// Returns the plan with the most points, and then the fewest stops, or none if no plan fits.
+// Returns the plan with the most points, then the fewest nights, and then the fewest stops, or none
+// if no plan fits.
 pub fn best_plan(route: Route, points: [Int]) -> List<Place>? {
   claim if result is some(best) { route.allows(best) }
   claim every other: List<Place> {
@@ -30,66 +37,94 @@ pub fn best_plan(route: Route, points: [Int]) -> List<Place>? {
     if route.allows(other)
         and result is some(best)
         and worth(points, best) == worth(points, other) {
-      best.size <= other.size
+      (route.night_count(best), best.size) <= (route.night_count(other), other.size)
     }
   }
 
-  var ways = List.filled_by(route.end() + 1, goal => nonstop_way(route, goal))
-  for most in 0..route.most_stops {
-    invariant are_best(route, points, most, ways)
-
-    ways = List.filled_by(ways.size, goal => with_one_more_stop(route, points, ways, most, goal))
-  }
-
-  ways[route.end()]?.stops
-}
-
-fn nonstop_way(route: Route, goal: Place) -> Way? {
-  if not route.can_drive(Leg { from: 0, to: goal }) { return none }
-  Way { stops: [], points: 0, longest_leg: route.minutes_between(0, goal) }
-}
-
-// `earlier` has the best way to each place in at most `most` stops. This tries each of those places
-// as the last stop before `goal`.
-fn with_one_more_stop(
-  route: Route,
-  points: [Int],
-  earlier: [Way?],
-  most: Size,
-  goal: Place,
-) -> Way? {
-  proved require are_best(route, points, most, earlier) and 0 <= goal < earlier.size
-  claim is_real(route, points, goal, most + 1, result)
-  claim is_unbeaten(route, points, goal, most + 1, result)
-
-  var best = copy earlier[goal]
-  for last_stop, way_there in earlier {
-    invariant is_real(route, points, goal, most + 1, best) and is_as_good(best, earlier[goal], 0, 0)
-    invariant every place in 0..last_stop {
-      if route.can_drive(Leg { from: place, to: goal }) {
-        is_as_good(best, earlier[place], points_at(points, place), 1)
-      }
-    }
-
-    so_far = way_there else continue
-    if not route.can_drive(Leg { from: last_stop, to: goal }) { continue }
-    way = Way {
-      stops: so_far.stops + [last_stop],
-      points: so_far.points + points_at(points, last_stop),
-      longest_leg: max(so_far.longest_leg, route.minutes_between(last_stop, goal)),
-    }
-
-    proof adding_a_stop(route, so_far.stops, last_stop, goal, way.stops)
-    if best is some(rival) and not way.beats(rival) { continue }
+  legs = List.filled_by(route.end() + 1, from => legs_from(route, from))
+  days = List.filled_by(route.end() + 1, from => days_from(route, points, legs, from))
+  var trips = copy days[0]
+  var best = copy trips[route.end()].last()
+  for _ in 0..route.most_nights() {
+    trips = List.filled_by(trips.size, to => with_one_more_stop(route, points, trips, days, to))
+    way = trips[route.end()].last() else continue
+    if best is some(rival) and way.points <= rival.points { continue }
     best = way
   }
 
-  proof trying_each_last_stop_is_enough(route, points, earlier, most, goal, best)
-  best
+  best?.stops
 }
 
-fn Way.beats(self, other: Way) -> Bool {
-  if @points != other.points { return @points > other.points }
-  if @stops.size != other.stops.size { return @stops.size < other.stops.size }
-  @longest_leg < other.longest_leg
+// The way to each place without stopping.
+fn legs_from(route: Route, from: Place) -> List<Ways> {
+  List.filled_by(route.end() + 1, to => {
+    if not route.can_drive(Leg { from, to }) { return [] }
+    [Way { stops: [], points: 0, longest_leg: route.minutes_between(from, to) }]
+  })
+}
+
+// The ways to each place in a day that begins at `from`. There are none if no day can begin there.
+fn days_from(route: Route, points: [Int], legs: Chart, from: Place) -> List<Ways> {
+  var days = List<Ways>()
+  for to in 0..route.end() + 1 {
+    if (from == 0 or route.can_sleep_at(from)) and route.is_within_a_day(Leg { from, to }) {
+      days.push(with_one_more_stop(route, points, days, legs, to, legs[from][to].first()))
+    } else {
+      days.push([])
+    }
+  }
+
+  days
+}
+
+// `earlier` has the ways to each place. This tries stopping at each, and going on to `to` by one of
+// the ways in `onward`. `nonstop` competes with those.
+fn with_one_more_stop(
+  route: Route,
+  points: [Int],
+  earlier: [Ways],
+  onward: Chart,
+  to: Place,
+  take nonstop: Way? = none,
+) -> Ways {
+  var by_stop_count: List<Way?> = List.filled(route.most_stops + 1, none)
+  by_stop_count[0] = nonstop
+  for stop, ways_there in earlier {
+    for first in ways_there {
+      for rest in onward[stop][to] { offer(edit by_stop_count, points, first, stop, rest) }
+    }
+  }
+
+  worth_keeping(by_stop_count)
+}
+
+// Joins two ways at `stop`, and keeps that if it's the best yet with its number of stops.
+fn offer(edit by_stop_count: List<Way?>, points: [Int], first: Way, stop: Place, rest: Way) {
+  count = first.stops.size + 1 + rest.stops.size
+  if count >= by_stop_count.size { return }
+
+  total = first.points + points_at(points, stop) + rest.points
+  longest_leg = max(first.longest_leg, rest.longest_leg)
+  if by_stop_count[count] is some(rival) and not rival.loses_to(total, longest_leg) { return }
+  by_stop_count[count] = Way {
+    stops: first.stops + [stop] + rest.stops,
+    points: total,
+    longest_leg,
+  }
+}
+
+fn Way.loses_to(self, points: Int, longest_leg: Int) -> Bool {
+  points > @points or (points == @points and longest_leg < @longest_leg)
+}
+
+// More stops are only worth making for more points.
+fn worth_keeping(take by_stop_count: List<Way?>) -> Ways {
+  var kept = List<Way>()
+  for found in take by_stop_count {
+    way = found else continue
+    if kept.last() is some(rival) and way.points <= rival.points { continue }
+    kept.push(way)
+  }
+
+  kept
 }

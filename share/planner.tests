@@ -1,4 +1,4 @@
-import ./route { road }
+import ./route { road, with_nights }
 
 test "a popular stop is passed if using it would make a leg too long" {
   expect best_plan(road([60, 60, 120], 120, 1), [100, -5]) == some([2])
@@ -27,6 +27,25 @@ test "the largest route is planned" {
     == some(List.filled_by(30, i => 2 * i + 1))
 }
 
+// ## Nights
+
+test "a popular stop is passed if the convoy needs that stop for its night" {
+  route = with_nights(road([50, 50, 50], 150, 1), 100, 1, [2])
+  expect best_plan(route, [100, -5]) == some([2])
+}
+
+test "a tie goes to the fewest nights, even if that takes more stops" {
+  route = with_nights(road([120, 80, 100, 80, 100, 60], 240, 3), 300, 2, [2, 3, 4])
+  expect best_plan(route, [0, 0, 0, 2, 0]) == some([1, 3, 4])
+  expect best_plan(Route { ..route, most_stops: 2 }, [0, 0, 0, 2, 0]) == some([2, 4])
+}
+
+test "the largest route is planned with every stop ticked" {
+  route = with_nights(road(List.filled(61, 20), 1_440, 60), 200, 6, List.filled_by(60, i => i + 1))
+  points = List.filled_by(60, i => if i % 2 == 0 { 1 } else { -1 })
+  expect best_plan(route, points) == some(List.filled_by(30, i => 2 * i + 1))
+}
+
 // ## Against trying every plan
 
 // The ranges are narrow, so that ties and legs right at the limit are common.
@@ -51,7 +70,7 @@ fn merit(route: Route, points: [Int], plan: [Int]) -> (Int, Int, Int)? {
   (earned, -plan.size, -longest)
 }
 
-fn every_plan(stop_count: Int) -> List<List<Int>> {
+pub fn every_plan(stop_count: Int) -> List<List<Int>> {
   var plans: List<List<Int>> = [[]]
   for place in 1..=stop_count { plans += plans.map(plan => plan + [place]) }
   plans
@@ -69,5 +88,61 @@ test "no plan is better than the one that's picked" (
   match best_plan(route, points) {
     some(plan) => expect best is not none and merit(route, points, plan) == best
     none => expect best is none
+  }
+}
+
+type DayLimit = Int where 4 <= it <= 16
+type NightsAllowed = Int where 0 <= it <= 3
+pub type FewBeds = List<(Stretch, Liking, Bool)> where it.size <= 7
+
+// A small route with its timetable on.
+pub data Sample {
+  stops: FewBeds,
+  last: Stretch,
+  leg_limit: Limit,
+  day_limit: DayLimit,
+  most_stops: Allowance,
+  most_nights: NightsAllowed,
+}
+
+pub fn Sample.route(self) -> Route {
+  route = road(@stops.map(stop => Int(stop.0)) + [Int(@last)], @leg_limit, @most_stops)
+  ticked = List.filled_by(@stops.size, i => i + 1).filter(place => @stops[place - 1].2)
+  with_nights(route, @day_limit, @most_nights, ticked)
+}
+
+// Tries each choice of the plan's stops as its nights, and returns those that keep the daily limit.
+pub fn ways_to_sleep(route: Route, plan: [Int]) -> List<List<Int>> {
+  beds = plan.filter(place => route.stops[place - 1].can_sleep)
+  by_day = Route { ..route, longest_leg: route.timetable?.longest_day else never, most_stops: 60 }
+  every_plan(beds.size)
+    .map(chosen => chosen.map(number => beds[number - 1]))
+    .filter(nights => merit(by_day, List.filled(route.stops.size, 0), nights) is not none)
+}
+
+// As `merit`, with the plan's fewest nights after its points.
+pub fn timed_merit(route: Route, points: [Int], plan: [Int]) -> (Int, Int, Int, Int)? {
+  (earned, few_stops, short_legs) = try merit(route, points, plan)
+  nights = try ways_to_sleep(route, plan).map(it => Int(it.size)).min()
+  if nights > (route.timetable?.most_nights else never) { return none }
+  (earned, -nights, few_stops, short_legs)
+}
+
+test "no plan is better than the one that's picked, wherever it sleeps" (sample: Sample) {
+  (route, points) = (sample.route(), sample.stops.map(stop => Int(stop.1)))
+  best = every_plan(points.size).filter_map(plan => timed_merit(route, points, plan)).max()
+  match best_plan(route, points) {
+    some(plan) => expect best is not none and timed_merit(route, points, plan) == best
+    none => expect best is none
+  }
+}
+
+test "of a plan's ways to sleep, the convoy takes the shortest that goes furthest each day" (
+  sample: Sample,
+) {
+  route = sample.route()
+  for plan in every_plan(route.stops.size) {
+    expect route.nights(plan)
+      == ways_to_sleep(route, plan).max_by(nights => (-nights.size, copy nights))
   }
 }

@@ -96,13 +96,18 @@ pub fn Route.can_reach(self, goal: Place, stops: [Place]) -> Bool {
   every index in 0..=stops.size { @can_drive(leg_at(stops, goal, index)) }
 }
 
-// Whether the plan keeps both limits.
+// Whether the plan keeps all the limits.
 pub fn Route.allows(self, stops: [Place]) -> Bool {
-  stops.size <= @most_stops and @can_reach(@end(), stops)
+  stops.size <= @most_stops
+    and @can_reach(@end(), stops)
+    and @nights(stops) is some(nights)
+    and nights.size <= @most_nights()
 }
 
 // ## Nights
 // A plan's nights follow from its stops. With no timetable, the whole road counts as one day.
+
+pub fn Route.most_nights(self) -> NightCount { @timetable?.most_nights else 0 }
 
 pub fn Route.can_sleep_at(self, place: Place) -> Bool {
   @timetable is not none and 1 <= place <= @stops.size and @stops[place - 1].can_sleep
@@ -127,3 +132,5 @@ pub fn Route.nights(self, stops: [Place]) -> List<Place>? {
 
   nights
 }
+
+pub fn Route.night_count(self, stops: [Place]) -> Int { @nights(stops)?.size else 0 }

@@ -63,3 +63,10 @@ test "with the timetable off there are no nights, whatever is ticked" {
   route = Route { ..with_nights(road([900, 900], 900, 1), 900, 1, [1]), timetable: none }
   expect route.nights([1]) == some([]) and not route.can_sleep_at(1)
 }
+
+test "a plan can't have a day that's too long, or too many nights" {
+  stretches = road([10, 10, 10], 100, 2)
+  expect with_nights(stretches, 10, 2, [1, 2]).allows([1, 2])
+  expect not with_nights(stretches, 9, 2, [1, 2]).allows([1, 2])
+  expect not with_nights(stretches, 10, 1, [1, 2]).allows([1, 2])
+}
