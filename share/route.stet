@@ -82,6 +82,8 @@ pub fn Route.legs(self, stops: [Place]) -> List<Leg> {
   List.filled_by(stops.size + 1, index => leg_at(stops, @end(), index))
 }
 
+pub fn Route.every_stop(self) -> List<Place> { List.filled_by(@stops.size, i => i + 1) }
+
 // The drive from each place to the very next.
 pub fn Route.stretches(self) -> List<Leg> {
   List.filled_by(@end(), from => Leg { from, to: from + 1 })
@@ -96,13 +98,13 @@ pub fn Route.can_reach(self, goal: Place, stops: [Place]) -> Bool {
   every index in 0..=stops.size { @can_drive(leg_at(stops, goal, index)) }
 }
 
-// Whether the plan keeps all the limits.
-pub fn Route.allows(self, stops: [Place]) -> Bool {
-  stops.size <= @most_stops
-    and @can_reach(@end(), stops)
-    and @nights(stops) is some(nights)
-    and nights.size <= @most_nights()
+// Whether the plan keeps all the limits but the one on stops.
+pub fn Route.can_finish(self, stops: [Place]) -> Bool {
+  @can_reach(@end(), stops) and @nights(stops) is some(nights) and nights.size <= @most_nights()
 }
+
+// Whether the plan keeps all the limits.
+pub fn Route.allows(self, stops: [Place]) -> Bool { stops.size <= @most_stops and @can_finish(stops) }
 
 // ## Nights
 // A plan's nights follow from its stops. With no timetable, the whole road counts as one day.

@@ -2,7 +2,7 @@
 import calls { ExportCall, Seen }
 import time
 import server/scenarios { TestClient, anonymous }
-import ../share/route { Route, Stop }
+import ../share/route { Route, Stop, Timetable }
 import ../share/scoring { Aspect, Stars }
 import ./account { joined, signed_in }
 import ./overviews { Overview }
@@ -37,6 +37,21 @@ pub fn stuart_highway(longest_leg: Int = 240, most_stops: Int = 3) -> Route {
     final_minutes: 60,
     longest_leg,
     most_stops,
+  }
+}
+
+// The same route with its timetable on, and the stops that have these ids ticked.
+pub fn timed(
+  longest_day: Int,
+  most_nights: Int,
+  ticked: [Int],
+  route: Route = stuart_highway(),
+  shortest_rest: Int = 420,
+) -> Route {
+  Route {
+    ..route,
+    stops: route.stops.map(stop => Stop { ..stop, can_sleep: ticked.has(stop.id) }),
+    timetable: Timetable { break_minutes: 30, longest_day, shortest_rest, most_nights },
   }
 }
 

@@ -13,6 +13,8 @@ pub view NoPlan(route: Route) {
       <strong>"No plan fits"</strong>
       match @obstacle {
         some(:too_far_apart(stretches)) => <LongStretches route={route} stretches={stretches}/>
+        some(:nowhere_to_sleep(drives)) => <LongDays route={route} drives={drives}/>
+        some(:needs_nights(count)) => <TooFewNights route={route} needed={count}/>
         some(:needs_stops(count)) => <TooFewStops route={route} needed={count}/>
         none => {}
       }
@@ -30,9 +32,35 @@ view LongStretches(route: Route, stretches: List<Leg>) {
   }
 }
 
+view LongDays(route: Route, drives: List<Leg>) {
+  timetable = route.timetable else return
+
+  for drive in drives key drive.from {
+    ends = "{route.name_of(drive.from)} to {route.name_of(drive.to)}"
+    over = route.minutes_between(drive.from, drive.to) - timetable.longest_day
+    <p>
+      "{ends} is {duration(over)} over the {duration(timetable.longest_day)} daily limit, with nowhere to sleep on the way."
+    </p>
+  }
+}
+
+view TooFewNights(route: Route, needed: Int) {
+  timetable = route.timetable else return
+
+  <p>
+    "Keeping every day within {duration(timetable.longest_day)} takes at least "
+    "{needed.with_noun("night", "nights")}, and the timetable allows {timetable.most_nights}."
+  </p>
+}
+
 view TooFewStops(route: Route, needed: Int) {
   <p>
-    "Keeping every leg within {duration(route.longest_leg)} takes at least "
+    "Keeping every leg within {duration(route.longest_leg)} "
+    if route.timetable is some(timetable) {
+      "and every day within {duration(timetable.longest_day)}, "
+      "with {timetable.most_nights.with_noun("night", "nights")} allowed, "
+    }
+    "takes at least "
     "{needed.with_noun("stop", "stops")}, and the schedule allows {route.most_stops}."
   </p>
 }

@@ -2,7 +2,9 @@
 import test_tabs { css }
 import server/scenarios
 import ../../share/route { Route, Stop }
-import ../fixtures { cadney_park, fuel_run, glendambo, ingomar, new_convoy, stuart_highway }
+import ../fixtures {
+  cadney_park, coober_pedy, fuel_run, glendambo, ingomar, new_convoy, stuart_highway, timed,
+}
 import ../main { play }
 import ../people { invited }
 import ../state { Details }
@@ -99,6 +101,42 @@ test "when the schedule allows too few stops, the screen says how many it would 
     convoy = new_convoy(fuel_run(stuart_highway(most_stops: 1)))
     expect convoy.ann.open_tab(convoy.address()).texts(css(".no-plan p"))
       == ["Keeping every leg within 4h takes at least 2 stops, and the schedule allows 1."]
+  })
+}
+
+test "when the timetable can't be kept, the run and its form say why, and it can't be posted" {
+  play(() => {
+    (route, reasons): (Route, List<Text>) = each(
+      (
+        timed(539, 0, []),
+        [
+          "Port Augusta to Marla is 1m over the 8h 59m daily limit, with nowhere to sleep on the way.",
+        ],
+      ),
+      (
+        timed(180, 1, [glendambo]),
+        [
+          "Port Augusta to Glendambo is 20m over the 3h daily limit, with nowhere to sleep on the way.",
+          "Glendambo to Marla is 2h 40m over the 3h daily limit, with nowhere to sleep on the way.",
+        ],
+      ),
+      (
+        timed(300, 1, [glendambo, coober_pedy]),
+        ["Keeping every day within 5h takes at least 2 nights, and the timetable allows 1."],
+      ),
+      (
+        timed(480, 1, [cadney_park], stuart_highway(most_stops: 2)),
+        [
+          "Keeping every leg within 4h and every day within 8h, with 1 night allowed, takes at least 3 stops, and the schedule allows 2.",
+        ],
+      ),
+    )
+    convoy = new_convoy(fuel_run(route))
+    tab = convoy.dee.open_tab(convoy.address())
+    expect tab.texts(css(".no-plan p")) == reasons and tab.is_disabled("Post plan")
+    expect convoy.dee.send(convoy.post()) fails e and e.message.starts_with("No plan fits")
+    tab.click("Edit")
+    expect tab.is_visible("Save") and tab.texts(css(".no-plan p")) == reasons
   })
 }
 
