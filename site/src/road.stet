@@ -1,5 +1,5 @@
-// The places of a route, and the minutes between them. Each stretch is measured from the place
-// before it, so these only make sense together.
+// The places of a route, their ticks, and the minutes between them. Each stretch is measured from
+// the place before it, so these only make sense together.
 import editing { Draft }
 import ../../share/route { Minutes, PlaceName, Route, Stops }
 

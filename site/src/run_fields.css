@@ -18,6 +18,7 @@
 .adding button { justify-self: start }
 
 .tools { display: flex; padding-top: 1.6rem }
+.tick { grid-column: 1 / -1; justify-self: start; font-weight: normal }
 .remark { grid-column: 1 / -1; margin: 0; font-size: .9rem; overflow-wrap: anywhere }
 .hours { white-space: nowrap }
 

@@ -4,13 +4,13 @@ import icons { Icon }
 import text_search
 import unicode
 import ../../share/planner
-import ../../share/route { max_stops, Minutes, Route, Stop }
+import ../../share/route { max_stops, Minutes, Route, Stop, Timetable }
 import ../../src/runs { Details }
 import ./layout { Field }
 import ./no_plan { NoPlan }
 import ./road { Road }
 import ./route_drawing { RouteDrawing }
-import ./wording { duration }
+import ./wording { duration, night_count }
 
 // `began_with` is the saved road that's being edited, if there is one.
 pub view RunFields(edit details: Draft<Details>, began_with: Road? = none) {
@@ -28,6 +28,7 @@ pub view RunFields(edit details: Draft<Details>, began_with: Road? = none) {
         value={edit @details.route.most_stops}
         required
       />
+      <TimetableFields timetable={edit @details.route.timetable}/>
     </section>
     <section class="wide stack">
       <h2>"The road"</h2>
@@ -41,6 +42,23 @@ pub view RunFields(edit details: Draft<Details>, began_with: Road? = none) {
     </section>
   </div>
   if @details.route.value() is some(route) { <Preview route={route}/> }
+}
+
+view TimetableFields(edit timetable: Draft<Timetable?>) {
+  <label><input type="checkbox" role="switch" checked={edit @timetable}/> "Timetable"</label>
+  if @timetable.is_on() {
+    <small class="muted">
+      "Enter these times in minutes, and tick the stops where the convoy can sleep."
+    </small>
+    <MinutesField label="Minutes at a break" minutes={edit @timetable.break_minutes}/>
+    <MinutesField label="Most driving in a day" minutes={edit @timetable.longest_day}/>
+    <MinutesField label="Shortest night's rest" minutes={edit @timetable.shortest_rest}/>
+    <Field label="Most nights" inputmode="numeric" value={edit @timetable.most_nights} required/>
+  } else {
+    <small class="muted">
+      "Turn this on to plan nights and arrival times. Until then, “Can sleep here” does nothing."
+    </small>
+  }
 }
 
 view RoadFields(edit route: Draft<Route>, began_with: Road?) {
@@ -59,6 +77,7 @@ view RoadFields(edit route: Draft<Route>, began_with: Road?) {
   fn make_different_place(index: Int) {
     id = new_stop_id()
     @route.stops[index].id.set(id)
+    @route.stops[index].can_sleep.set(false)
     Window.focus("stop-{id}")
   }
 
@@ -116,6 +135,14 @@ view RoadFields(edit route: Draft<Route>, began_with: Road?) {
             <Icon name={icons.x}/>
           </button>
         </div>
+        <label class="tick">
+          <input
+            type="checkbox"
+            aria-label="Can sleep here, at stop {i + 1}"
+            checked={edit @route.stops[i].can_sleep}
+          />
+          "Can sleep here"
+        </label>
         if stop.id.value() == @refused_id and needs_minutes(stop) {
           <p class="remark danger" role="alert">
             "Enter the minutes first, so that they can be added to the next stretch."
@@ -216,7 +243,9 @@ view Preview(route: Route) {
     if @plan is some(stops) {
       <p role="status">
         <strong>"A plan fits. "</strong>
-        "It's {duration(route.total_minutes())} of driving, and can be done with {stops.size.with_noun("stop", "stops")}. "
+        "It's {duration(route.total_minutes())} of driving, and can be done with {stops.size.with_noun("stop", "stops")}"
+        if route.timetable is not none { ", with {night_count(route, stops)}" }
+        ". "
         "The drivers' scores will decide where the convoy pulls in."
       </p>
     } else {

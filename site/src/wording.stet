@@ -31,6 +31,11 @@ pub fn turnout(crew: [CrewMember]) -> Text {
   "{scorers} of {crew.size.with_noun("driver", "drivers")} scored"
 }
 
+pub fn night_count(route: Route, stops: [Place]) -> Text {
+  count = route.night_count(stops)
+  if count == 0 { "no nights" } else { count.with_noun("night", "nights") }
+}
+
 // A place's name may have a comma in it, so the stops are separated by dots.
 pub fn plan_summary(route: Route, plan: List<Place>?) -> Text {
   ends = "{route.origin} to {route.destination}"

@@ -3,7 +3,9 @@
 import test_tabs { BrowserTab, css }
 import server/scenarios { wait }
 import ../account { signed_in }
-import ../fixtures { Convoy, day, new_convoy, quick_convoy, stuart_highway }
+import ../fixtures {
+  Convoy, day, new_convoy, quick_convoy, stuart_highway, fuel_run, ingomar, timed,
+}
 import ../main { play }
 
 with scenarios, test_tabs
@@ -25,6 +27,7 @@ pub type RoadEdit =
   | bring_forward(StopNumber)
   | rename(StopNumber)
   | make_different_place(StopNumber)
+  | tick(StopNumber)
   | change_start
   | change_finish
 
@@ -49,6 +52,7 @@ fn make_edit(tab: BrowserTab, road_edit: RoadEdit) {
       tab.type("Stop {number}", "Woomera")
       tab.click("It's a different place")
     }
+    :tick(number) => tab.click("Can sleep here, at stop {number}")
     :change_start => tab.type("Start", "Whyalla")
     :change_finish => tab.type("Finish", "Oodnadatta")
   }
@@ -216,5 +220,76 @@ test "a dispatcher's own edit isn't taken for someone else's, if its reply is lo
     }
 
     expect tab.address() == convoy.address() and convoy.run().details.route.stops.size == 4
+  })
+}
+
+// ## Ticks and the timetable
+
+test "a tick isn't merged with new minutes or another tick, so whoever is second takes the other's road" {
+  set_time_limit(120s)
+  play(() => {
+    convoy = quick_convoy(fuel_run(timed(360, 1, [ingomar])))
+    (first, second) = two_forms(convoy)
+    edits: (RoadEdit, RoadEdit) =
+      each((:tick(1), :bring_forward(1)), (:bring_forward(1), :tick(1)), (:tick(3), :tick(1)))
+    make_edit(first, edits.0)
+    make_edit(second, edits.1)
+    first.click("Save")
+    saved = copy convoy.run().details.route
+    is_reloaded = each(false, true)
+    if is_reloaded { second.reload() }
+
+    insist(second)
+    expect convoy.run().details.route == saved and second.is_visible(warning) != is_reloaded
+    if is_reloaded { return }
+    second.click("Use their road")
+    expect second.is_checked("Can sleep here, at stop 1") == saved.stops[0].can_sleep
+    expect second.is_checked("Can sleep here, at stop 3") == saved.stops[2].can_sleep
+  })
+}
+
+test "edits to the timetable's fields are merged with each other, and with a tick" {
+  play(() => {
+    convoy = quick_convoy(fuel_run(timed(360, 1, [])))
+    (one, other) = two_forms(convoy)
+    one.type("Most driving in a day", "400")
+    other.type("Most nights", "2")
+    make_edit(other, :tick(3))
+    (first, second) = each((one, other), (other, one))
+    first.click("Save")
+    wait(20s)
+    for _ in 0..2 { second.click("Save") }  // The first press only points out what has changed.
+    expect convoy.run().details.route == timed(400, 2, [ingomar])
+  })
+}
+
+test "switching the timetable off is merged with an edit to the road" {
+  play(() => {
+    convoy = quick_convoy(fuel_run(timed(360, 1, [])))
+    (schedule, road) = two_forms(convoy)
+    schedule.click("Timetable")
+    make_edit(road, :tick(3))
+    (first, second) = each((road, schedule), (schedule, road))
+    first.click("Save")
+    wait(20s)
+    for _ in 0..2 { second.click("Save") }
+    route = copy convoy.run().details.route
+    expect route.timetable is none and route.stops == timed(360, 1, [ingomar]).stops
+  })
+}
+
+test "if one switches the timetable off while another changes it, whoever is second is asked" {
+  play(() => {
+    convoy = quick_convoy(fuel_run(timed(360, 1, [ingomar])))
+    (off, changed) = two_forms(convoy)
+    off.click("Timetable")
+    changed.type("Most nights", "3")
+    (first, second, nights) = each((off, changed, 3), (changed, off, 0))
+    first.click("Save")
+    wait(20s)
+    second.click("Save")
+    expect second.is_visible("Keep mine")
+    insist(second)
+    expect convoy.run().details.route.most_nights() == nights
   })
 }
