@@ -6,6 +6,7 @@
 :root {
   --sign: #0b6b43;
   --sign-text: light-dark(#0b6b43, #5fd39d);
+  --night: light-dark(#28306b, #4b56b3);
   --bitumen: light-dark(#3a3532, #57504b);
   --sand: light-dark(#fbf1e3, #2a211b);
 }
@@ -27,6 +28,7 @@
 @media (width >= 56rem) { .with-aside { grid-template-columns: minmax(0, 1fr) 20rem } }
 
 .badge.in-plan { background: var(--sign); color: white }
+.badge.overnight { background: var(--night); color: white }
 .crew .screen-only > small { display: block; margin-top: .5rem }
 .run-form { max-width: none }
 hgroup, .alert { overflow-wrap: anywhere }

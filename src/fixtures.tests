@@ -40,6 +40,31 @@ pub fn stuart_highway(longest_leg: Int = 240, most_stops: Int = 3) -> Route {
   }
 }
 
+// The whole highway, which is too long to draw across a phone. Each stop's id is its place.
+pub fn to_darwin() -> Route {
+  stops = [
+    ("Pimba", 115), ("Glendambo", 75), ("Coober Pedy", 170), ("Cadney Park", 100), ("Marla", 55),
+    ("Kulgera", 120), ("Erldunda", 50), ("Stuarts Well", 72), ("Alice Springs", 62),
+    ("Aileron", 90), ("Ti Tree", 40), ("Barrow Creek", 60), ("Wycliffe Well", 62),
+    ("Tennant Creek", 88), ("Threeways", 17), ("Renner Springs", 90), ("Elliott", 62),
+    ("Dunmarra", 68), ("Daly Waters", 30), ("Mataranka", 112), ("Katherine", 70),
+    ("Pine Creek", 62), ("Adelaide River", 75),
+  ]
+
+  Route {
+    origin: "Port Augusta",
+    stops: List.filled_by(stops.size, i => Stop {
+      id: i + 1,
+      name: stops[i].0,
+      minutes: stops[i].1,
+    }),
+    destination: "Darwin",
+    final_minutes: 80,
+    longest_leg: 315,
+    most_stops: 8,
+  }
+}
+
 // The same route with its timetable on, and the stops that have these ids ticked.
 pub fn timed(
   longest_day: Int,
@@ -117,6 +142,11 @@ pub fn Convoy.post(self) -> ExportCall<()> {
 
 pub fn Convoy.withdraw(self) -> ExportCall<()> {
   Server.plans.withdraw(Seen.of(@run().version), "")
+}
+
+// Ann gives each of these stops 5 stars for food, which is 2 points.
+pub fn Convoy.like(self, stop_ids: [Int]) {
+  for stop_id in stop_ids { @ann.send(@score(stop_id, :food, 5)) }
 }
 
 pub fn Convoy.address(self) -> Text { "/runs/{@id}" }

@@ -15,6 +15,7 @@
   font-weight: 700;
 }
 .pin.terminal { border-radius: .45rem; background: var(--primary); color: var(--primary-foreground) }
+.pin.night { justify-items: center; height: 2.9rem; border-radius: .45rem; background: var(--night); line-height: 1.2 }
 .verdict {
   display: flex;
   flex-wrap: wrap;
@@ -25,6 +26,13 @@
   font-size: .85rem;
 }
 .verdict > span { display: inline-flex; align-items: center; gap: .25rem }
+
+.clock-note { margin: 0; font-size: .9rem; overflow-wrap: anywhere }
+.day { margin: 0; break-after: avoid }
+.day small { color: var(--muted-foreground); font-size: 1rem; font-weight: normal }
+.halt:has(.times) { flex-wrap: wrap; row-gap: 0; break-inside: avoid }
+.halt:has(.times) h3 { flex: 1 }
+.times { display: flex; flex-basis: 100%; flex-wrap: wrap; align-items: center; gap: 0 .8rem; margin: 0; padding-inline-start: 2.8rem }
 
 /* The road runs down behind the pins. */
 .itinerary { background: linear-gradient(var(--bitumen) 0 0) calc(1rem - 2px) 1rem / 4px calc(100% - 2rem) no-repeat }

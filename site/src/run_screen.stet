@@ -48,7 +48,7 @@ view Sections(run: Overview) {
   <tabs.Panel id="sections" class="stack">
     match @section {
       :itinerary => <div class="with-aside">
-        <Itinerary route={run.details.route} plan={run.plan} tallies={run.tallies}/>
+        <Itinerary details={run.details} plan={run.plan} tallies={run.tallies}/>
         <CrewPanel run={run}/>
       </div>
       :scorecard => <div class="stack screen-only"><Scorecard run={run}/></div>
@@ -59,7 +59,7 @@ view Sections(run: Overview) {
   // A printed plan has the itinerary, whichever tab is open.
   if @section != :itinerary {
     <div class="paper-only">
-      <Itinerary route={run.details.route} plan={run.plan} tallies={run.tallies}/>
+      <Itinerary details={run.details} plan={run.plan} tallies={run.tallies}/>
     </div>
   }
 }

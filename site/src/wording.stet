@@ -1,6 +1,7 @@
 // How times and points are written, on every screen.
 import locale
 import ../../share/route { Place, Route }
+import ../../share/times { minutes_in_a_day }
 import ../../src/overviews { CrewMember }
 import ../../src/runs { Details }
 
@@ -23,6 +24,33 @@ pub fn average(stars: F64?) -> Text { stars?.to_fixed(1) else "–" }
 pub fn departure(details: Details) -> Text {
   weekday = locale.date(details.date, :short_weekday)
   "{weekday} {locale.date(details.date)}, {locale.time(details.leaves_at)}"
+}
+
+// What the start's clock reads this long after the departure. The date is left out if it's the same
+// as at `earlier`.
+pub fn clock(details: Details, minutes: Int, earlier: Int? = none) -> Text {
+  time_of_day = time_after(details, minutes)
+  if earlier is some(then) and midnights_passed(details, then) == midnights_passed(details, minutes) {
+    return time_of_day
+  }
+
+  "{date_after(details, minutes)}, {time_of_day}"
+}
+
+pub fn time_after(details: Details, minutes: Int) -> Text {
+  locale.time(details.leaves_at.plus(1m * minutes))
+}
+
+pub fn date_after(details: Details, minutes: Int) -> Text {
+  days = midnights_passed(details, minutes)
+
+  // The calendar ends with the year 9999.
+  date = details.date.plus_days(days) else return "{days.with_noun("day", "days")} after leaving"
+  "{locale.date(date, :short_weekday)} {locale.date(date, :month_and_day)}"
+}
+
+fn midnights_passed(details: Details, minutes: Int) -> Int {
+  (details.leaves_at.ms_since_midnight() / 60_000 + minutes) / minutes_in_a_day
 }
 
 pub fn turnout(crew: [CrewMember]) -> Text {

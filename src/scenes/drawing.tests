@@ -2,35 +2,10 @@
 import test_tabs { BoundingBox, BrowserTab, css }
 import server/scenarios { becomes_true }
 import ../../share/route { Route, Stop }
-import ../fixtures { fuel_run, quick_convoy }
+import ../fixtures { fuel_run, quick_convoy, to_darwin }
 import ../main { play }
 
 with scenarios, test_tabs
-
-// The whole highway, which is too long to draw across a phone. Each stop's id is its place.
-fn to_darwin() -> Route {
-  stops = [
-    ("Pimba", 115), ("Glendambo", 75), ("Coober Pedy", 170), ("Cadney Park", 100), ("Marla", 55),
-    ("Kulgera", 120), ("Erldunda", 50), ("Stuarts Well", 72), ("Alice Springs", 62),
-    ("Aileron", 90), ("Ti Tree", 40), ("Barrow Creek", 60), ("Wycliffe Well", 62),
-    ("Tennant Creek", 88), ("Threeways", 17), ("Renner Springs", 90), ("Elliott", 62),
-    ("Dunmarra", 68), ("Daly Waters", 30), ("Mataranka", 112), ("Katherine", 70),
-    ("Pine Creek", 62), ("Adelaide River", 75),
-  ]
-
-  Route {
-    origin: "Port Augusta",
-    stops: List.filled_by(stops.size, i => Stop {
-      id: i + 1,
-      name: stops[i].0,
-      minutes: stops[i].1,
-    }),
-    destination: "Darwin",
-    final_minutes: 80,
-    longest_leg: 315,
-    most_stops: 8,
-  }
-}
 
 fn are_apart(boxes: [BoundingBox]) -> Bool {
   every i in 0..boxes.size { boxes[..i].all(earlier => not earlier.overlaps(boxes[i])) }
