@@ -23,3 +23,6 @@ pub fn of_legs(route: Route, stops: [Place]) -> List<LegTimes>? {
 
   times
 }
+
+// When the convoy reaches the finish.
+pub fn arrival(route: Route, stops: [Place]) -> Int? { of_legs(route, stops)?.last()?.arrives }

@@ -1,6 +1,6 @@
 // These tests break each rule in `State.rules` on purpose. The mutations never do, so nothing else
 // would notice if a rule were weakened or removed.
-import ./fixtures { fuel_run }
+import ./fixtures { fuel_run, glendambo, timed }
 
 // Ann and Bo are the drivers of the run "fuel".
 fn open_state() -> State {
@@ -94,6 +94,14 @@ test "a posted plan keeps its run's limits" {
   expect may_edit_run("dee", open_state(), run => {
     run.stage = :posted(Posting { stops, notice })
   }) == (stops == [2, 4])
+}
+
+test "a posted plan keeps its run's daily limit and most nights" {
+  (longest_day, most_nights, fits) = each((340, 1, true), (339, 1, false), (340, 0, false))
+  expect may_edit_run("dee", open_state(), run => {
+    run.details.route = timed(longest_day, most_nights, [glendambo])
+    run.stage = :posted(Posting { stops: [2, 4], notice })
+  }) == fits
 }
 
 test "a run's revision never goes down, and goes up when its details or stage change" {

@@ -4,7 +4,7 @@ import calls
 import widgets/dialog { Dialog }
 import ../../src/overviews { Overview }
 import ../../src/plans { Proposal }
-import ./wording { plan_summary, turnout }
+import ./wording { nights_and_arrival, plan_summary, turnout }
 
 pub view PostDialog(run: Overview, on.close) {
   live decision = calls.deciding_on(Proposal { run: run.version, stops: run.plan else [] })
@@ -17,7 +17,7 @@ pub view PostDialog(run: Overview, on.close) {
       }
     >
       <h2>"Post this plan?"</h2>
-      <p><strong>"{plan_summary(run.details.route, run.plan)}."</strong></p>
+      <Summary run={run}/>
       <p class="muted">
         "Posting closes the scoring ({turnout(run.crew)}), and fixes the plan until it's withdrawn."
       </p>
@@ -44,7 +44,7 @@ pub view WithdrawDialog(run: Overview, on.close) {
       }
     >
       <h2>"Withdraw this plan?"</h2>
-      <p><strong>"{plan_summary(run.details.route, run.plan)}."</strong></p>
+      <Summary run={run}/>
       <p class="muted">
         "Drivers will only see this when they open the run, so call any who are already on the road."
       </p>
@@ -55,4 +55,9 @@ pub view WithdrawDialog(run: Overview, on.close) {
       </footer>
     </form>
   </Dialog>
+}
+
+view Summary(run: Overview) {
+  <p><strong>"{plan_summary(run.details.route, run.plan)}."</strong></p>
+  if nights_and_arrival(run.details, run.plan) is some(timing) { <p>"{timing}."</p> }
 }

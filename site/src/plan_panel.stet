@@ -1,9 +1,10 @@
 // The plan drawn along the road, with the figures to check it against the limits.
 import icons { Icon }
 import ../../share/route { Place }
+import ../../share/times
 import ../../src/overviews { Overview }
 import ./route_drawing { RouteDrawing }
-import ./wording { duration, signed, turnout }
+import ./wording { date_after, duration, signed, time_after, turnout }
 
 pub view PlanPanel(run: Overview) {
   <div class="landscape">
@@ -44,5 +45,17 @@ view Figures(run: Overview, stops: List<Place>) {
       <dd>{signed(stops.sum(place => run.tallies[place - 1].points()))}</dd>
       <dd>{turnout(run.crew)}</dd>
     </div>
+    if @route.timetable is some(timetable) and times.arrival(@route, stops) is some(arrival) {
+      <div>
+        <dt>"Nights"</dt>
+        <dd>"{@route.night_count(stops)}"</dd>
+        <dd>"of {timetable.most_nights} allowed"</dd>
+      </div>
+      <div>
+        <dt>"Arrives"</dt>
+        <dd>{time_after(run.details, arrival)}</dd>
+        <dd>{date_after(run.details, arrival)}</dd>
+      </div>
+    }
   </dl>
 }

@@ -5,7 +5,7 @@ import ../../src/overviews { Overview }
 import ./labels { StageBadge }
 import ./layout { Shell }
 import ./route_drawing { RouteDrawing }
-import ./wording { departure, duration, turnout }
+import ./wording { departure, duration, nights_and_arrival, turnout }
 
 view RunsScreen() at "/" in Shell {
   live runs = await Server.overviews.current()
@@ -70,6 +70,9 @@ view RunCard(run: Overview) {
       if run.plan is some(stops) { " · {stops.size.with_noun("stop", "stops")}" }
       " · {turnout(run.crew)}"
     </p>
+    if nights_and_arrival(run.details, run.plan) is some(timing) {
+      <p class="timing muted">{timing}</p>
+    }
     <Reminder run={run}/>
   </li>
 }

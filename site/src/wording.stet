@@ -64,10 +64,19 @@ pub fn night_count(route: Route, stops: [Place]) -> Text {
   if count == 0 { "no nights" } else { count.with_noun("night", "nights") }
 }
 
+// Returns none if there's no plan, or no timetable.
+pub fn nights_and_arrival(details: Details, plan: List<Place>?) -> Text? {
+  stops = try plan
+  arrival = try times.arrival(details.route, stops)
+  "Arrives {clock(details, arrival)}, with {night_count(details.route, stops)}"
+}
+
 // A place's name may have a comma in it, so the stops are separated by dots.
 pub fn plan_summary(route: Route, plan: List<Place>?) -> Text {
   ends = "{route.origin} to {route.destination}"
   stops = plan else return "{ends}, with no plan that fits"
   if stops.is_empty() { return "{ends}, without stopping" }
-  "{ends}, stopping at {stops.map(place => route.name_of(place)).join(" · ")}"
+  nights = route.nights(stops) else []
+  names = stops.map(place => route.name_of(place) + if nights.has(place) { " (night)" } else { "" })
+  "{ends}, stopping at {names.join(" · ")}"
 }

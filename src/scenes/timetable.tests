@@ -1,13 +1,16 @@
 // What a run's screen shows of its nights and times. Each expected figure was worked out by hand.
+import calls { Edit }
 import test_tabs { BrowserTab, css, open_blank_tab }
 import time
-import server/scenarios
-import ../../share/route { Route }
+import server/scenarios { kill, start }
+import ../../share/route { Route, Timetable }
 import ../fixtures {
   Convoy, coober_pedy, fuel_run, glendambo, ingomar, new_convoy, quick_convoy, stuart_highway,
   timed, to_darwin,
 }
 import ../main { play }
+import ../crew
+import ../runs
 import ../state { Details }
 
 with scenarios, test_tabs
@@ -213,5 +216,103 @@ test "the road to Darwin is driven in three days" {
       Mataranka | Arrive 12:19 pm | Leave 12:49 pm
       Darwin | Arrive 5:36 pm
       """
+  })
+}
+
+// ## Away from the itinerary
+
+test "the figures, the card and the dialog for posting give the nights and the arrival" {
+  play(() => {
+    (route, figures, summary, timing) = each(
+      (
+        timed(360, 2, [ingomar]),
+        "1, of 2 allowed, 10:00 am, Fri 5 Mar",
+        "Port Augusta to Marla, stopping at Glendambo · Ingomar (night) · Coober Pedy.",
+        "Arrives Fri 5 Mar, 10:00 am, with 1 night",
+      ),
+      (
+        timed(540, 0, []),
+        "0, of 0 allowed, 3:30 pm, Thu 4 Mar",
+        "Port Augusta to Marla, stopping at Glendambo · Coober Pedy.",
+        "Arrives Thu 4 Mar, 3:30 pm, with no nights",
+      ),
+    )
+    tab = opened(fuel_run(route), [glendambo, coober_pedy])
+    expect tab.texts(css(".stats dd"))[8..].join(", ") == figures
+    tab.click("Post plan")
+    expect tab.is_visible(summary) and tab.is_visible("{timing}.")
+    tab.click("Post for the convoy")
+    tab.click("Runs")
+    expect tab.texts(css(".timing")) == [timing]
+  })
+}
+
+test "a driver's scores mark the ticked stops, but only while the timetable is on" {
+  play(() => {
+    route = timed(360, 1, [glendambo, ingomar])
+    is_on = each(true, false)
+    convoy = quick_convoy(fuel_run(if is_on { route } else { Route { ..route, timetable: none } }))
+    tab = convoy.ann.open_tab(convoy.address())
+    expect tab.texts(css(".scorecard li")).map(row => row.contains("Can sleep here"))
+      == [false, is_on, is_on, false, false]
+  })
+}
+
+// ## Once it's posted
+
+fn posted_with_a_night() -> Convoy {
+  convoy = new_convoy(fuel_run(timed(360, 1, [ingomar])))
+  convoy.like([glendambo, coober_pedy])
+  convoy.dee.send(convoy.post())
+  convoy
+}
+
+test "a posted run's break, switch and ticks can't be changed" {
+  play(() => {
+    convoy = posted_with_a_night()
+    before = copy convoy.run().details
+    timetable = before.route.timetable else never
+    for route in [
+      Route { ..before.route, timetable: Timetable { ..timetable, break_minutes: 45 } },
+      Route { ..before.route, timetable: none },
+      timed(360, 1, [glendambo, ingomar]),
+    ] {
+      expect convoy.dee.send(
+        Server.runs.update(convoy.id, Edit.of(before, fuel_run(route)))
+      ) fails e and e.message.contains("Withdraw the plan first")
+    }
+  })
+}
+
+test "a posted plan's night and times outlast its scores and a restart, on screen and on paper" {
+  set_time_limit(120s)
+  play(() => {
+    convoy = posted_with_a_night()
+    convoy.dee.send(Server.crew.take_off(convoy.id, convoy.ann_id))
+    kill()
+    start([])
+    tab = convoy.bo.open_tab(convoy.address())
+    expect timetable_in(tab) == night_at_ingomar and points_in(tab) == "0"
+
+    tab.click("Your scores")
+    tab.resize(700, 1_000)
+    tab.set_printing(true)
+    expect timetable_in(tab) == night_at_ingomar and tab.is_visible(css(".clock-note"))
+  })
+}
+
+test "with the timetable off again there are no nights or times, and the ticks are kept" {
+  play(() => {
+    convoy = posted_with_a_night()
+    convoy.dee.send(convoy.withdraw())
+    tab = convoy.dee.open_tab("{convoy.address()}/edit")
+    tab.click("Timetable")
+    tab.click("Save")
+    expect timetable_in(tab).lines() == ["Port Augusta", "Glendambo", "Coober Pedy", "Marla"]
+    expect tab.count(css(".stats dt")) == 4 and tab.count(css(".clock-note, .night")) == 0
+
+    tab.click("Edit")
+    tab.click("Timetable")
+    expect tab.is_checked("Can sleep here, at stop 3")
   })
 }
