@@ -19,6 +19,9 @@
   background: var(--sand);
 }
 .landscape > .row { margin-bottom: .6rem }
+/* With a timetable there are six figures, which shouldn't leave one in a row by itself. */
+@media (width >= 40rem) { .landscape .stats:has(> :nth-child(6)) { grid-template-columns: repeat(3, 1fr) } }
+@media (width >= 70rem) { .landscape .stats:has(> :nth-child(6)) { grid-template-columns: repeat(6, auto) } }
 @media (width < 40rem) {
   .landscape .stats { gap: .5rem 1rem }
   .landscape .stats dd:first-of-type { font-size: 1.2rem }

@@ -32,17 +32,20 @@
 .day small { color: var(--muted-foreground); font-size: 1rem; font-weight: normal }
 .halt:has(.times) { flex-wrap: wrap; row-gap: 0; break-inside: avoid }
 .halt:has(.times) h3 { flex: 1 }
-.times { display: flex; flex-basis: 100%; flex-wrap: wrap; align-items: center; gap: 0 .8rem; margin: 0; padding-inline-start: 2.8rem }
+.times { display: flex; flex-basis: 100%; flex-wrap: wrap; align-items: center; gap: 0 .8rem; padding-inline-start: 2.8rem }
 
 /* The road runs down behind the pins. */
-.itinerary { background: linear-gradient(var(--bitumen) 0 0) calc(1rem - 2px) 1rem / 4px calc(100% - 2rem) no-repeat }
+.itinerary > li { position: relative; isolation: isolate }
+.itinerary > li::before { position: absolute; z-index: -1; inset: 0 auto 0 calc(1rem - 2px); width: 4px; background: var(--bitumen); content: "" }
+.itinerary > li:first-child::before { top: 1rem }
+.itinerary > li:last-child::before { height: 1rem }
 
 .drive {
   display: grid;
   grid-template-columns: 4rem 1fr 7.5rem;
   align-items: center;
   gap: .1rem .6rem;
-  margin-inline-start: 2.8rem;
+  padding-inline-start: 2.8rem;
   padding-block: .6rem 1rem;
   font-size: .9rem;
 }
@@ -54,5 +57,5 @@
 @media (width < 40rem) {
   .halt { flex-wrap: wrap; row-gap: 0 }
   .halt h3 { flex: 1 }
-  .verdict { flex-basis: 100%; column-gap: .5rem; padding-inline-start: 2.8rem; font-size: .75rem }
+  .verdict { order: 1; flex-basis: 100%; column-gap: .5rem; padding-inline-start: 2.8rem; font-size: .75rem }
 }

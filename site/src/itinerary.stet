@@ -46,10 +46,10 @@ view Timeline(details: Details, stops: List<Place>, day: Leg, number: Int, talli
           <Pin route={@route} place={leg.from} number={i} day={day}/>
           <h3>{@route.name_of(leg.from)}</h3>
           if @timed is some(legs) {
-            <p class="times">
+            <div class="times">
               <span>"Leave " <b>{clock(details, legs[i].leaves)}</b></span>
               if i > 0 { <span>"after {duration(legs[i].leaves - legs[i - 1].arrives)} of rest"</span> }
-            </p>
+            </div>
           }
         </li>
       }
@@ -59,14 +59,14 @@ view Timeline(details: Details, stops: List<Place>, day: Leg, number: Int, talli
         <h3>{@route.name_of(leg.to)}</h3>
         if leg.to != @route.end() { <Verdict tally={tallies[leg.to - 1]}/> }
         if @timed is some(legs) {
-          <p class="times">
+          <div class="times">
             <span>"Arrive " <b>{clock(details, legs[i].arrives, legs[i].leaves)}</b></span>
             if leg.to != day.to {
               <span>"Leave " <b>{clock(details, legs[i + 1].leaves, legs[i].arrives)}</b></span>
             } else if leg.to != @route.end() {
               <span class="badge overnight"><Icon name={icons.moon}/>"Night {number}"</span>
             }
-          </p>
+          </div>
         }
       </li>
     }

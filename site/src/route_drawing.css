@@ -72,6 +72,20 @@
 }
 .chosen .dot { --size: 1.9rem; border-color: white; background: var(--sign) }
 .terminal .dot { --size: 1.6rem; border-color: white; border-radius: .35rem; background: var(--primary) }
+
+/* A night's pin is taller, and has a moon. It grows upward, which leaves the names their room. */
+.night .dot {
+  translate: -50% calc(var(--size) / 2 - 100%);
+  justify-items: center;
+  height: calc(var(--size) * 1.5);
+  border-radius: calc(var(--size) * .2);
+  background: var(--night);
+  line-height: 1.1;
+}
+.night .dot :global(svg) { width: calc(var(--size) * .55); height: calc(var(--size) * .55); fill: currentColor }
+.key { margin: 0 0 .8rem; font-size: .85rem }
+.key :global(svg) { display: inline; margin-inline-end: .25rem; fill: currentColor }
+
 .place {
   position: absolute;
   top: .95rem;
@@ -86,6 +100,7 @@
   white-space: nowrap;
 }
 .chosen .place { color: var(--sign-text); font-weight: 700 }
+.night .place { color: var(--foreground) }
 .terminal .place { max-width: 6.5rem; color: var(--foreground); font-weight: 700 }
 
 @media (width < 40rem) {
@@ -107,6 +122,7 @@
 
 /* A thumbnail's dots shrink until they all fit. */
 .thumbnail .legs { --pitch: min(1.1rem, 100cqw / var(--thumbnail-dots)); flex-wrap: nowrap; padding: .5rem calc(var(--pitch) * .45) }
+.thumbnail .legs:has(.night) { padding-top: .75rem }
 .thumbnail :is(.sky, .place) { display: none }
 .thumbnail :is(.road, .start) { height: .6rem }
 .thumbnail .dot { --size: calc(var(--pitch) * .45); border-width: calc(var(--pitch) * .09); font-size: 0 }

@@ -67,11 +67,11 @@ view StopHeading(run: Overview, place: Place) {
     <h3>{@route.name_of(place)}</h3>
     <div class="row">
       <small class="muted">"{duration(@route.minutes_between(0, place))} from the start"</small>
-      if @route.can_sleep_at(place) {
-        <small class="bed muted"><Icon name={icons.bed}/>"Can sleep here"</small>
-      }
       if (run.plan else []).find(place) is some(index) { <PlanBadge number={index + 1}/> }
     </div>
+    if @route.can_sleep_at(place) {
+      <small class="bed"><Icon name={icons.bed}/>"Can sleep here"</small>
+    }
   </div>
 }
 

@@ -2,8 +2,9 @@
 import test_tabs { BoundingBox, BrowserTab, css }
 import server/scenarios { becomes_true }
 import ../../share/route { Route, Stop }
-import ../fixtures { fuel_run, quick_convoy, to_darwin }
+import ../fixtures { fuel_run, quick_convoy, timed, to_darwin }
 import ../main { play }
+import ./timetable { darwin_convoy }
 
 with scenarios, test_tabs
 
@@ -43,6 +44,24 @@ test "on a phone, the road to Darwin has its pins and times apart, and says that
   })
 }
 
+test "on a phone, the two nights on the way to Darwin can be told from the breaks without colour" {
+  set_time_limit(120s)
+  play(() => {
+    convoy = darwin_convoy()
+    tab = convoy.ann.open_tab(convoy.address())
+    tab.resize(390, 800)
+    expect_no_overlap(tab, 390)
+    expect tab.texts(css(".marker:has(svg) .place")) == ["Marla", "Tennant Creek"]
+    expect tab.texts(css(".chosen .dot")).join(" ") == "1 2 3 4 5 6 7 8"
+    expect tab.bounding_boxes(css(".chosen .dot")).map(pin => pin.height > pin.width * 1.3)
+      == [false, false, true, false, false, true, false, false]
+    expect tab.has_text(css(".key"), "marks a night")
+
+    tab.click("Itinerary")
+    expect tab.is_visible("Night 2") and not tab.overflows_horizontally(css("html"))
+  })
+}
+
 // ## Any route
 
 table Drive | minutes: Int {
@@ -79,15 +98,16 @@ fn expect_no_overlap(tab: BrowserTab, width: Int) {
   expect not tab.overflows_horizontally(css("html"))
 }
 
-// Looks at the run's screen, its printout and its card on the first screen.
-fn expect_readable(clusters: [Cluster], longest_leg: Int) {
+// Looks at the run's screen, its printout and its card on the first screen. With a daily limit,
+// every stop is ticked.
+fn expect_readable(clusters: [Cluster], longest_leg: Int, longest_day: Int? = none) {
   drives = clusters.flat_map(cluster => List.filled(cluster.count, cluster))
   name = "W".repeat(60)
   stops = List.filled_by(min(drives.size, 60), id => {
     Stop { id, name, minutes: drives[id].drive.minutes }
   })
 
-  route = Route {
+  var route = Route {
     origin: name,
     stops,
     destination: name,
@@ -96,12 +116,14 @@ fn expect_readable(clusters: [Cluster], longest_leg: Int) {
     most_stops: 60,
   }
 
+  if longest_day is some(limit) { route = timed(limit, 6, stops.map(stop => stop.id), route) }
   convoy = quick_convoy(fuel_run(route))
   for stop in stops {
     if drives[stop.id].is_liked { convoy.ann.send(convoy.score(stop.id, :food, 5)) }
   }
 
   tab = convoy.dee.open_tab(convoy.address())
+  if longest_day is not none { expect tab.count(css(".marker.night")) == 6 }
   for width in [320, 390, 640, 1_280] {
     tab.resize(width, 800)
     expect_no_overlap(tab, width)
@@ -140,5 +162,14 @@ test "that holds with the most stops, and with the most that are named on paper"
       (Drive.longest, false, 90),
     )
     expect_readable(List.filled(2, Cluster { count, drive, is_liked }), longest_leg)
+  })
+}
+
+test "that holds with the most nights, whether they're side by side or among many breaks" {
+  set_time_limit(120s)
+  play(() => {
+    (count, longest_day) = each((3, 1), (9, 3), (30, 9))
+    cluster = Cluster { count, drive: :shortest, is_liked: true }
+    expect_readable(List.filled(2, cluster), 1_440, longest_day)
   })
 }

@@ -219,6 +219,24 @@ test "the road to Darwin is driven in three days" {
   })
 }
 
+test "each place has its name on one line and its times below, on a phone, on paper or at a desk" {
+  set_time_limit(120s)
+  play(() => {
+    convoy = darwin_convoy()
+    tab = convoy.dee.open_tab(convoy.address())
+    for width in [320, 700, 1_280] {
+      tab.resize(width, 800)
+      tab.set_printing(width == 700)
+      times = tab.bounding_boxes(css(".times"))
+      for i, name in tab.bounding_boxes(css(".halt h3")) {
+        expect name.height < 30.0 and name.y + name.height <= times[i].y
+      }
+
+      expect not tab.overflows_horizontally(css("html"))
+    }
+  })
+}
+
 // ## Away from the itinerary
 
 test "the figures, the card and the dialog for posting give the nights and the arrival" {
