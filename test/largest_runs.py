@@ -1,8 +1,10 @@
 #!/usr/bin/env python3
-"""Has the built server plan 20 of the largest routes in one request, and refuse a larger one."""
+"""Has the built server plan the largest routes, with and without nights, and refuse a larger one."""
 import http.cookiejar
 import json
 import os
+import pathlib
+import re
 import subprocess
 import time
 import urllib.error
@@ -11,6 +13,8 @@ import uuid
 
 URL = os.environ["URL"].rstrip("/")
 ADMIN = {"email": "admin@example.com", "password": "a-password"}
+DRIVER = {"email": "ann@example.com", "password": "another-password"}
+LOG = pathlib.Path("server.log")
 browser = urllib.request.build_opener(
     urllib.request.ProxyHandler({}),
     urllib.request.HTTPCookieProcessor(http.cookiejar.CookieJar()),
@@ -49,6 +53,42 @@ def details(stop_count):
     return {"title": "Long run", "date": "9999-12-31", "leaves_at": "05:30", "route": route}
 
 
+# Returns the driver's id, and leaves the admin signed in.
+def add_driver():
+    call("account/join", name="Ann", code=None, **DRIVER)
+    for _ in range(300):
+        if code := re.search(r"mail: +(\w{4}-\w{4}-\w{4})", LOG.read_text()):
+            call("account/join", name="Ann", code=code[1], **DRIVER)
+            call("account/sign_in", **ADMIN)
+            return call("crew/drivers")[0]["id"]
+        time.sleep(0.1)
+    raise SystemExit("no code was mailed")
+
+
+# Every stop is ticked and liked, and later ones more, so the planner keeps finding better ways.
+def check_nights():
+    timed = details(60)
+    timed["route"]["timetable"] = {"break_minutes": 30, "longest_day": 1440, "shortest_rest": 420, "most_nights": 6}
+    for stop in timed["route"]["stops"]:
+        stop["can_sleep"] = True
+
+    run_id = call("runs/create", details=timed)
+    call("crew/assign", id=run_id, driver_id=add_driver())
+    call("account/sign_in", **DRIVER)
+    for n in range(60):
+        for aspect, first_stop in [("food", 0), ("showers", 20), ("shade", 40)]:
+            if n >= first_stop:
+                question = {"run_id": run_id, "stop_id": n, "aspect": aspect}
+                call("scores/give", question=question, stars=4 if n < first_stop + 10 else 5)
+
+    call("account/sign_in", **ADMIN)
+    began = time.monotonic()
+    run = call("overviews/one", id=run_id)
+    seconds = time.monotonic() - began
+    print(f"planned a run with 60 ticked stops in {seconds:.2f} s")
+    assert run["plan"] == list(range(1, 61)) and seconds < 1
+
+
 def check():
     call("account/sign_in", **ADMIN)
     for _ in range(20):
@@ -58,6 +98,7 @@ def check():
     runs = call("overviews/current")
     print(f"planned {len(runs)} runs in {time.monotonic() - began:.2f} s")
     assert [run["plan"] for run in runs] == [[30]] * 20
+    check_nights()
 
     try:
         call("runs/create", details=details(61))
@@ -67,10 +108,13 @@ def check():
         raise SystemExit("a route with 61 stops was accepted")
 
 
-settings = {"ADMIN_EMAIL": ADMIN["email"], "ADMIN_PASSWORD": ADMIN["password"]}
-with subprocess.Popen([os.environ["PROGRAM"]], env=os.environ | settings) as server:
+settings = {"ADMIN_EMAIL": ADMIN["email"], "ADMIN_PASSWORD": ADMIN["password"], "SMTP": "log"}
+with subprocess.Popen([os.environ["PROGRAM"]], env=os.environ | settings, stderr=LOG.open("w")) as server:
     try:
         wait_for_server()
         check()
+    except BaseException:
+        print(LOG.read_text())
+        raise
     finally:
         server.terminate()
