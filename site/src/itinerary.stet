@@ -48,7 +48,9 @@ view Timeline(details: Details, stops: List<Place>, day: Leg, number: Int, talli
           if @timed is some(legs) {
             <div class="times">
               <span>"Leave " <b>{clock(details, legs[i].leaves)}</b></span>
-              if i > 0 { <span>"after {duration(legs[i].leaves - legs[i - 1].arrives)} of rest"</span> }
+              if i > 0 {
+                <span>"after {duration(legs[i].leaves - legs[i - 1].arrives)} of rest"</span>
+              }
             </div>
           }
         </li>

@@ -7,7 +7,8 @@ pub data Road { origin: PlaceName, stops: Stops, destination: PlaceName, final_m
 
 pub fn Road.new(route: Route) -> Road {
   // A new field won't compile until it's listed here.
-  Route { origin, stops, destination, final_minutes, longest_leg: _, most_stops: _, timetable: _ } = route
+  Route { origin, stops, destination, final_minutes, longest_leg: _, most_stops: _, timetable: _ } =
+    route
   Road { origin, stops, destination, final_minutes }
 }
 

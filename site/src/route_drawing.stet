@@ -53,7 +53,9 @@ pub view RouteDrawing(route: Route, plan: List<Place>?, is_small: Bool = false) 
     </div>
   </div>
   if not is_small and not @nights.is_empty() {
-    <p class="key muted"><Icon name={icons.moon}/>"marks a night. Any other numbered stop is a break."</p>
+    <p class="key muted">
+      <Icon name={icons.moon}/>"marks a night. Any other numbered stop is a break."
+    </p>
   }
 }
 

@@ -30,7 +30,8 @@ pub fn departure(details: Details) -> Text {
 // as at `earlier`.
 pub fn clock(details: Details, minutes: Int, earlier: Int? = none) -> Text {
   time_of_day = time_after(details, minutes)
-  if earlier is some(then) and midnights_passed(details, then) == midnights_passed(details, minutes) {
+  if earlier is some(then)
+      and midnights_passed(details, then) == midnights_passed(details, minutes) {
     return time_of_day
   }
 
