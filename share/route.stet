@@ -104,7 +104,9 @@ pub fn Route.can_finish(self, stops: [Place]) -> Bool {
 }
 
 // Whether the plan keeps all the limits.
-pub fn Route.allows(self, stops: [Place]) -> Bool { stops.size <= @most_stops and @can_finish(stops) }
+pub fn Route.allows(self, stops: [Place]) -> Bool {
+  stops.size <= @most_stops and @can_finish(stops)
+}
 
 // ## Nights
 // A plan's nights follow from its stops. With no timetable, the whole road counts as one day.
@@ -125,8 +127,29 @@ pub fn Route.is_within_a_day(self, drive: Leg) -> Bool {
 // Which of these stops are nights, if each day goes as far as it can. Returns none if the convoy
 // would run out of driving with nowhere to sleep.
 pub fn Route.nights(self, stops: [Place]) -> List<Place>? {
+  claim terminates
+  claim never panics
+  claim if result is some(nights) { @may_sleep(@end(), stops, nights) }
+
+  // Sleeping anywhere else wouldn't save a night, or save a plan that this gives up on.
+  claim every other: List<Place> {
+    if @may_sleep(@end(), stops, other) { result is some(nights) and nights.size <= other.size }
+  }
+
   var nights = List<Place>(), from = 0
   while not @is_within_a_day(Leg { from, to: @end() }) {
+    decreases @end() - from
+    invariant nights.size <= from < @end() and from == (nights.last() else 0)
+    invariant every night in nights { stops.has(night) and @can_sleep_at(night) }
+    invariant every i in 0..nights.size { @is_within_a_day(leg_at(nights, @end(), i)) }
+    invariant every other: List<Place> {
+      if @may_sleep(@end(), stops, other) {
+        nights.size <= other.size and leg_at(other, @end(), nights.size).from <= from
+      }
+    }
+
+    proof keeping_ahead(self, stops, nights.size, from)
+    proof some_bed_is_in_reach(self, stops, from)
     beds = stops.filter(to => @can_sleep_at(to) and @is_within_a_day(Leg { from, to }))
     from = try beds.max()
     nights.push(from)

@@ -32,6 +32,100 @@ proof fn a_part_is_no_longer(minutes: [Int], start: Int, from: Int, to: Int, end
   claim minutes[from..to].sum() <= minutes[start..end].sum()
 }
 
+// ## Days
+
+// These nights are among the ticked stops, and keep each day to `goal` within the limit. Unlike
+// `Route.nights`, this lets a day end sooner than it has to.
+pub spec fn Route.may_sleep(self, goal: Place, stops: [Place], nights: [Place]) -> Bool {
+  (every night in nights { stops.has(night) and @can_sleep_at(night) })
+    and every index in 0..=nights.size { @is_within_a_day(leg_at(nights, goal, index)) }
+}
+
+// Pick any two places on the road. If the convoy doesn't sleep between them, that drive is within
+// the daily limit.
+pub proof fn no_day_is_too_long(route: Route, stops: [Place], from: Place, to: Place) {
+  require route.allows(stops) and 0 <= from < to <= entered_minutes(route).size
+  require every night in (route.nights(stops) else []) { night <= from or to <= night }
+  claim if route.timetable is some(timetable) {
+    entered_minutes(route)[from..to].sum() <= timetable.longest_day
+  }
+
+  between_nights(route, stops, route.nights(stops) else [], Leg { from, to })
+  minutes_add_up(route, from, to)
+}
+
+// Nor is a day refused that's within the limit, even exactly, or a bed that's ticked.
+pub proof fn no_good_day_is_refused(route: Route, day: Leg, timetable: Timetable) {
+  require route.timetable == timetable and 0 <= day.from < day.to <= entered_minutes(route).size
+  claim if entered_minutes(route)[day.from..day.to].sum() <= timetable.longest_day {
+    route.is_within_a_day(day)
+  }
+
+  claim every i, stop in route.stops { route.can_sleep_at(i + 1) == stop.can_sleep }
+  claim route.most_nights() == timetable.most_nights
+
+  minutes_add_up(route, day.from, day.to)
+}
+
+// The convoy only sleeps at the plan's ticked stops, and no more often than a timetable allows.
+pub proof fn nights_are_at_ticked_stops(route: Route, stops: [Place]) {
+  require route.allows(stops)
+  claim route.nights(stops) is some(nights)
+    and nights.size <= (route.timetable?.most_nights else 0)
+    and every night in nights {
+      stops.has(night) and route.stops.get(night - 1)?.can_sleep == true
+    }
+}
+
+pub proof fn between_nights(route: Route, stops: [Place], nights: [Place], drive: Leg) {
+  require route.may_sleep(route.end(), stops, nights) and 0 <= drive.from < drive.to <= route.end()
+  require every night in nights { night <= drive.from or drive.to <= night }
+  claim route.is_within_a_day(drive)
+
+  spec index = nights.find_where(night => night > drive.from) else nights.size
+  part_of_a_day(route, leg_at(nights, route.end(), index), drive)
+}
+
+pub proof fn part_of_a_day(route: Route, day: Leg, drive: Leg) {
+  require route.is_within_a_day(day) and day.from <= drive.from < drive.to <= day.to
+  claim route.is_within_a_day(drive)
+
+  minutes_add_up(route, day.from, day.to)
+  minutes_add_up(route, drive.from, drive.to)
+  a_part_is_no_longer(entered_minutes(route), day.from, drive.from, drive.to, day.to)
+}
+
+// A convoy that begins a day at `from` can get as far as any other that begins it no further on.
+proof fn keeping_ahead(route: Route, stops: [Place], index: Int, from: Place) {
+  claim every other: List<Place> {
+    if route.may_sleep(route.end(), stops, other) and 0 <= index <= other.size {
+      day = leg_at(other, route.end(), index)
+      if day.from <= from < day.to { route.is_within_a_day(Leg { from, to: day.to }) }
+    }
+  } by {
+    if route.may_sleep(route.end(), stops, other) and 0 <= index <= other.size {
+      spec day = leg_at(other, route.end(), index)
+      if day.from <= from < day.to { part_of_a_day(route, day, Leg { from, to: day.to }) }
+    }
+  }
+}
+
+// If there's any way to sleep, then from anywhere, the finish or a ticked stop is within a day.
+proof fn some_bed_is_in_reach(route: Route, stops: [Place], from: Place) {
+  require 0 <= from < route.end() and not route.is_within_a_day(Leg { from, to: route.end() })
+  claim every other: List<Place> {
+    if route.may_sleep(route.end(), stops, other) {
+      any to in stops {
+        route.can_sleep_at(to) and route.is_within_a_day(Leg { from, to })
+      }
+    }
+  } by {
+    spec index = other.find_where(night => night > from) else other.size
+    spec day = leg_at(other, route.end(), index)
+    part_of_a_day(route, day, Leg { from, to: day.to })
+  }
+}
+
 // ## When a road can be driven at all
 
 // The leg goes from one place to the very next, and is still over the limit.
@@ -56,8 +150,5 @@ pub proof fn Route.a_long_stretch_stops_every_plan(self) {
 }
 
 pub proof fn Route.stopping_everywhere_is_enough(self) {
-  require @most_stops == @stops.size
-  claim @has_a_long_stretch() or any plan: List<Place> { @allows(plan) }
-
-  if not @has_a_long_stretch() { prove @allows(range_list(1, @end())) }
+  claim @has_a_long_stretch() or @can_reach(@end(), @every_stop())
 }
