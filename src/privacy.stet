@@ -2,7 +2,7 @@
 // included. Each proof makes a query on two versions of the data. Nothing calls this code.
 import server/backend { Now, User }
 import ./access { is_visible }
-import ./overviews
+import ./overviews { Overview }
 import ./scores
 import ./state { Run, State }
 
@@ -73,6 +73,22 @@ pub proof fn a_run_hides_stars_and_other_runs(a: State, b: State, user: User, no
   }
 }
 
+proof fn a_card_hides_stars(
+  a: State,
+  b: State,
+  user: User,
+  now: Now,
+  card: Overview,
+  twin: Overview,
+) {
+  require look_alike(a, b, user, card.id)
+  require overviews.one(user, a, now, card.id) returns from_a and identical(card, from_a)
+  require overviews.one(user, b, now, card.id) returns from_b and identical(twin, from_b)
+  claim identical(card, twin)
+
+  a_run_hides_stars_and_other_runs(a, b, user, now, card.id)
+}
+
 pub fn the_list_hides_stars(a: State, b: State, user: User, now: Now) -> ProofOnly<Bool>
     fails nothing {
   claim result
@@ -81,12 +97,10 @@ pub fn the_list_hides_stars(a: State, b: State, user: User, now: Now) -> ProofOn
   from_b = overviews.current(user, b, now) catch _ { return proof_only(false) }
   prove if all_look_alike(a, b, user) { identical(from_a, from_b) } by {
     prove from_a.size == from_b.size
+    prove every i, shown in from_a { shown.id == from_b[i].id }
     prove every i, shown in from_a { identical(shown, from_b[i]) } by {
-      prove shown.id == from_b[i].id
       prove look_alike(a, b, user, shown.id)
-      prove identical(shown, overviews.one(user, a, now, shown.id))
-      prove identical(from_b[i], overviews.one(user, b, now, shown.id))
-      a_run_hides_stars_and_other_runs(a, b, user, now, shown.id)
+      a_card_hides_stars(a, b, user, now, shown, from_b[i])
     }
   }
 
