@@ -30,6 +30,7 @@ None.
 - When no plan fits, the run's page and the form's preview give the first reason that applies: the stretches over the leg limit; every drive that's over the daily limit with nowhere to sleep on the way; the fewest nights that would do with any number of stops; or the fewest stops that would do with the nights allowed.
 - The convoy leaves a break after the break's minutes. It leaves a night 24 hours after that day's driving began, or once it has had the shortest rest, whichever is later.
 - All times are on the start's clock as it reads at departure, ignoring state borders and daylight saving. The itinerary says so, and gives the date at the start of each day and wherever it changes.
+- The itinerary is grouped by day, with each day's driving. A night's pin is taller than a break's, and has a moon. The plan's figures, its dialogs and its card give the nights and the arrival. While the timetable is on, "Your scores" marks the ticked stops.
 - A driver gives a stop 1 to 5 stars for each of food, showers and shade. Three stars is neutral, and so is a blank. Each star above that earns a stop a point, and each star below costs it one, so the convoy only pulls in at a disliked stop when a plan needs it.
 - While scoring is open, "Your scores" tells a driver, above the first stop, that others may be able to work out their stars from the totals.
 - Posting a plan closes scoring, and withdrawing it opens scoring again.
