@@ -16,21 +16,26 @@ None.
 10. Removing a stop that came with the run never shortens the road, unless the dispatcher types other minutes.
 11. A stop that a dispatcher has called a different place has only the stars that drivers give it afterwards.
 12. A driver is never told whether another driver's account is disabled.
-13. With the timetable on, no day of a suggested or posted plan has more driving than the daily limit, however popular a stop is. Its nights are only at ticked stops, and are no more than are allowed.
+13. With the timetable on, no day of a suggested or posted plan has more driving than the daily limit, however popular a stop is. Its nights are only at stops with "Can sleep here", and are no more than are allowed.
+14. Every suggested or posted plan pulls in at every "Must stop", however the drivers scored it, and whether the timetable is on or off. A plan that passes one doesn't fit.
+15. A run with no "Must stop" has the plan and times that the other rules alone give it.
 
 ## Other rules
 - Anyone can join, as a driver. They see nothing until they're assigned to a run.
 - An admin is a dispatcher who can also give out roles.
 - Any dispatcher can edit, post or withdraw any run. The convoy is shown who posted or withdrew a plan.
+- Each stop has two ticks, "Can sleep here" and "Must stop". A new row starts with neither, and a removed row's ticks go with it.
+- A "Must stop" ends a leg and counts toward the most stops. Drivers score it, and its points, good or bad, are in the plan's total. It's only a night if it has "Can sleep here" too, and the day can go no further.
+- The itinerary, on screen and on paper, and "Your scores" say "Must stop" beside each of those stops. A night is listed twice in the itinerary, and is marked where the convoy arrives.
 - A run's "Timetable" switch starts off. While it's off, a stop has no length, there are no nights or times, and the ticks for "Can sleep here" are kept but do nothing. Saving a run with it off forgets the timetable's four fields.
 - With it on, each stop in a plan is a break or a night. Either ends a leg, counts as one stop, and earns its points once. A day is the driving from the start or a night to the next night or the finish. No break ends a day, however long.
 - A leg or a day that's exactly as long as its limit is allowed.
 - Of plans with the same points, the one with the fewest nights wins, then the one with the fewest stops, and then the one whose longest leg is shortest.
-- Each day goes as far as it can. Unless the finish is within the day's limit, the convoy sleeps at the last of the plan's ticked stops that is.
-- When no plan fits, the run's page and the form's preview give the first reason that applies: the stretches over the leg limit; every drive that's over the daily limit with nowhere to sleep on the way; the fewest nights that would do with any number of stops; or the fewest stops that would do with the nights allowed.
+- Each day goes as far as it can. Unless the finish is within the day's limit, the convoy sleeps at the last of the plan's "Can sleep here" stops that is.
+- When no plan fits, the run's page and the form's preview give the first reason that applies: the stretches over the leg limit; every drive that's over the daily limit with nowhere to sleep on the way; the fewest nights that would do with any number of stops; or the fewest stops that would do with the nights allowed. That number includes every "Must stop", and the reason says so if the run has any.
 - The convoy leaves a break after the break's minutes. It leaves a night 24 hours after that day's driving began, or once it has had the shortest rest, whichever is later.
 - All times are on the start's clock as it reads at departure, ignoring state borders and daylight saving. The itinerary says so, and gives the date at the start of each day and wherever it changes.
-- The itinerary is grouped by day, with each day's driving. A night's pin is taller than a break's, and has a moon. The plan's figures, its dialogs and its card give the nights and the arrival. While the timetable is on, "Your scores" marks the ticked stops.
+- The itinerary is grouped by day, with each day's driving. A night's pin is taller than a break's, and has a moon. The plan's figures, its dialogs and its card give the nights and the arrival. While the timetable is on, "Your scores" marks the stops with "Can sleep here".
 - A driver gives a stop 1 to 5 stars for each of food, showers and shade. Three stars is neutral, and so is a blank. Each star above that earns a stop a point, and each star below costs it one, so the convoy only pulls in at a disliked stop when a plan needs it.
 - While scoring is open, "Your scores" tells a driver, above the first stop, that others may be able to work out their stars from the totals.
 - Posting a plan closes scoring, and withdrawing it opens scoring again.
@@ -40,7 +45,7 @@ None.
 - A disabled driver's stars count until they're taken off. The run's list of drivers marks them "Account disabled" for as long as they are, for dispatchers and admins only. The mark isn't printed, since a printout goes to the drivers.
 - Drivers can be assigned and taken off while a plan is posted. That may change the plan's points, but never its stops.
 - The scores of a driver who is taken off a run stop counting, and count again if they're put back.
-- A stop keeps its scores when it's renamed. In the edit form its row says so, and offers "It's a different place", unless only the case or the surrounding spaces have changed. Pressing that makes it an unscored stop once the run is saved, with the same position and minutes, whatever it's then called, and unticks its row. That counts as an edit to the road.
+- A stop keeps its scores when it's renamed. In the edit form its row says so, and offers "It's a different place", unless only the case or the surrounding spaces have changed. Pressing that makes it an unscored stop once the run is saved, with the same position and minutes, whatever it's then called, and clears both of its ticks. That counts as an edit to the road.
 - Removing a stop in the form adds its minutes to the next stretch, so the road stays as long as it was. If that stretch is blank, or either is mistyped, it has to be corrected before the run is saved.
 - A stop that came with the run being edited or copied can't be removed while its own minutes are blank, even if it has been given those of the stop before, as in "100 +". Its row stays, and asks for them. A row that was added in this form, and whose minutes are blank, goes and adds nothing.
 - Two dispatchers' edits to a run's road (its start, stops, ticks, finish and minutes) are never merged, even after a reload, since that could lose part of it. Whoever saves second has to take the other's road, and make their change again. Edits to the other fields, including the timetable's, are merged in the form.
