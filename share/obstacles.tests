@@ -1,5 +1,5 @@
-import ./planner { Sample, every_plan, timed_merit, ways_to_sleep }
-import ./route { road, with_nights }
+import ./planner { MustStops, Sample, every_plan, timed_merit, ways_to_sleep, without_and_with }
+import ./route { road, with_must_stops, with_nights }
 
 test "each stretch that's over the limit is named" {
   expect find(road([101, 100, 150], 100, 2))
@@ -22,9 +22,13 @@ test "the stops that are asked for may use every night that's allowed" {
   expect find(route) == some(:needs_stops(2))
 }
 
+test "the stops that are asked for include the must stops, and any more that the legs need" {
+  route = with_must_stops(road([50, 50, 50, 50, 50], 100, 2), [1, 4])
+  expect find(route) == some(:needs_stops(3))
+}
+
 // Works out the reason by trying every plan, and every way to sleep.
-fn first_reason(sample: Sample) -> Obstacle? {
-  route = sample.route()
+fn first_reason(sample: Sample, route: Route) -> Obstacle? {
   minutes = sample.stops.map(stop => Int(stop.0)) + [Int(sample.last)]
   var stretches = List<Leg>(), drives = List<Leg>(), morning = 0
   for from, stretch in minutes {
@@ -48,7 +52,12 @@ fn first_reason(sample: Sample) -> Obstacle? {
   if stops > sample.most_stops { :needs_stops(stops) } else { none }
 }
 
-test "with a timetable, the reason is the first that applies" (sample: Sample) {
-  expect find(sample.route()) == first_reason(sample)
-  expect (find(sample.route()) is none) == (planner.best_plan(sample.route(), []) is not none)
+test "with a timetable, the reason is the first that applies" (
+  sample: Sample,
+  must_stops: MustStops,
+) {
+  for route in without_and_with(sample.route(), must_stops) {
+    expect find(route) == first_reason(sample, route)
+    expect (find(route) is none) == (planner.best_plan(route, []) is not none)
+  }
 }

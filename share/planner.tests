@@ -1,4 +1,4 @@
-import ./route { road, with_nights }
+import ./route { Stop, road, with_must_stops, with_nights }
 
 test "a popular stop is passed if using it would make a leg too long" {
   expect best_plan(road([60, 60, 120], 120, 1), [100, -5]) == some([2])
@@ -46,6 +46,23 @@ test "the largest route is planned with every stop ticked" {
   expect best_plan(route, points) == some(List.filled_by(30, i => 2 * i + 1))
 }
 
+// ## Must stops
+
+test "the convoy pulls in at a must stop however it's disliked, even in place of a popular one" {
+  route = with_must_stops(road([10, 10, 10], 100, 1), [2])
+  expect best_plan(route, [100, -100]) == some([2])
+}
+
+test "must stops count toward the most stops" {
+  expect best_plan(with_must_stops(road([10, 10, 10], 100, 1), [1, 2]), []) is none
+}
+
+test "the largest route is planned with every stop a must stop" {
+  route = road(List.filled(61, 20), 1_440, 60)
+  expect best_plan(with_must_stops(route, route.every_stop()), List.filled(60, -1))
+    == some(route.every_stop())
+}
+
 // ## Against trying every plan
 
 // The ranges are narrow, so that ties and legs right at the limit are common.
@@ -54,13 +71,22 @@ type Liking = Int where -3 <= it <= 3
 type Limit = Int where 3 <= it <= 12
 type Allowance = Int where 0 <= it <= 6
 pub type FewStops = List<(Stretch, Liking)> where it.size <= 8
+type StopNumber = Int where 1 <= it <= 8
+pub type MustStops = List<StopNumber> where it.size <= 3
+
+// The route as it is, and then with as many of these must stops as are on it.
+pub fn without_and_with(route: Route, must_stops: MustStops) -> List<Route> {
+  places = route.every_stop().filter(place => must_stops.any(it => it == place))
+  [route, with_must_stops(route, places)]
+}
 
 // Drives the road a stretch at a time, without the route's own methods. Returns none if the plan
-// breaks a limit. Otherwise a greater result means a better plan.
+// breaks a limit or passes a must stop. Otherwise a greater result means a better plan.
 fn merit(route: Route, points: [Int], plan: [Int]) -> (Int, Int, Int)? {
   var driven = 0, longest = 0, earned = 0
   for i, stop in route.stops {
     driven += stop.minutes
+    if stop.must_stop and not plan.has(i + 1) { return none }
     if not plan.has(i + 1) { continue }
     (longest, earned, driven) = (max(longest, driven), earned + points[i], 0)
   }
@@ -81,13 +107,16 @@ test "no plan is better than the one that's picked" (
   last: Stretch,
   limit: Limit,
   allowance: Allowance,
+  must_stops: MustStops,
 ) {
-  route = road(stops.map(stop => Int(stop.0)) + [Int(last)], limit, allowance)
+  unmarked = road(stops.map(stop => Int(stop.0)) + [Int(last)], limit, allowance)
   points = stops.map(stop => Int(stop.1))
-  best = every_plan(stops.size).filter_map(plan => merit(route, points, plan)).max()
-  match best_plan(route, points) {
-    some(plan) => expect best is not none and merit(route, points, plan) == best
-    none => expect best is none
+  for route in without_and_with(unmarked, must_stops) {
+    best = every_plan(stops.size).filter_map(plan => merit(route, points, plan)).max()
+    match best_plan(route, points) {
+      some(plan) => expect best is not none and merit(route, points, plan) == best
+      none => expect best is none
+    }
   }
 }
 
@@ -114,7 +143,13 @@ pub fn Sample.route(self) -> Route {
 // Tries each choice of the plan's stops as its nights, and returns those that keep the daily limit.
 pub fn ways_to_sleep(route: Route, plan: [Int]) -> List<List<Int>> {
   beds = plan.filter(place => route.stops[place - 1].can_sleep)
-  by_day = Route { ..route, longest_leg: route.timetable?.longest_day else never, most_stops: 60 }
+  by_day = Route {
+    ..route,
+    stops: route.stops.map(stop => Stop { ..stop, must_stop: false }),  // A day may go past one.
+    longest_leg: route.timetable?.longest_day else never,
+    most_stops: 60,
+  }
+
   every_plan(beds.size)
     .map(chosen => chosen.map(number => beds[number - 1]))
     .filter(nights => merit(by_day, List.filled(route.stops.size, 0), nights) is not none)
@@ -128,21 +163,28 @@ pub fn timed_merit(route: Route, points: [Int], plan: [Int]) -> (Int, Int, Int, 
   (earned, -nights, few_stops, short_legs)
 }
 
-test "no plan is better than the one that's picked, wherever it sleeps" (sample: Sample) {
-  (route, points) = (sample.route(), sample.stops.map(stop => Int(stop.1)))
-  best = every_plan(points.size).filter_map(plan => timed_merit(route, points, plan)).max()
-  match best_plan(route, points) {
-    some(plan) => expect best is not none and timed_merit(route, points, plan) == best
-    none => expect best is none
+test "no plan is better than the one that's picked, wherever it sleeps" (
+  sample: Sample,
+  must_stops: MustStops,
+) {
+  points = sample.stops.map(stop => Int(stop.1))
+  for route in without_and_with(sample.route(), must_stops) {
+    best = every_plan(points.size).filter_map(plan => timed_merit(route, points, plan)).max()
+    match best_plan(route, points) {
+      some(plan) => expect best is not none and timed_merit(route, points, plan) == best
+      none => expect best is none
+    }
   }
 }
 
 test "of a plan's ways to sleep, the convoy takes the shortest that goes furthest each day" (
   sample: Sample,
+  must_stops: MustStops,
 ) {
-  route = sample.route()
-  for plan in every_plan(route.stops.size) {
-    expect route.nights(plan)
-      == ways_to_sleep(route, plan).max_by(nights => (-nights.size, copy nights))
+  for plan in every_plan(sample.stops.size) {
+    furthest = ways_to_sleep(sample.route(), plan).max_by(nights => (-nights.size, copy nights))
+    for route in without_and_with(sample.route(), must_stops) {
+      expect route.nights(plan) == furthest
+    }
   }
 }

@@ -14,7 +14,13 @@ pub type NightCount = Int where 0 <= it <= 6, "Enter a number from 0 to 6."
 
 // `minutes` is the drive from the place before. Scores are kept by `id`, so they stay with a stop
 // when others are added or removed.
-pub data Stop { key id: Int, name: PlaceName, minutes: Minutes, can_sleep: Bool = false }
+pub data Stop {
+  key id: Int,
+  name: PlaceName,
+  minutes: Minutes,
+  can_sleep: Bool = false,
+  must_stop: Bool = false,  // Every plan pulls in here, however it's scored.
+}
 
 pub type Stops = List<Stop> where it.size <= max_stops, "A route can have up to 60 stops."
 
@@ -89,9 +95,16 @@ pub fn Route.stretches(self) -> List<Leg> {
   List.filled_by(@end(), from => Leg { from, to: from + 1 })
 }
 
-// Whether the leg goes forward along this road, and is within the driving limit.
+pub fn Route.must_stop_at(self, place: Place) -> Bool {
+  1 <= place <= @stops.size and @stops[place - 1].must_stop
+}
+
+// Whether the leg goes forward along this road, is within the driving limit, and passes no place
+// where the convoy must stop.
 pub fn Route.can_drive(self, leg: Leg) -> Bool {
-  0 <= leg.from < leg.to <= @end() and @minutes_between(leg.from, leg.to) <= @longest_leg
+  0 <= leg.from < leg.to <= @end()
+    and @minutes_between(leg.from, leg.to) <= @longest_leg
+    and every place in leg.from + 1..leg.to { not @must_stop_at(place) }
 }
 
 pub fn Route.can_reach(self, goal: Place, stops: [Place]) -> Bool {

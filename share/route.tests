@@ -14,12 +14,18 @@ pub fn road(stretches: [Int], longest_leg: Int, most_stops: Int) -> Route {
   }
 }
 
-// The same route with its timetable on, and these places ticked.
+// The same route with its timetable on, and "Can sleep here" ticked at these places.
 pub fn with_nights(route: Route, longest_day: Int, most_nights: Int, ticked: [Place]) -> Route {
   var timed = copy route
   timed.timetable = Timetable { break_minutes: 30, longest_day, shortest_rest: 420, most_nights }
   for place in ticked { timed.stops[place - 1].can_sleep = true }
   timed
+}
+
+pub fn with_must_stops(route: Route, places: [Place]) -> Route {
+  var marked = copy route
+  for place in places { marked.stops[place - 1].must_stop = true }
+  marked
 }
 
 test "a plan's legs run from the origin, through its stops, to the destination" {
@@ -44,6 +50,12 @@ test "a plan can't have too many stops" {
 
 test "a plan can't go backward, stop twice in one place, or stop off the road" {
   expect not road([5, 5, 5], 100, 2).allows(each([2, 1], [1, 1], [0, 1], [1, 3], [-1, 1], [1, 9]))
+}
+
+test "a plan can't pass a must stop on its first, a middle or its last leg" {
+  route = with_must_stops(road([5, 5, 5, 5], 100, 3), [2])
+  expect not route.allows(each([], [3], [1, 3], [1]))
+  expect route.allows(each([2], [1, 2], [2, 3], [1, 2, 3]))
 }
 
 test "each day goes as far as it can, and may be as long as the limit" {

@@ -65,7 +65,7 @@ pub fn to_darwin() -> Route {
   }
 }
 
-// The same route with its timetable on, and the stops that have these ids ticked.
+// The same route with its timetable on, and "Can sleep here" at the stops that have these ids.
 pub fn timed(
   longest_day: Int,
   most_nights: Int,
@@ -78,6 +78,11 @@ pub fn timed(
     stops: route.stops.map(stop => Stop { ..stop, can_sleep: ticked.has(stop.id) }),
     timetable: Timetable { break_minutes: 30, longest_day, shortest_rest, most_nights },
   }
+}
+
+// The same route with "Must stop" at the stops that have these ids.
+pub fn stopping_at(ids: [Int], route: Route = stuart_highway(most_stops: 5)) -> Route {
+  Route { ..route, stops: route.stops.map(stop => Stop { ..stop, must_stop: ids.has(stop.id) }) }
 }
 
 pub fn fuel_run(route: Route = stuart_highway(), date: Str = "2027-03-04") -> Details {

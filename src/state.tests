@@ -1,6 +1,6 @@
 // These tests break each rule in `State.rules` on purpose. The mutations never do, so nothing else
 // would notice if a rule were weakened or removed.
-import ./fixtures { fuel_run, glendambo, timed }
+import ./fixtures { fuel_run, glendambo, pimba, stopping_at, timed }
 
 // Ann and Bo are the drivers of the run "fuel".
 fn open_state() -> State {
@@ -102,6 +102,18 @@ test "a posted plan keeps its run's daily limit and most nights" {
     run.details.route = timed(longest_day, most_nights, [glendambo])
     run.stage = :posted(Posting { stops: [2, 4], notice })
   }) == fits
+}
+
+test "a posted plan pulls in at every must stop, and none is added while it's posted" {
+  stops: List<Place> = each([1, 3], [2, 4])
+  expect may_edit_run("dee", open_state(), run => {
+    run.details.route = stopping_at([pimba])
+    run.stage = :posted(Posting { stops, notice })
+  }) == (stops == [1, 3])
+
+  expect not may_edit_run("dee", posted_state(), run => {
+    run.details.route.stops[1].must_stop = true
+  })
 }
 
 test "a run's revision never goes down, and goes up when its details or stage change" {
