@@ -18,7 +18,8 @@
 .adding button { justify-self: start }
 
 .tools { display: flex; padding-top: 1.6rem }
-.tick { grid-column: 1 / -1; justify-self: start; font-weight: normal }
+.ticks { display: flex; flex-wrap: wrap; grid-column: 1 / -1; gap: .4rem 1.2rem }
+.ticks label { font-weight: normal }
 .remark { grid-column: 1 / -1; margin: 0; font-size: .9rem; overflow-wrap: anywhere }
 .hours { white-space: nowrap }
 

@@ -78,6 +78,7 @@ view RoadFields(edit route: Draft<Route>, began_with: Road?) {
     id = new_stop_id()
     @route.stops[index].id.set(id)
     @route.stops[index].can_sleep.set(false)
+    @route.stops[index].must_stop.set(false)
     Window.focus("stop-{id}")
   }
 
@@ -135,14 +136,10 @@ view RoadFields(edit route: Draft<Route>, began_with: Road?) {
             <Icon name={icons.x}/>
           </button>
         </div>
-        <label class="tick">
-          <input
-            type="checkbox"
-            aria-label="Can sleep here, at stop {i + 1}"
-            checked={edit @route.stops[i].can_sleep}
-          />
-          "Can sleep here"
-        </label>
+        <div class="ticks">
+          <Tick label="Can sleep here" number={i + 1} is_ticked={edit @route.stops[i].can_sleep}/>
+          <Tick label="Must stop" number={i + 1} is_ticked={edit @route.stops[i].must_stop}/>
+        </div>
         if stop.id.value() == @refused_id and needs_minutes(stop) {
           <p class="remark danger" role="alert">
             "Enter the minutes first, so that they can be added to the next stretch."
@@ -164,6 +161,13 @@ view RoadFields(edit route: Draft<Route>, began_with: Road?) {
       <MinutesField label="Minutes to the finish" minutes={edit @route.final_minutes}/>
     </li>
   </ol>
+}
+
+view Tick(label: Str, number: Int, edit is_ticked: Draft<Bool>) {
+  <label>
+    <input type="checkbox" aria-label="{label}, at stop {number}" checked={edit @is_ticked}/>
+    {label}
+  </label>
 }
 
 // Says what will become of a saved stop's scores, once it has been renamed.

@@ -28,6 +28,7 @@ pub type RoadEdit =
   | rename(StopNumber)
   | make_different_place(StopNumber)
   | tick(StopNumber)
+  | must_stop(StopNumber)
   | change_start
   | change_finish
 
@@ -53,6 +54,7 @@ fn make_edit(tab: BrowserTab, road_edit: RoadEdit) {
       tab.click("It's a different place")
     }
     :tick(number) => tab.click("Can sleep here, at stop {number}")
+    :must_stop(number) => tab.click("Must stop, at stop {number}")
     :change_start => tab.type("Start", "Whyalla")
     :change_finish => tab.type("Finish", "Oodnadatta")
   }
@@ -230,8 +232,14 @@ test "a tick isn't merged with new minutes or another tick, so whoever is second
   play(() => {
     convoy = quick_convoy(fuel_run(timed(360, 1, [ingomar])))
     (first, second) = two_forms(convoy)
-    edits: (RoadEdit, RoadEdit) =
-      each((:tick(1), :bring_forward(1)), (:bring_forward(1), :tick(1)), (:tick(3), :tick(1)))
+    edits: (RoadEdit, RoadEdit) = each(
+      (:tick(1), :bring_forward(1)),
+      (:bring_forward(1), :tick(1)),
+      (:tick(3), :tick(1)),
+      (:must_stop(1), :bring_forward(1)),
+      (:bring_forward(1), :must_stop(1)),
+      (:tick(1), :must_stop(1)),
+    )
     make_edit(first, edits.0)
     make_edit(second, edits.1)
     first.click("Save")
@@ -245,6 +253,7 @@ test "a tick isn't merged with new minutes or another tick, so whoever is second
     second.click("Use their road")
     expect second.is_checked("Can sleep here, at stop 1") == saved.stops[0].can_sleep
     expect second.is_checked("Can sleep here, at stop 3") == saved.stops[2].can_sleep
+    expect second.is_checked("Must stop, at stop 1") == saved.stops[0].must_stop
   })
 }
 

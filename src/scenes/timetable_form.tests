@@ -18,7 +18,7 @@ const fields: List<Text> = [
 fn tick(number: Int) -> Text { "Can sleep here, at stop {number}" }
 
 fn ticked(tab: BrowserTab) -> List<Int> {
-  numbers = List.filled_by(tab.count(css(".tick")), i => i + 1)
+  numbers = List.filled_by(tab.count(css(".ticks")), i => i + 1)
   numbers.filter(number => tab.is_checked(tick(number)))
 }
 

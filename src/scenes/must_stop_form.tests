@@ -1,0 +1,106 @@
+// A dispatcher ticks the stops where the convoy must pull in.
+import test_tabs { BrowserTab, css }
+import server/scenarios
+import ../fixtures { fuel_run, glendambo, pimba, quick_convoy, stopping_at }
+import ../main { play }
+import ../overviews
+
+with scenarios, test_tabs
+
+fn tick(number: Int) -> Text { "Must stop, at stop {number}" }
+
+fn ticked(tab: BrowserTab) -> List<Int> {
+  numbers = List.filled_by(tab.count(css(".ticks")), i => i + 1)
+  numbers.filter(number => tab.is_checked(tick(number)))
+}
+
+fn drawn_stops(tab: BrowserTab) -> List<Text> { tab.texts(css(".chosen .place")) }
+
+test "the preview follows the ticks, and a removed row takes its tick with it" {
+  play(() => {
+    convoy = quick_convoy(fuel_run(stopping_at([])))
+    tab = convoy.dee.open_tab("{convoy.address()}/edit")
+    expect tab.has_text(css(".landscape"), "can be done with 2 stops.")
+    for number in [1, 2] { tab.click(tick(number)) }
+    expect tab.has_text(css(".landscape"), "can be done with 3 stops.")
+    expect drawn_stops(tab) == ["Pimba", "Glendambo", "Coober Pedy"]
+    tab.click("Save")
+    expect convoy.run().details.route == stopping_at([pimba, glendambo])
+    expect convoy.run().plan == some([1, 2, 4])
+
+    tab.click("Edit")
+    tab.click("Remove stop 1")
+    tab.click("Save")
+    stops = copy convoy.run().details.route.stops
+    expect stops.map(stop => stop.must_stop) == [true, false, false, false]
+    expect stops[0].name == "Glendambo" and stops[0].minutes == 200
+    expect drawn_stops(tab) == ["Glendambo", "Coober Pedy"]
+  })
+}
+
+test "running a route again copies its must stops, and a row that's added isn't one" {
+  play(() => {
+    convoy = quick_convoy(fuel_run(stopping_at([pimba])))
+    convoy.dee.send(convoy.post())
+    tab = convoy.dee.open_tab(convoy.address())
+    tab.click("More")
+    tab.click("Run this route again")
+    expect ticked(tab) == [1]
+    tab.click("Add a stop before stop 1")
+    tab.click("Add a stop")
+    expect ticked(tab) == [2]
+
+    for number in [7, 1] { tab.click("Remove stop {number}") }
+    tab.type("Leaves on", "2027-03-11")
+    tab.click("Create run")
+    expect convoy.dee.send(Server.overviews.current())[1].details.route == stopping_at([pimba])
+  })
+}
+
+test "a must stop that's renamed stays one, until it's called a different place" {
+  play(() => {
+    convoy = quick_convoy(fuel_run(stopping_at([pimba])))
+    convoy.dee.send(convoy.post())
+    convoy.dee.send(convoy.withdraw())
+    tab = convoy.dee.open_tab("{convoy.address()}/edit")
+    tab.type("Stop 1", "Woomera")
+    expect ticked(tab) == [1]
+
+    tab.click("It's a different place")
+    expect ticked(tab) == [] and drawn_stops(tab) == ["Glendambo", "Coober Pedy"]
+    tab.click("Save")
+    expect convoy.run().details.route.stops.map(stop => stop.must_stop) == List.filled(5, false)
+  })
+}
+
+test "a tick that's been set or cleared outlasts a reload" {
+  play(() => {
+    convoy = quick_convoy(fuel_run(stopping_at([pimba])))
+    tab = convoy.dee.open_tab(each("/runs/new?from={convoy.id}", "{convoy.address()}/edit"))
+    for number in [1, 3] { tab.click(tick(number)) }
+    tab.reload()
+    expect ticked(tab) == [3] and not tab.is_checked("Can sleep here, at stop 3")
+  })
+}
+
+test "on a phone, each row shows both ticks with their labels, and nothing overlaps" {
+  set_time_limit(120s)
+  play(() => {
+    convoy = quick_convoy(fuel_run(stopping_at([pimba])))
+    tab = convoy.dee.open_tab("{convoy.address()}/edit")
+    tab.type("Stop 1", "Woomera")  // That adds a remark to its row.
+    for width in [320, 390] {
+      tab.resize(width, 800)
+      expect tab.texts(css(".ticks label")).join(", ")
+        == List.filled(5, "Can sleep here, Must stop").join(", ")
+      boxes = tab.bounding_boxes(css(".places label, .places button"))
+      for i, box in boxes {
+        expect box.x >= 0.0 and box.x + box.width <= F64(width)
+        expect boxes[..i].all(earlier => not earlier.overlaps(box))
+      }
+
+      expect not tab.overflows_horizontally(css(".places"))
+      expect not tab.overflows_horizontally(css("html"))
+    }
+  })
+}
