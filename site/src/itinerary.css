@@ -3,6 +3,7 @@
 
 .halt { display: flex; align-items: center; gap: .8rem }
 .halt h3 { margin: 0; font-size: 1.1rem; overflow-wrap: anywhere }
+.heading { display: flex; flex-wrap: wrap; align-items: center; gap: .1rem .6rem }
 .pin {
   display: grid;
   flex: none;
@@ -31,7 +32,7 @@
 .day { margin: 0; break-after: avoid }
 .day small { color: var(--muted-foreground); font-size: 1rem; font-weight: normal }
 .halt:has(.times) { flex-wrap: wrap; row-gap: 0; break-inside: avoid }
-.halt:has(.times) h3 { flex: 1 }
+.halt:has(.times) > :is(h3, .heading) { flex: 1 }
 .times { display: flex; flex-basis: 100%; flex-wrap: wrap; align-items: center; gap: 0 .8rem; padding-inline-start: 2.8rem }
 
 /* The road runs down behind the pins. */
@@ -56,6 +57,6 @@
 
 @media (width < 40rem) {
   .halt { flex-wrap: wrap; row-gap: 0 }
-  .halt h3 { flex: 1 }
+  .halt > :is(h3, .heading) { flex: 1 }
   .verdict { order: 1; flex-basis: 100%; column-gap: .5rem; padding-inline-start: 2.8rem; font-size: .75rem }
 }

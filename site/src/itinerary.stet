@@ -5,7 +5,7 @@ import ../../share/route { Leg, Place, Route }
 import ../../share/scoring { Aspect, Tally }
 import ../../share/times
 import ../../src/runs { Details }
-import ./labels { AspectIcon, Points }
+import ./labels { AspectIcon, MustStopBadge, Points }
 import ./wording { average, clock, duration }
 
 pub view Itinerary(details: Details, plan: List<Place>?, tallies: List<Tally>) {
@@ -58,7 +58,10 @@ view Timeline(details: Details, stops: List<Place>, day: Leg, number: Int, talli
       <Drive route={@route} leg={leg}/>
       <li class="halt">
         <Pin route={@route} place={leg.to} number={i + 1} day={day}/>
-        <h3>{@route.name_of(leg.to)}</h3>
+        <div class="heading">
+          <h3>{@route.name_of(leg.to)}</h3>
+          if @route.must_stop_at(leg.to) { <MustStopBadge/> }
+        </div>
         if leg.to != @route.end() { <Verdict tally={tallies[leg.to - 1]}/> }
         if @timed is some(legs) {
           <div class="times">

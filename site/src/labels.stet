@@ -28,5 +28,10 @@ pub view AspectIcon(aspect: Aspect) {
   }
 }
 
+// Tells the drivers that this stop isn't up to their stars.
+pub view MustStopBadge() {
+  <span class="badge must-stop"><Icon name={icons.octagon_alert}/>"Must stop"</span>
+}
+
 // Marks a place that's in the plan.
 pub view PlanBadge(number: Int) { <span class="badge in-plan">"Stop {number}"</span> }

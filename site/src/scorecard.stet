@@ -5,7 +5,7 @@ import ../../share/route { Place }
 import ../../share/scoring { Aspect, Stars }
 import ../../src/overviews { Overview }
 import ../../src/scores { Question }
-import ./labels { AspectIcon, PlanBadge }
+import ./labels { AspectIcon, MustStopBadge, PlanBadge }
 import ./wording { duration }
 
 pub view Scorecard(run: Overview) {
@@ -69,6 +69,7 @@ view StopHeading(run: Overview, place: Place) {
       <small class="muted">"{duration(@route.minutes_between(0, place))} from the start"</small>
       if (run.plan else []).find(place) is some(index) { <PlanBadge number={index + 1}/> }
     </div>
+    if @route.must_stop_at(place) { <MustStopBadge/> }
     if @route.can_sleep_at(place) {
       <small class="bed"><Icon name={icons.bed}/>"Can sleep here"</small>
     }
