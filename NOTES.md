@@ -26,6 +26,7 @@ None.
 - Any dispatcher can edit, post or withdraw any run. The convoy is shown who posted or withdrew a plan.
 - Each stop has two ticks, "Can sleep here" and "Must stop". A new row starts with neither, and a removed row's ticks go with it.
 - A "Must stop" ends a leg and counts toward the most stops. Drivers score it, and its points, good or bad, are in the plan's total. It's only a night if it has "Can sleep here" too, and the day can go no further.
+- If a run has a "Must stop", the form's preview says that the drivers' scores don't decide those.
 - The itinerary, on screen and on paper, and "Your scores" say "Must stop" beside each of those stops. A night is listed twice in the itinerary, and is marked where the convoy arrives.
 - A run's "Timetable" switch starts off. While it's off, a stop has no length, there are no nights or times, and the ticks for "Can sleep here" are kept but do nothing. Saving a run with it off forgets the timetable's four fields.
 - With it on, each stop in a plan is a break or a night. Either ends a leg, counts as one stop, and earns its points once. A day is the driving from the start or a night to the next night or the finish. No break ends a day, however long.

@@ -99,6 +99,8 @@ pub fn Route.must_stop_at(self, place: Place) -> Bool {
   1 <= place <= @stops.size and @stops[place - 1].must_stop
 }
 
+pub fn Route.has_a_must_stop(self) -> Bool { @stops.any(stop => stop.must_stop) }
+
 // Whether the leg goes forward along this road, is within the driving limit, and passes no place
 // where the convoy must stop.
 pub fn Route.can_drive(self, leg: Leg) -> Bool {

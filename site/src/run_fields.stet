@@ -250,7 +250,9 @@ view Preview(route: Route) {
         "It's {duration(route.total_minutes())} of driving, and can be done with {stops.size.with_noun("stop", "stops")}"
         if route.timetable is not none { ", with {night_count(route, stops)}" }
         ". "
-        "The drivers' scores will decide where the convoy pulls in."
+        "The drivers' scores will decide where the convoy pulls in"
+        if route.has_a_must_stop() { ", apart from each “Must stop”" }
+        "."
       </p>
     } else {
       <NoPlan route={route}/>

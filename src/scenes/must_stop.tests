@@ -84,6 +84,29 @@ test "a must stop with a bed is only a night if the day can go no further, and i
   })
 }
 
+test "when the must stops leave too few to spare, the run and its form say so, and it can't be posted" {
+  play(() => {
+    two_allowed = stopping_at([cadney_park], stuart_highway(most_stops: 2))
+    (route, limits) = each(
+      (two_allowed, "every leg within 4h"),
+      (
+        timed(360, 1, [ingomar], two_allowed),
+        "every leg within 4h and every day within 6h, with 1 night allowed,",
+      ),
+    )
+    reason = "Pulling in at every “Must stop” and keeping {limits} takes at least 3 stops, and the schedule allows 2."
+    convoy = quick_convoy(fuel_run(route))
+    tab = convoy.dee.open_tab(convoy.address())
+    expect tab.texts(css(".no-plan p")) == [reason] and tab.is_disabled("Post plan")
+    expect convoy.dee.send(convoy.post()) fails e and e.message.starts_with("No plan fits")
+
+    tab.click("Edit")
+    expect tab.texts(css(".no-plan p")) == [reason]
+    tab.click("Must stop, at stop 5")
+    expect tab.has_text(css(".landscape"), "can be done with 2 stops")
+  })
+}
+
 test "a posted plan's must stop is marked after a restart, on screen and on paper" {
   set_time_limit(120s)
   play(() => {

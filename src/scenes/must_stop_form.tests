@@ -20,9 +20,13 @@ test "the preview follows the ticks, and a removed row takes its tick with it" {
   play(() => {
     convoy = quick_convoy(fuel_run(stopping_at([])))
     tab = convoy.dee.open_tab("{convoy.address()}/edit")
-    expect tab.has_text(css(".landscape"), "can be done with 2 stops.")
+    scores_decide = "The drivers' scores will decide where the convoy pulls in"
+    expect tab.has_text(css(".landscape"), "can be done with 2 stops. {scores_decide}.")
     for number in [1, 2] { tab.click(tick(number)) }
-    expect tab.has_text(css(".landscape"), "can be done with 3 stops.")
+    expect tab.has_text(
+      css(".landscape"),
+      "can be done with 3 stops. {scores_decide}, apart from each “Must stop”.",
+    )
     expect drawn_stops(tab) == ["Pimba", "Glendambo", "Coober Pedy"]
     tab.click("Save")
     expect convoy.run().details.route == stopping_at([pimba, glendambo])
