@@ -6,7 +6,7 @@ import ./route { Leg, Place, Route, between_nights, leg_at }
 
 pub type Obstacle =
   | too_far_apart(List<Leg>)  // These stretches are over the limit, so more stops wouldn't help.
-  | nowhere_to_sleep(List<Leg>)  // These drives are over the daily limit, and pass no ticked stop.
+  | nowhere_to_sleep(List<Leg>)  // These drives are over the daily limit, and pass no bed.
   | needs_nights(Int)  // It takes at least this many nights, however many stops it makes.
   | needs_stops(Int)  // It takes at least this many stops, which is more than the schedule allows.
 

@@ -2,7 +2,7 @@
 // has every bed to choose from.
 part of obstacles
 
-// The drive is between neighbours among the start, the ticked stops and the finish.
+// The drive is between neighbours among the start, the stops with a bed and the finish.
 spec fn are_neighbours(route: Route, drive: Leg) -> Bool {
   drive.from < drive.to
     and (drive.from == 0 or route.can_sleep_at(drive.from))

@@ -32,9 +32,36 @@ proof fn a_part_is_no_longer(minutes: [Int], start: Int, from: Int, to: Int, end
   claim minutes[from..to].sum() <= minutes[start..end].sum()
 }
 
+// ## Must stops
+
+// No plan fits unless it pulls in at every one. Scores don't come into it.
+pub proof fn no_must_stop_is_passed(route: Route, stops: [Place]) {
+  require route.allows(stops)
+  claim every i, stop in route.stops {
+    if stop.must_stop { stops.has(i + 1) }
+  } by {
+    spec index = stops.find_where(place => place > i) else stops.size
+    prove route.can_drive(leg_at(stops, route.end(), index))
+  }
+}
+
+// Nor is a leg refused that's within the limit and passes none. So with no must stop, only the
+// minutes decide.
+pub proof fn no_good_leg_is_refused(route: Route, leg: Leg) {
+  require 0 <= leg.from < leg.to <= entered_minutes(route).size
+  require entered_minutes(route)[leg.from..leg.to].sum() <= route.longest_leg
+  require every i, stop in route.stops {
+    if stop.must_stop { i + 1 <= leg.from or leg.to <= i + 1 }
+  }
+
+  claim route.can_drive(leg)
+
+  minutes_add_up(route, leg.from, leg.to)
+}
+
 // ## Days
 
-// These nights are among the ticked stops, and keep each day to `goal` within the limit. Unlike
+// These nights are among the stops with a bed, and keep each day to `goal` within the limit. Unlike
 // `Route.nights`, this lets a day end sooner than it has to.
 pub spec fn Route.may_sleep(self, goal: Place, stops: [Place], nights: [Place]) -> Bool {
   (every night in nights { stops.has(night) and @can_sleep_at(night) })
@@ -67,7 +94,7 @@ pub proof fn no_good_day_is_refused(route: Route, day: Leg, timetable: Timetable
   minutes_add_up(route, day.from, day.to)
 }
 
-// The convoy only sleeps at the plan's ticked stops, and no more often than a timetable allows.
+// The convoy only sleeps at the plan's stops with a bed, and no more often than a timetable allows.
 pub proof fn nights_are_at_ticked_stops(route: Route, stops: [Place]) {
   require route.allows(stops)
   claim route.nights(stops) is some(nights)
@@ -110,7 +137,7 @@ proof fn keeping_ahead(route: Route, stops: [Place], index: Int, from: Place) {
   }
 }
 
-// If there's any way to sleep, then from anywhere, the finish or a ticked stop is within a day.
+// If there's any way to sleep, then from anywhere, the finish or a bed is within a day.
 proof fn some_bed_is_in_reach(route: Route, stops: [Place], from: Place) {
   require 0 <= from < route.end() and not route.is_within_a_day(Leg { from, to: route.end() })
   claim every other: List<Place> {

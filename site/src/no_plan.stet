@@ -55,7 +55,11 @@ view TooFewNights(route: Route, needed: Int) {
 
 view TooFewStops(route: Route, needed: Int) {
   <p>
-    if route.has_a_must_stop() { "Pulling in at every “Must stop” and keeping " } else { "Keeping " }
+    if route.has_a_must_stop() {
+      "Pulling in at every “Must stop” and keeping "
+    } else {
+      "Keeping "
+    }
     "every leg within {duration(route.longest_leg)} "
     if route.timetable is some(timetable) {
       "and every day within {duration(timetable.longest_day)}, "
