@@ -1,5 +1,5 @@
 #!/usr/bin/env python3
-"""Has the built server plan the largest routes, with and without nights, and refuse a larger one."""
+"""Has the built server plan the largest routes, with nights and with must stops, and refuse a larger one."""
 import http.cookiejar
 import json
 import os
@@ -65,7 +65,7 @@ def add_driver():
     raise SystemExit("no code was mailed")
 
 
-# Every stop is ticked and liked, and later ones more, so the planner keeps finding better ways.
+# Every stop has a bed and is liked, and later ones more, so the planner keeps finding better ways.
 def check_nights():
     timed = details(60)
     timed["route"]["timetable"] = {"break_minutes": 30, "longest_day": 1440, "shortest_rest": 420, "most_nights": 6}
@@ -85,8 +85,22 @@ def check_nights():
     began = time.monotonic()
     run = call("overviews/one", id=run_id)
     seconds = time.monotonic() - began
-    print(f"planned a run with 60 ticked stops in {seconds:.2f} s")
+    print(f"planned a run with 60 beds in {seconds:.2f} s")
     assert run["plan"] == list(range(1, 61)) and seconds < 1
+
+
+def check_must_stops():
+    for places in [[1, 60], list(range(1, 61))]:
+        marked = details(60)
+        for place in places:
+            marked["route"]["stops"][place - 1]["must_stop"] = True
+
+        run_id = call("runs/create", details=marked)
+        began = time.monotonic()
+        run = call("overviews/one", id=run_id)
+        seconds = time.monotonic() - began
+        print(f"planned a run with {len(places)} must stops in {seconds:.2f} s")
+        assert run["plan"] == places and seconds < 1
 
 
 def check():
@@ -99,6 +113,7 @@ def check():
     print(f"planned {len(runs)} runs in {time.monotonic() - began:.2f} s")
     assert [run["plan"] for run in runs] == [[30]] * 20
     check_nights()
+    check_must_stops()
 
     try:
         call("runs/create", details=details(61))
