@@ -1,6 +1,6 @@
 # Where the Convoy Stops
 
-A web app for a road train company. A dispatcher lists a route's stops, the minutes between them, the longest permitted leg and the most stops allowed. The run's drivers score each stop for food, showers and shade. The app draws the best-scoring plan that fits, or says why none does, and the dispatcher posts it for the convoy. With a run's timetable on, it also plans the nights within a daily driving limit, and gives the time of each arrival and departure. NOTES.md has the rules.
+A web app for a road train company. A dispatcher lists a route's stops, the minutes between them, the longest permitted leg and the most stops allowed, and ticks any place where the convoy must stop. The run's drivers score each stop for food, showers and shade. The app draws the best-scoring plan that fits, or says why none does, and the dispatcher posts it for the convoy. With a run's timetable on, it also plans the nights within a daily driving limit, and gives the time of each arrival and departure. NOTES.md has the rules.
 
     ADMIN_EMAIL=you@example.com ADMIN_PASSWORD=a-long-password stet run --watch
 
@@ -13,18 +13,19 @@ Open http://127.0.0.1:8081, sign in as that admin, and invite dispatchers and dr
 - Reusing scores matches a name that's on each route once, even on different roads. So a vague name such as "Rest area" can match the wrong place.
 
 ## What's proved
-`stet prove` shows these, for calls that return. The proofs trust Stet's store and sign-in, and stop at the values that the server or the planner gives the page. They take the saved minutes as true. That those are the ones a dispatcher meant is only tested.
+`stet prove` shows these, for calls that return. The proofs trust Stet's store and sign-in, and stop at the values that the server or the planner gives the page. They take the saved minutes and ticks as true. That those are the ones a dispatcher meant is only tested.
 
 **Plans**
 - A suggested plan keeps the limits on legs and stops. Between any two places with no stop in between, the saved minutes add up to no more than the driving limit, whatever the scores. It has no more stops than are allowed.
-- With the timetable on, between any two places with no night in between, the saved minutes add up to no more than the daily limit. Nights are only at the plan's ticked stops, and are no more than are allowed.
+- A suggested plan pulls in at every "Must stop", whatever the scores, and whether the timetable is on or off. A leg that's within the limit is only ruled out if it passes one.
+- With the timetable on, between any two places with no night in between, the saved minutes add up to no more than the daily limit. Nights are only at the plan's stops with "Can sleep here", and are no more than are allowed.
 - The server suggests a plan exactly when one fits, and none that fits has more points, wherever its nights might be. A day that's exactly at the limit fits. Posting accepts only that plan. The points are those of the saved stars of the drivers who are on the run at that moment, and so are the totals that are sent with it.
 - Of the plans with the most points, the planner picks one with the fewest nights, and then the fewest stops. This is proved of the planner alone.
-- When no plan fits, the reason names all the stretches that are over the limit, and no others. If there are none, it names all the drives that are over the daily limit with nowhere to sleep, and no others. Failing that, it gives the fewest nights that would do, if those are too many, and otherwise the fewest stops that would do with the nights allowed.
+- When no plan fits, the reason names all the stretches that are over the limit, and no others. If there are none, it names all the drives that are over the daily limit with nowhere to sleep, and no others. Failing that, it gives the fewest nights that would do, if those are too many, and otherwise the fewest stops that would do with the nights allowed, counting each "Must stop".
 - In a timetable, each leg takes its minutes, each break is as long as was entered, and no night is shorter than the shortest rest.
 
 **Saved data.** These cover every mutation, including any that's added later, and are also checked at each save. None can:
-- save a posted plan that breaks a limit, or change a posted plan or its run's details without withdrawing it. Those include the departure, the ticks and the timetable, and the page works out the nights and times from nothing else;
+- save a posted plan that breaks a limit or passes a "Must stop", or change a posted plan or its run's details without withdrawing it. Those include the departure, the ticks and the timetable, and the page works out the nights and times from nothing else;
 - let anyone but a dispatcher or an admin change a run;
 - save a score unless it's from that driver, who is on the run, and no plan is posted;
 - change a run's details or stage without raising its revision, or lower that;
@@ -46,13 +47,13 @@ Each save checks that only a dispatcher sets someone else's name. Each request i
 ## What's only tested
 `stet test --scripts` covers the rest.
 
-- The last tie-break, by the longest leg. The planner is compared with trying every plan, and every way to sleep, on small routes.
-- That each day goes as far as it can, that it begins 24 hours after the one before unless the rest needs longer, and turning minutes into clock times and dates.
-- That the built server plans a run with 60 ticked stops within a second. Opening it in a browser and typing in its form were only timed by hand.
+- The last tie-break, by the longest leg. The planner is compared with trying every plan, and every way to sleep, on small routes with and without a "Must stop".
+- That each day goes as far as it can, even past a "Must stop", that it begins 24 hours after the one before unless the rest needs longer, and turning minutes into clock times and dates.
+- That the built server plans a run with either tick on all 60 stops within a second. Opening it in a browser and typing in its form were only timed by hand.
 - All that goes by the date: when scoring closes, and that the first screen and the history have every run that they should, in order.
 - That mutations' replies give nothing away, who can be assigned, which scores are reused, and accounts.
 - That a new or edited run is saved as it was typed. So an edit which has missed another is refused, the form doesn't merge two edits to the road, removing a stop that came with the run doesn't shorten the road, and a new run's form outlasts a reload.
-- That a stop which has been called a different place starts with no stars. The form gives it a new random id, and the proofs take the ids as given.
+- That a stop which has been called a different place starts with no stars and no ticks. The form gives it a new random id, and the proofs take the ids as given.
 - That only dispatchers and admins are told whose account is disabled. src/access.tests compares all that a driver is sent with and without that.
 - That nothing but Withdraw withdraws a plan, and that deleting a run leaves the others alone.
 - People acting at once, lost replies, crashes and restarts. A race is tried in a sample of its orders. The gate calls the longest, in src/scores.tests, "partly tested", so two shorter tests try its races in more orders.
