@@ -13,33 +13,40 @@ Open http://127.0.0.1:8081, sign in as that admin, and invite dispatchers and dr
 - Reusing scores matches a name that's on each route once, even on different roads. So a vague name such as "Rest area" can match the wrong place.
 
 ## What's proved
-`stet prove` shows these, for calls that return. The proofs trust Stet's store and sign-in, and stop at the values that the server or the planner gives the page. They take the saved minutes and ticks as true. That those are the ones a dispatcher meant is only tested.
+`stet prove` shows the rules below. The proofs trust Stet's store and sign-in, and don't rule out a request that crashes or never ends. They go by the saved minutes and ticks, and stop at the answers that the page is given. So saving what a dispatcher typed, and all that the page shows, are only tested.
 
-**Plans**
-- A suggested plan keeps the limits on legs and stops. Between any two places with no stop in between, the saved minutes add up to no more than the driving limit, whatever the scores. It has no more stops than are allowed.
-- A suggested plan pulls in at every "Must stop", whatever the scores, and whether the timetable is on or off. A leg that's within the limit is only ruled out if it passes one.
-- With the timetable on, between any two places with no night in between, the saved minutes add up to no more than the daily limit. Nights are only at the plan's stops with "Can sleep here", and are no more than are allowed.
-- The server suggests a plan exactly when one fits, and none that fits has more points, wherever its nights might be. A day that's exactly at the limit fits. Posting accepts only that plan. The points are those of the saved stars of the drivers who are on the run at that moment, and so are the totals that are sent with it.
-- Of the plans with the most points, the planner picks one with the fewest nights, and then the fewest stops. This is proved of the planner alone.
-- When no plan fits, the reason names all the stretches that are over the limit, and no others. If there are none, it names all the drives that are over the daily limit with nowhere to sleep, and no others. Failing that, it gives the fewest nights that would do, if those are too many, and otherwise the fewest stops that would do with the nights allowed, counting each "Must stop".
-- In a timetable, each leg takes its minutes, each break is as long as was entered, and no night is shorter than the shortest rest.
+**Plans.** A plan *fits* if it keeps the first three of these rules.
+- No leg of a suggested plan is over the driving limit, however popular a stop is. It has no more stops than are allowed.
+- A suggested plan pulls in at every "Must stop", whether the timetable is on or off.
+- With the timetable on, no day has more driving than the daily limit. Nights are only at the plan's stops with "Can sleep here", and are no more than are allowed.
+- The server suggests a plan whenever one fits, even with a leg or a day that's exactly at its limit.
+- A plan is only suggested or accepted for posting if it fits, and none that fits has more points. The points and each stop's totals come from the saved stars of the drivers who are on the run at that moment.
+- Of the plans with the most points, the planner picks one with the fewest nights, and then the fewest stops. That the server keeps to this choice among ties is only tested.
+- When no plan fits, the reason is the first of these that applies:
+  1. all the stretches that are over the driving limit;
+  2. all the drives that are over the daily limit, with nowhere to sleep;
+  3. the fewest nights that would do, if that's more than are allowed;
+  4. the fewest stops that would do with the nights allowed, counting each "Must stop".
+- In a plan's times, each leg takes its minutes, each break is as long as was entered, and no night is shorter than the shortest rest. That a plan gets times at all, and that they start at its departure, is only tested.
 
-**Saved data.** These cover every mutation, including any that's added later, and are also checked at each save. None can:
-- save a posted plan that breaks a limit or passes a "Must stop", or change a posted plan or its run's details without withdrawing it. Those include the departure, the ticks and the timetable, and the page works out the nights and times from nothing else;
+**Saved data.** These cover every request that saves anything, including any that's added later, and are also checked at each save. None can:
+- save a posted plan that doesn't fit;
+- change a posted plan's stops, or its run's name, departure, road, ticks, limits or timetable, or delete that run, until the plan is withdrawn. Its nights and times aren't saved, but are worked out from those each time;
 - let anyone but a dispatcher or an admin change a run;
 - save a score unless it's from that driver, who is on the run, and no plan is posted;
-- change a run's details or stage without raising its revision, or lower that;
 - put a driver on a run twice.
 
 **Requests**
-- A dispatcher's post, withdrawal or deletion is refused if it's for an earlier revision. For the latest, it's accepted if the run is at the right stage and, for a post, the stops are the suggested ones.
+- Posting, withdrawing or deleting is refused if the run has been edited, or a plan posted or withdrawn, since the dispatcher saw it. New scores and a change of drivers don't count as edits.
+- Otherwise a dispatcher can post the suggested plan, withdraw a posted one, or delete a run that has no posted plan.
 - Taking a driver off a run leaves its other drivers on.
-- While scoring is open, a driver on the run can score any of its stops. That saves those stars and changes no others. Reusing scores never replaces one that they've given.
+- While scoring is open, a driver on the run can score any of its stops. That saves those stars and changes no others. Reusing scores never replaces one that they've given on that run.
 
 **Privacy**
-- A run can be opened by its drivers and by dispatchers, and by nobody else. The first screen and the history list no run that the user can't open. A stranger who tries to open one gets the same refusal whether or not it exists.
-- The replies for those three screens depend on other drivers' stars only through each stop's totals and the number of stops that each driver has scored. Those can still give stars away, as NOTES.md says in rule 9. The reply for one run doesn't depend on any other run.
-- The compiler checks that no other query, and no mutation but posting, reads someone else's stars. It doesn't stop a new query from showing a run, so src/access.tests tries every export for that.
+- A run can be opened by its drivers, dispatchers and admins, and by nobody else. The first screen and the history list no run that the user can't open. A stranger who tries to open one gets the same refusal whether or not it exists.
+- A run's page, the first screen and the history are told nothing of other drivers' stars but each stop's totals, and how many stops each driver has scored. Those can still give stars away, as NOTES.md says in rule 9.
+- A run's details, plan and totals give away nothing about any other run.
+- No other request, apart from posting, reads someone else's stars. The compiler checks that for new requests too. That no other request shows a run to a stranger is only tested, by src/access.tests.
 
 ## What's checked at run time
 Each save checks that only a dispatcher sets someone else's name. Each request is checked for the sizes of names, notes, minutes and routes.
