@@ -93,6 +93,66 @@ test "a row counts as added until it's saved, even if someone else's edit comes 
   })
 }
 
+// ## Minutes that pass through an added row
+
+test "an added row that was given a saved stop's minutes asks for them once it's cleared" {
+  play(() => {
+    convoy = new_convoy(fuel_run(stuart_highway(most_stops: 5)))
+    tab = convoy.dee.open_tab("{convoy.address()}/edit")
+    tab.click("Add a stop before stop 2")
+    tab.type("Minutes to stop 2", "30")
+    tab.type("Minutes to stop 3", "50")
+    tab.click("Remove stop 1")
+    expect tab.value("Minutes to stop 1") == "150" and tab.count(css(".remark")) == 0
+    tab.type("Minutes to stop 1", "")
+    tab.click("Remove stop 1")
+    expect tab.value("Stop 2") == "Glendambo" and asks_for_minutes(tab, 1)
+
+    tab.type("Minutes to stop 1", "150")
+    tab.click("Remove stop 1")
+    tab.click("Save")
+    route = copy convoy.run().details.route
+    expect route.name_of(1) == "Glendambo" and route.minutes_between(0, 1) == 200
+    expect route.total_minutes() == 540
+    expect tab.texts(css(".chosen .place")) == ["Glendambo", "Coober Pedy"]
+  })
+}
+
+test "a blank row passes on a copied stop's minutes, and asks for them if it's cleared and reloaded" {
+  play(() => {
+    convoy = new_convoy()
+    tab = convoy.dee.open_tab(convoy.address())
+    tab.click("More")
+    tab.click("Run this route again")
+    tab.click("Add a stop before stop 2")
+    tab.click("Remove stop 1")
+    expect tab.value("Minutes to stop 1") == "120 +"
+    is_cleared = each(false, true)
+    if is_cleared { tab.type("Minutes to stop 1", "") }
+    if each(false, true) { tab.reload() }
+
+    tab.click("Remove stop 1")
+    if is_cleared {
+      expect tab.value("Stop 2") == "Glendambo" and asks_for_minutes(tab, 1)
+    } else {
+      expect tab.value("Stop 1") == "Glendambo" and tab.value("Minutes to stop 1") == "200"
+    }
+  })
+}
+
+test "a cleared row goes at once if it only ever had minutes that were typed in added rows" {
+  play(() => {
+    convoy = quick_convoy()
+    tab = convoy.dee.open_tab("{convoy.address()}/edit")
+    for _ in 0..2 { tab.click("Add a stop before stop 2") }
+    tab.type("Minutes to stop 2", "30")
+    tab.click("Remove stop 2")
+    tab.type("Minutes to stop 2", "")
+    tab.click("Remove stop 2")
+    expect tab.value("Stop 2") == "Glendambo" and tab.value("Minutes to stop 2") == "80"
+  })
+}
+
 // ## Any run of slips
 
 // How far along the road each place really is.
