@@ -155,8 +155,8 @@ test "a cleared row goes at once if it only ever had minutes that were typed in 
 
 // ## Any run of slips
 
-// How far along the road each place really is.
-table true_distance(place: Str) -> Int? {
+// How far along the road each place that came with the run really is.
+table saved_distance(place: Str) -> Int? {
   "Pimba"       => 120
   "Glendambo"   => 200
   "Ingomar"     => 300
@@ -166,11 +166,22 @@ table true_distance(place: Str) -> Int? {
   else          => none
 }
 
+// An added row is named after its distance, as in "Mile 125".
+fn true_distance(place: Str) -> Int {
+  saved_distance(place) else place.strip_prefix("Mile ")?.to_int() else panic("no such place")
+}
+
 // With so few, one step often meets what another has left.
 type RowNumber = Int where 1 <= it <= 3
 
-// None of these types any minutes.
-pub type Slip = clear(RowNumber) | remove(RowNumber) | add_before(RowNumber) | reload
+// None of these types minutes that would move a place.
+pub type Slip =
+  | clear(RowNumber)
+  | remove(RowNumber)
+  | add_before(RowNumber)
+  | split(RowNumber)
+  | reload
+
 pub type Slips = List<Slip> where it.size <= 8
 pub type Form = editing | copying | copying_a_run_that_changes
 
@@ -178,15 +189,34 @@ fn names_in(tab: BrowserTab) -> List<Text> {
   List.filled_by(tab.count(css(".tools")), i => tab.value("Stop {i + 1}"))
 }
 
+// The true distances at the two ends of the stretch that leads to this row.
+fn stretch_to(names: [Text], row: Int) -> (Int, Int) {
+  (if row == 1 { 0 } else { true_distance(names[row - 2]) }, true_distance(names[row - 1]))
+}
+
 fn make_slip(tab: BrowserTab, slip: Slip) {
   names = names_in(tab)
   match slip {
     :clear(row) if row <= names.size => {
-      // README.md gives the limit: an added row that's been cleared takes its minutes with it.
-      if true_distance(names[row - 1]) is not none { tab.type("Minutes to stop {row}", "") }
+      // README.md gives the limit: a row that has only the minutes typed in it can lose them.
+      (from, to) = stretch_to(names, row)
+      if stuart_highway().stops.any(stop => from < true_distance(stop.name) <= to) {
+        tab.type("Minutes to stop {row}", "")
+      }
     }
     :remove(row) if row <= names.size => tab.click("Remove stop {row}")
-    :add_before(row) if row <= names.size => tab.click("Add a stop before stop {row}")
+    :add_before(row) if row <= names.size => {
+      tab.click("Add a stop before stop {row}")
+      tab.type("Stop {row}", "Mile {stretch_to(names, row).0}")
+    }
+    :split(row) if row <= names.size => {
+      minutes = tab.value("Minutes to stop {row}").to_int() else return
+      if minutes <= 5 { return }
+      tab.click("Add a stop before stop {row}")
+      tab.type("Stop {row}", "Mile {stretch_to(names, row).0 + 5}")
+      tab.type("Minutes to stop {row}", "5")
+      tab.type("Minutes to stop {row + 1}", "{minutes - 5}")
+    }
     :reload => reload(tab)
     else => {}
   }
@@ -197,18 +227,50 @@ fn reload(tab: BrowserTab) {
   if tab.is_visible("Continue here") { tab.click("Continue here") }
 }
 
-// Removes the added rows, and types the true minutes in just the fields that the form would refuse.
+// Removes the added rows, and types the true minutes in just the fields that the form asks for or
+// would refuse.
 fn tidy_up(tab: BrowserTab) {
-  for i, name in reverse names_in(tab) {
-    if true_distance(name) is none { tab.click("Remove stop {i + 1}") }
+  names = names_in(tab)
+  for i, name in reverse names {
+    if saved_distance(name) is not none { continue }
+    tab.click("Remove stop {i + 1}")
+    if asks_for_minutes(tab, i + 1) {
+      (from, to) = stretch_to(names, i + 1)
+      tab.type("Minutes to stop {i + 1}", "{to - from}")
+      tab.click("Remove stop {i + 1}")
+    }
   }
 
   var behind = 0
   for i, name in names_in(tab) + ["Marla"] {
-    distance = true_distance(name) else panic("an added row wouldn't go")
+    distance = saved_distance(name) else panic("an added row wouldn't go")
     field = if name == "Marla" { "Minutes to the finish" } else { "Minutes to stop {i + 1}" }
     if tab.value(field).to_int() is none { tab.type(field, "{distance - behind}") }
     behind = distance
+  }
+}
+
+fn expect_true_distances(form: Form, slips: [Slip]) {
+  convoy = quick_convoy()
+  address = if form is :editing { "{convoy.address()}/edit" } else { "/runs/new?from={convoy.id}" }
+
+  tab = convoy.dee.open_tab(address)
+  tab.type("Leaves on", "2027-03-11")
+  if form is :copying_a_run_that_changes {
+    no_stops = fuel_run(Route { ..stuart_highway(), stops: [], final_minutes: 540 })
+    _ = convoy.dee.send(Server.runs.update(convoy.id, Edit.of(fuel_run(), no_stops)))
+    reload(tab)
+    expect names_in(tab).size == 5
+  }
+
+  for slip in slips { make_slip(tab, slip) }
+  tidy_up(tab)
+  tab.click(if form is :editing { "Save" } else { "Create run" })
+  expect tab.is_visible("Post plan")
+
+  saved = copy (convoy.dee.send(Server.overviews.current()).last() else never).details.route
+  for place in 1..=saved.end() {
+    expect saved.minutes_between(0, place) == saved_distance(saved.name_of(place))
   }
 }
 
@@ -217,31 +279,22 @@ test "whatever is cleared and removed, the places that are left are as far along
   slips: Slips,
 ) {
   set_time_limit(120s)
+  play(() => expect_true_distances(form, slips))
+}
+
+// Drawn slips seldom get this far, so this tries every way on from there.
+test "a stop's minutes aren't lost, whichever added rows they pass through" {
+  set_time_limit(120s)
   play(() => {
-    convoy = quick_convoy()
-    address = if form is :editing {
-      "{convoy.address()}/edit"
-    } else {
-      "/runs/new?from={convoy.id}"
+    adding: Slip = each(:add_before(3), :split(3))
+
+    // That leaves Pimba, an added row that has Glendambo's minutes, and another added row.
+    var slips: List<Slip> = [adding, adding, :remove(2)]
+    for _ in 0..2 {
+      slips.push(each(:clear(2), :remove(1), :remove(2), :add_before(2)))
     }
 
-    tab = convoy.dee.open_tab(address)
-    tab.type("Leaves on", "2027-03-11")
-    if form is :copying_a_run_that_changes {
-      no_stops = fuel_run(Route { ..stuart_highway(), stops: [], final_minutes: 540 })
-      _ = convoy.dee.send(Server.runs.update(convoy.id, Edit.of(fuel_run(), no_stops)))
-      reload(tab)
-      expect names_in(tab).size == 5
-    }
-
-    for slip in slips { make_slip(tab, slip) }
-    tidy_up(tab)
-    tab.click(if form is :editing { "Save" } else { "Create run" })
-    expect tab.is_visible("Post plan")
-
-    saved = copy (convoy.dee.send(Server.overviews.current()).last() else never).details.route
-    for place in 1..=saved.end() {
-      expect saved.minutes_between(0, place) == true_distance(saved.name_of(place))
-    }
+    if each(false, true) { slips.push(:clear(1)) }
+    expect_true_distances(:editing, slips)
   })
 }
