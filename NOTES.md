@@ -13,7 +13,7 @@ None.
 7. Only dispatchers create, edit and delete runs, assign drivers, and post and withdraw plans.
 8. A driver sees only the runs that they're assigned to. Dispatchers see them all.
 9. Nobody is shown another driver's stars. They see the convoy's averages and points, and how many stops each driver has scored. It isn't a secret ballot, though. The stars can be worked out in a small convoy, or from how the totals move when a driver scores or is taken off.
-10. Removing a stop that came with the run never shortens the road, unless the dispatcher types other minutes.
+10. Removing a stop that came with the run never shortens the road, unless the dispatcher types other minutes, whichever rows its minutes pass through.
 11. A stop that a dispatcher has called a different place has only the stars that drivers give it afterwards.
 12. A driver is never told whether another driver's account is disabled.
 13. With the timetable on, no day of a suggested or posted plan has more driving than the daily limit, however popular a stop is. Its nights are only at stops with "Can sleep here", and are no more than are allowed.
@@ -48,7 +48,7 @@ None.
 - The scores of a driver who is taken off a run stop counting, and count again if they're put back.
 - A stop keeps its scores when it's renamed. In the edit form its row says so, and offers "It's a different place", unless only the case or the surrounding spaces have changed. Pressing that makes it an unscored stop once the run is saved, with the same position and minutes, whatever it's then called, and clears both of its ticks. That counts as an edit to the road.
 - Removing a stop in the form adds its minutes to the next stretch, so the road stays as long as it was. If that stretch is blank, or either is mistyped, it has to be corrected before the run is saved.
-- A stop that came with the run being edited or copied can't be removed while its own minutes are blank, even if it has been given those of the stop before, as in "100 +". Its row stays, and asks for them. A row that was added in this form, and whose minutes are blank, goes and adds nothing.
+- A stop that came with the run being edited or copied can't be removed while its own minutes are blank, even if it has been given those of the stop before, as in "100 +". Its row stays, and asks for them. So does an added row that was given such a stop's minutes and has since been cleared. Any other added row whose minutes are blank goes, and adds nothing.
 - Two dispatchers' edits to a run's road (its start, stops, ticks, finish and minutes) are never merged, even after a reload, since that could lose part of it. Whoever saves second has to take the other's road, and make their change again. Edits to the other fields, including the timetable's, are merged in the form.
 - A route has up to 60 stops. A stretch, the leg limit, a break, the daily limit and the shortest rest are each from 1 to 1,440 minutes. A timetable allows from 0 to 6 nights.
 - A driver can fill a run's blank stops with their own scores from the 50 newest runs that they've scored. Nothing is filled in until they ask. Stops are matched by name, ignoring case, even on different roads. A name that's on either route twice is only matched between copies made by "Run this route again".

@@ -9,7 +9,7 @@ Open http://127.0.0.1:8081, sign in as that admin, and invite dispatchers and dr
 ## Limits to know of
 - **The app doesn't know the fatigue laws.** It keeps only the limits that a dispatcher enters, so a plan that fits may still be illegal or unsafe.
 - Times are on the start's clock as it reads at departure. They ignore state borders and daylight saving, and don't move if the convoy is late.
-- A row that was added in the form, and whose minutes are blank, adds nothing when it's removed. So if you move part of a stretch into a new row, clear it and then remove it, the road is that much shorter. A stop that came with the run can't be removed until its minutes are entered.
+- A row that was added in the form, and whose minutes are blank, adds nothing when it's removed. So if you type part of a stretch into a new row, clear it and then remove it, the road is that much shorter. A stop that came with the run can't be removed until its minutes are entered, and nor can a row that was given them.
 - Reusing scores matches a name that's on each route once, even on different roads. So a vague name such as "Rest area" can match the wrong place.
 
 ## What's proved

@@ -68,7 +68,8 @@ view RoadFields(edit route: Draft<Route>, began_with: Road?) {
   fn insert_stop(index: Int) {
     var stop = Draft<Stop>.blank()
     id = new_stop_id()
-    editing.enter(edit stop.id, "{id}", shown: added_mark)
+    stop.id.set(id)
+    mark(edit stop, :added)
     @route.stops.insert(index, stop)
     Window.focus("stop-{id}")
   }
@@ -94,7 +95,14 @@ view RoadFields(edit route: Draft<Route>, began_with: Road?) {
     removed = @route.stops.remove(index)
     extra = typed_in(removed.minutes)
     if index < @route.stops.size {
-      lengthen(edit @route.stops[index].minutes, extra)
+      edit next = @route.stops[index]
+      match kind_of(next) {
+        :added if kind_of(removed) is not :added => mark(edit next, :carrying)
+        :carrying if needs_minutes(next) => mark(edit next, :owing)
+        else => {}
+      }
+
+      lengthen(edit next.minutes, extra)
     } else {
       lengthen(edit @route.final_minutes, extra)
     }
@@ -145,7 +153,7 @@ view RoadFields(edit route: Draft<Route>, began_with: Road?) {
             "Enter the minutes first, so that they can be added to the next stretch."
           </p>
         }
-        if began_with is some(road) and not is_added(stop) {
+        if began_with is some(road) and kind_of(stop) is :saved {
           <ScoresRemark stop={stop} saved={road.stops} on.different={make_different_place(i)}/>
         }
       </li>
@@ -189,17 +197,30 @@ view ScoresRemark(stop: Draft<Stop>, saved: List<Stop>, on.different) {
 
 fn new_stop_id() -> Int { Random.below(1 << 50) }
 
-// A row that's added in this form has this as the text of its id, which no field shows. Being in
-// the draft, it outlasts a reload, even if the run that's being copied has changed. It isn't saved.
-const added_mark = "added"
+type RowKind =
+  | saved  // It came with the run that's being edited or copied. The others were added in this form.
+  | added  // It has no saved stop's minutes.
+  | carrying  // It has been given a saved stop's minutes.
+  | owing  // Those had been cleared when it was given more.
 
-fn is_added(stop: Draft<Stop>) -> Bool { stop.id.text() == added_mark }
+// An added row has its kind as the text of its id, which no field shows. Being in the draft, that
+// outlasts a reload, even if the run that's being copied has changed. It isn't saved.
+fn mark(edit stop: Draft<Stop>, kind: RowKind) {
+  id = stop.id.value() else panic("a row has no id")
+  editing.enter(edit stop.id, "{id}", shown: kind.name)
+}
+
+fn kind_of(stop: Draft<Stop>) -> RowKind { RowKind.from_name(stop.id.text()) else :saved }
 
 // Whether removing it would lose a drive that came with the run. A field that reads "75 +" has only
-// the minutes of the stop before, and is still waiting for its own.
+// the minutes of the stop before, so whatever it had of its own is still missing.
 fn needs_minutes(stop: Draft<Stop>) -> Bool {
   typed = typed_in(stop.minutes)
-  not is_added(stop) and (typed.is_empty() or typed.ends_with(" +"))
+  match kind_of(stop) {
+    :added => false
+    :carrying => typed.is_empty()
+    :saved | :owing => typed.is_empty() or typed.ends_with(" +")
+  }
 }
 
 // This works on the fields' text, so that minutes which are too many or mistyped aren't dropped,
