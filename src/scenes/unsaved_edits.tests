@@ -1,6 +1,7 @@
 // A dispatcher reloads the edit form, or follows a link and goes Back, before saving.
 import test_tabs { BrowserTab, css }
 import server/scenarios
+import ../account { signed_in }
 import ../fixtures { Convoy, coober_pedy, fuel_run, glendambo, quick_convoy, stuart_highway, timed }
 import ../main { play }
 
@@ -32,6 +33,11 @@ fn convoy_with(has_timetable: Bool) -> Convoy {
 }
 
 fn edit_form(convoy: Convoy) -> BrowserTab { convoy.dee.open_tab("{convoy.address()}/edit") }
+
+// The same form in another browser.
+fn other_form(convoy: Convoy) -> BrowserTab {
+  signed_in("admin").open_tab("{convoy.address()}/edit")
+}
 
 fn lost_parts(tab: BrowserTab) -> List<Text> {
   if tab.is_visible(notice) { tab.texts(css(".lost-edit li")) } else { [] }
@@ -91,5 +97,91 @@ test "nothing is said to be lost if nothing was changed, or the edit was saved o
     expect tab.is_visible("Save") and not tab.is_visible(notice)
     tab.reload()
     expect not tab.is_visible(notice)
+  })
+}
+
+// ## Any edit
+
+table Entry     | label: Str                | mine: Str    | theirs: Str {
+  name          | "Name"                    | "Cattle run" | "Mail run"
+  date          | "Leaves on"               | "2027-03-09" | "2027-03-10"
+  time          | "Leaves at (local time)"  | "06:00"      | "07:00"
+  longest_leg   | "Longest leg, in minutes" | "200"        | "220"
+  most_stops    | "Most stops"              | "4"          | "6"
+  break_minutes | "Minutes at a break"      | "20"         | "40"
+  longest_day   | "Most driving in a day"   | "400"        | "300"
+  shortest_rest | "Shortest night's rest"   | "480"        | "600"
+  most_nights   | "Most nights"             | "3"          | "4"
+  start         | "Start"                   | "Whyalla"    | "Adelaide"
+  stop          | "Stop 1"                  | "Woomera"    | "Roxby"
+  minutes       | "Minutes to stop 1"       | "110"        | "130"
+  finish        | "Finish"                  | "Kulgera"    | "Oodnadatta"
+  final_minutes | "Minutes to the finish"   | "70"         | "50"
+}
+
+table Control | label: Str {
+  timetable   | "Timetable"
+  can_sleep   | "Can sleep here, at stop 1"
+  must_stop   | "Must stop, at stop 1"
+  add         | "Add a stop"
+  remove      | "Remove stop 1"
+  different   | "It's a different place"
+}
+
+pub type Step = enter(Entry) | clear(Entry) | press(Control) | switch_off_and_on
+pub type Steps = List<Step> where it.size <= 4
+
+fn take_steps(tab: BrowserTab, steps: [Step]) {
+  for step in steps {
+    match step {
+      :enter(entry) if tab.is_visible(entry.label) => tab.type(entry.label, entry.mine)
+      :clear(entry) if tab.is_visible(entry.label) => tab.type(entry.label, "")
+      :press(control) if tab.is_visible(control.label) => tab.click(control.label)
+      :switch_off_and_on => for _ in 0..2 { tab.click("Timetable") }
+      else => {}
+    }
+  }
+}
+
+// All that the form holds. This switches the timetable on, to read its fields too.
+fn contents(tab: BrowserTab) -> List<Text> {
+  was_on = tab.is_checked("Timetable")
+  if not was_on { tab.click("Timetable") }
+  var found = Entry.all.map(entry => Text(tab.value(entry.label))) + ["{was_on}"]
+  for number in 1..=tab.count(css(".tools")) {
+    found += ["Stop", "Minutes to stop"].map(label => tab.value("{label} {number}"))
+    found += ["Can sleep here", "Must stop"].map(
+      label => "{tab.is_checked("{label}, at stop {number}")}"
+    )
+  }
+
+  found + ["{tab.count(css(".remark button"))} of {tab.count(css(".remark"))}"]
+}
+
+// The same steps in a form that stays open show what the whole edit is.
+fn expect_whole_or_told(has_timetable: Bool, steps: [Step], absence: Absence) {
+  convoy = convoy_with(has_timetable)
+  (tab, twin) = (edit_form(convoy), other_form(convoy))
+  take_steps(tab, steps)
+  take_steps(twin, steps)
+  leave_and_come_back(tab, absence)
+  is_told = tab.is_visible(notice)
+  expect is_told == (contents(tab) != contents(twin))
+}
+
+test "the form says that an edit was lost exactly when it doesn't come back whole" (
+  has_timetable: Bool,
+  steps: Steps,
+  absence: Absence,
+) {
+  set_time_limit(120s)
+  play(() => expect_whole_or_told(has_timetable, steps, absence))
+}
+
+test "that goes for each field, when the timetable is then switched off or a row is added" {
+  set_time_limit(120s)
+  play(() => {
+    entry = Entry.all[each(0..Entry.all.size)]
+    expect_whole_or_told(true, [:enter(entry), :press(each(:timetable, :add))], :reloading)
   })
 }
