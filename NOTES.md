@@ -19,6 +19,7 @@ None.
 13. With the timetable on, no day of a suggested or posted plan has more driving than the daily limit, however popular a stop is. Its nights are only at stops with "Can sleep here", and are no more than are allowed.
 14. Every suggested or posted plan pulls in at every "Must stop", however the drivers scored it, and whether the timetable is on or off. A plan that passes one doesn't fit.
 15. A run with no "Must stop" has the plan and times that the other rules alone give it.
+16. A reload or Back never loses part of a dispatcher's edit without their being told.
 
 ## Other rules
 - Anyone can join, as a driver. They see nothing until they're assigned to a run.
@@ -53,7 +54,8 @@ None.
 - A route has up to 60 stops. A stretch, the leg limit, a break, the daily limit and the shortest rest are each from 1 to 1,440 minutes. A timetable allows from 0 to 6 nights.
 - A driver can fill a run's blank stops with their own scores from the 50 newest runs that they've scored. Nothing is filled in until they ask. Stops are matched by name, ignoring case, even on different roads. A name that's on either route twice is only matched between copies made by "Run this route again".
 - A run stays on the first screen for a week after it leaves, and is in the history from the day after it leaves.
-- A new run's form is kept on that device, for that account, until it's created or canceled. An unsaved edit to an existing run may not outlast a reload, and then the page quotes what was typed.
+- A new run's form is kept on that device, for that account, until it's created or canceled.
+- An unsaved edit to an existing run may not outlast a reload, or a link and Back. The form then lists what didn't come back, with the road as one item, and the page may also quote what was typed. The list stays in view, and outlasts another reload, until those changes are made again, it's dismissed, or the form is saved or canceled. If the device can't store anything, the browser asks before a changed form is left.
 - "Run this route again" copies the name, time, route, ticks, limits and timetable, but not the date, drivers or scores.
 - A printed run has the itinerary, whichever tab is open, and never the driver's own stars. If it has over 18 stops, its drawing leaves out their names. A road that's too wide for the sheet goes on in another row.
 - No two pins, times or names in a drawing overlap, so a short stretch or leg may be drawn longer than it is. A road that's then too wide for the screen scrolls sideways, and says so. On the first screen the dots shrink instead, and a route of over 18 stops shows only the plan's.

@@ -10,6 +10,7 @@ Open http://127.0.0.1:8081, sign in as that admin, and invite dispatchers and dr
 - **The app doesn't know the fatigue laws.** It keeps only the limits that a dispatcher enters, so a plan that fits may still be illegal or unsafe.
 - Times are on the start's clock as it reads at departure. They ignore state borders and daylight saving, and don't move if the convoy is late.
 - A row that was added in the form, and whose minutes are blank, adds nothing when it's removed. So if you type part of a stretch into a new row, clear it and then remove it, the road is that much shorter. A stop that came with the run can't be removed until its minutes are entered, and nor can a row that was given them.
+- The edit form only knows what was lost in its own tab. After a closed tab, part of an unsaved edit can still go with no notice.
 - Reusing scores matches a name that's on each route once, even on different roads. So a vague name such as "Rest area" can match the wrong place.
 
 ## What's proved
@@ -60,6 +61,7 @@ Each save checks that only a dispatcher sets someone else's name. Each request i
 - All that goes by the date: when scoring closes, and that the first screen and the history have every run that they should, in order.
 - That mutations' replies give nothing away, who can be assigned, which scores are reused, and accounts.
 - That a new or edited run is saved as it was typed. So an edit which has missed another is refused, the form doesn't merge two edits to the road, removing a stop that came with the run doesn't shorten the road, and a new run's form outlasts a reload.
+- That after a reload or Back, an edit is either whole or said to be lost. Drawn edits are compared with a form that stayed open.
 - That a stop which has been called a different place starts with no stars and no ticks. The form gives it a new random id, and the proofs take the ids as given.
 - That only dispatchers and admins are told whose account is disabled. src/access.tests compares all that a driver is sent with and without that.
 - That nothing but Withdraw withdraws a plan, and that deleting a run leaves the others alone.

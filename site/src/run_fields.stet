@@ -198,10 +198,11 @@ view ScoresRemark(stop: Draft<Stop>, saved: List<Stop>, on.different) {
 fn new_stop_id() -> Int { Random.below(1 << 50) }
 
 type RowKind =
-  | saved  // It came with the run that's being edited or copied. The others were added in this form.
-  | added  // It has no saved stop's minutes.
+  // It came with the run that's being edited or copied. The others were added in this form.
+  | saved
+  | added     // It has no saved stop's minutes.
   | carrying  // It has been given a saved stop's minutes.
-  | owing  // Those had been cleared when it was given more.
+  | owing     // Those had been cleared when it was given more.
 
 // An added row has its kind as the text of its id, which no field shows. Being in the draft, that
 // outlasts a reload, even if the run that's being copied has changed. It isn't saved.
@@ -230,7 +231,7 @@ fn lengthen(edit stretch: Draft<Minutes>, extra: Str) {
 }
 
 // A number comes without any commas that it was typed with.
-fn typed_in(field: Draft<Minutes>) -> Text {
+pub fn typed_in(field: Draft<Minutes>) -> Text {
   if field.value() is some(minutes) { "{minutes}" } else { field.text().trim() }
 }
 

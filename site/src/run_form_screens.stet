@@ -5,6 +5,7 @@ import icons { Icon }
 import router
 import ../../src/runs { Details }
 import ./layout { Shell }
+import ./lost_edit { forget_edit, LostEdit }
 import ./road { Road }
 import ./run_fields { RunFields }
 
@@ -55,7 +56,8 @@ view EditRunScreen(id: Text) at "/runs/{id}/edit" in Shell {
   live details = await Server.runs.to_edit(id)
   live saved = Road(@details.route)
   var began_with = @saved
-  var draft = Draft.of(Details { ..@details, route: @began_with.with_limits_of(@details.route) })
+  live followed = Details { ..@details, route: @began_with.with_limits_of(@details.route) }
+  var draft = Draft.of(@followed)
   live typed = Road.typed_in(@draft.route)
   live has_clash = @saved != @began_with and @typed != @began_with and @typed != @saved
 
@@ -66,15 +68,21 @@ view EditRunScreen(id: Text) at "/runs/{id}/edit" in Shell {
     @began_with = @saved
   }
 
+  fn finish() {
+    forget_edit(id)
+    router.push("/runs/{id}")
+  }
+
   <title>"Edit {@details.title}"</title>
   <h1>"Edit {@details.title}"</h1>
+  <LostEdit run_id={id} draft={@draft} followed={@followed}/>
   <form
     class="run-form"
     edits={edit @draft}
     key={id}
     on.submit={
       await Server.runs.update(id, form)
-      router.push("/runs/{id}")
+      finish()
     }
   >
     <RunFields details={edit @draft} began_with={@began_with}/>
@@ -83,7 +91,7 @@ view EditRunScreen(id: Text) at "/runs/{id}/edit" in Shell {
     }
     <footer>
       <button class="primary">"Save"</button>
-      <button type="button" on.click={router.push("/runs/{id}")}>"Cancel"</button>
+      <button type="button" on.click={finish()}>"Cancel"</button>
     </footer>
   </form>
 }

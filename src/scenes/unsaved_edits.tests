@@ -1,6 +1,6 @@
 // A dispatcher reloads the edit form, or follows a link and goes Back, before saving.
 import test_tabs { BrowserTab, css }
-import server/scenarios
+import server/scenarios { wait }
 import ../account { signed_in }
 import ../fixtures { Convoy, coober_pedy, fuel_run, glendambo, quick_convoy, stuart_highway, timed }
 import ../main { play }
@@ -97,6 +97,86 @@ test "nothing is said to be lost if nothing was changed, or the edit was saved o
     expect tab.is_visible("Save") and not tab.is_visible(notice)
     tab.reload()
     expect not tab.is_visible(notice)
+  })
+}
+
+test "an edit that was saved isn't said to be lost, even if the reply was" {
+  play(() => {
+    convoy = convoy_with(false)
+    tab = edit_form(convoy)
+    tab.click("Add a stop")
+    tab.type("Stop 6", "Rest area")
+    tab.type("Minutes to stop 6", "1,000")
+    tab.type("Leaves at (local time)", "06:00")
+    tab.set_network(:lost_reply(1))
+    tab.click("Save")
+    tab.reload()
+    expect tab.value("Minutes to stop 6") == "1000" and not tab.is_visible(notice)
+  })
+}
+
+test "the notice doesn't show for a moment while an edit is being put back" {
+  play(() => {
+    tab = edit_form(convoy_with(true))
+    tab.type(daily_limit, "300")
+    tab.click("Must stop, at stop 5")
+    absence: Absence = each(:reloading, :going_back)
+    always(() => not tab.is_visible(notice), () => leave_and_come_back(tab, absence))
+    expect tab.value(daily_limit) == "300" and tab.is_checked("Must stop, at stop 5")
+  })
+}
+
+test "with little signal, the notice shows for as long as a change is missing" {
+  play(() => {
+    tab = edit_form(convoy_with(true))
+    tab.type(daily_limit, "300")
+    tab.click("People")
+    tab.set_network(:offline)
+    tab.back()
+    for _ in 0..6 {
+      wait(500ms)
+      expect tab.is_visible(notice) == (tab.value(daily_limit) != "300")
+    }
+  })
+}
+
+test "a notice that's dismissed stays away, and what's entered since is still looked after" {
+  play(() => {
+    tab = edit_form(convoy_with(true))
+    tab.click("Remove stop 1")
+    tab.reload()
+    tab.type(daily_limit, "300")
+    for _ in 0..2 { tab.click("Timetable") }
+    tab.click("Got it")
+    expect not tab.is_visible(notice)
+    tab.reload()
+    expect lost_parts(tab) == ["Most driving in a day: “300”"]
+  })
+}
+
+test "the notice is in view on a phone, wherever the form was scrolled to" {
+  set_time_limit(120s)
+  play(() => {
+    tab = edit_form(convoy_with(false))
+    tab.resize(390, 800)
+    tab.click("Remove stop 5")
+    leave_and_come_back(tab, each(:reloading, :going_back))
+    wait(1s)
+    box = tab.bounding_box(css(".lost-edit"))
+    expect 0.0 <= box.y and box.y + box.height <= 800.0
+  })
+}
+
+test "a device that can't store anything asks before an edit is left, but not once it's saved" {
+  play(() => {
+    convoy = convoy_with(false)
+    tab = edit_form(convoy)
+    tab.set_storage_full(true)
+    tab.click("Remove stop 1")
+    tab.click("People")
+    expect tab.browser_messages() == ["This device can't keep your unsaved edit. Leave anyway?"]
+    tab.click(each("Save", "Cancel"))
+    expect tab.address() == convoy.address() and tab.browser_messages().size == 1
   })
 }
 

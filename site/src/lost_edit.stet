@@ -1,0 +1,140 @@
+// Says which parts of an unsaved edit didn't outlast a reload or Back. Stet puts back what it can,
+// a field at a time, but is silent about a tick, a removed row or a field that was hidden
+// meanwhile. So this keeps its own note of the changes, in the tab's storage, and compares the form
+// with that.
+import editing { Draft }
+import icons { Icon }
+import json
+import locale
+import router
+import ../../share/route { Route }
+import ../../src/runs { Details }
+import ./run_fields { typed_in }
+
+// Some parts of the form, by label, each with its text.
+type Parts = Map<Text, Text>
+
+// `followed` is the value that the draft has when it's untouched.
+pub view LostEdit(run_id: Text, draft: Draft<Details>, followed: Details) {
+  var lost = noted_changes(run_id)  // until the form is seen to have them
+  var last_seen = parts_of(draft)
+  var is_settled = false
+  var is_noted = true
+  live parts = parts_of(draft)
+
+  task follow_changes {
+    restart on @parts
+
+    (now, untouched) = (@parts, parts_of(Draft.of(followed)))
+    var changes = noted_changes(run_id)
+    for label, text in now {
+      if text == @last_seen.get(label) { continue }
+
+      // It has been changed back, or someone else's change has come in.
+      if text == untouched.get(label) {
+        _ = changes.swap_remove(label)
+      } else {
+        changes[label] = text
+      }
+    }
+
+    @is_noted = note_changes(run_id, changes)
+    @last_seen = now
+    @lost.retain((label, text) => now.get(label) != text)
+  }
+
+  // After Back, Stet fetches the run again before it puts anything back.
+  task wait_for_typing_to_be_put_back {
+    if router.arrival is :back_forward and not @lost.is_empty() {
+      _ = await Server.runs.to_edit(run_id) catch _ { return }
+    }
+
+    await next_draw()
+    @is_settled = true
+  }
+
+  // If that's slow the notice shows meanwhile, since a save wouldn't have those changes.
+  task give_up_waiting {
+    await sleep(300ms)
+    @is_settled = true
+  }
+
+  task ask_if_storage_is_full {
+    run while not @is_noted
+
+    await router.ask_before_leaving("This device can't keep your unsaved edit. Leave anyway?")
+  }
+
+  fn dismiss() {
+    var changes = noted_changes(run_id)
+    changes.retain((label, text) => @lost.get(label) != text)
+    _ = note_changes(run_id, changes)
+    @lost.clear()
+  }
+
+  if @is_settled and not @lost.is_empty() {
+    <div class="alert warning lost-edit" role="alert">
+      <Icon name={icons.triangle_alert}/>
+      <div>
+        <strong>"Unsaved changes were lost"</strong>
+        <p>"These didn't come back. If you still want them, make them again before you save."</p>
+        <ul>
+          for label, text in @lost {
+            <li>
+              if label == road_label { "{label}" } else { "{label}: “{text}”" }
+            </li>
+          }
+        </ul>
+        <button type="button" class="small" on.click={dismiss()}>"Got it"</button>
+      </div>
+    </div>
+  }
+}
+
+// Call this once the edit is saved or canceled.
+pub fn forget_edit(run_id: Str) { _ = note_changes(run_id, Parts()) }
+
+fn storage_key(run_id: Str) -> Text { "unsaved edit {run_id}" }
+
+// Returns false if the device wouldn't store them.
+fn note_changes(run_id: Str, changes: Parts) -> Bool {
+  stored = if changes.is_empty() { none } else { some(json.encode(changes)) }
+  Storage.set(:session, storage_key(run_id), stored) or changes.is_empty()
+}
+
+fn noted_changes(run_id: Str) -> Parts {
+  stored = Storage.get(:session, storage_key(run_id)) else return Parts()
+  json.decode<Parts>(stored) catch _ { Parts() }
+}
+
+const road_label = "Your changes to the road"
+
+// Minutes and times are written one way however they were typed, so an edit that was saved after
+// all is found again. The timetable's fields count even while it's off, since it may go on again.
+fn parts_of(draft: Draft<Details>) -> Parts {
+  (route, timetable) = (draft.route, draft.route.timetable)
+  parts: List<(Text, Text)> = [
+    ("Name", draft.title.text()),
+    ("Leaves on", draft.date.text()),
+    ("Leaves at", draft.leaves_at.value().map(time => locale.time(time)) else ""),
+    ("Longest leg", typed_in(route.longest_leg)),
+    ("Most stops", route.most_stops.text()),
+    ("Timetable", if timetable.is_on() { "on" } else { "off" }),
+    ("Minutes at a break", typed_in(timetable.break_minutes)),
+    ("Most driving in a day", typed_in(timetable.longest_day)),
+    ("Shortest night's rest", typed_in(timetable.shortest_rest)),
+    ("Most nights", timetable.most_nights.text()),
+    (road_label, road_text(route)),
+  ]
+
+  Map.of(parts, part => part)
+}
+
+fn road_text(route: Draft<Route>) -> Text {
+  stops = route.stops.map(stop => {
+    ticks = "{stop.can_sleep.value() == true} {stop.must_stop.value() == true}"
+    "{stop.id.value() else 0}\t{stop.name.text()}\t{typed_in(stop.minutes)}\t{ticks}\n"
+  })
+
+  "{route.origin.text()}\n{stops.join("")}{route.destination.text()}\t{typed_in(route.final_minutes)}"
+}
