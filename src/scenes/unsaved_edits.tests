@@ -265,3 +265,24 @@ test "that goes for each field, when the timetable is then switched off or a row
     expect_whole_or_told(true, [:enter(entry), :press(each(:timetable, :add))], :reloading)
   })
 }
+
+// ## Someone else's edit
+
+test "a switch that was turned off doesn't come back to erase someone else's daily limit" {
+  play(() => {
+    convoy = convoy_with(true)
+    (tab, other) = (edit_form(convoy), other_form(convoy))
+    tab.click("Timetable")
+    absence: Absence = each(:reloading, :going_back)
+    leave(tab, absence)
+    other.type(daily_limit, "300")
+    other.click("Save")
+    wait(each(0s, 20s))  // The first form may or may not have heard yet.
+
+    come_back(tab, absence)
+    expect tab.is_checked("Timetable") and tab.value(daily_limit) == "300"
+    expect lost_parts(tab) == ["Timetable: “off”"]
+    tab.click("Save")
+    expect convoy.run().details.route.timetable?.longest_day == 300
+  })
+}
