@@ -4,6 +4,7 @@ import server/scenarios { wait }
 import ../account { signed_in }
 import ../fixtures { Convoy, coober_pedy, fuel_run, glendambo, quick_convoy, stuart_highway, timed }
 import ../main { play }
+import ../runs { Details }
 
 with scenarios, test_tabs
 
@@ -284,5 +285,100 @@ test "a switch that was turned off doesn't come back to erase someone else's dai
     expect lost_parts(tab) == ["Timetable: “off”"]
     tab.click("Save")
     expect convoy.run().details.route.timetable?.longest_day == 300
+  })
+}
+
+// The parts of a run that two dispatchers can each change without clashing.
+fn parts_of(details: Details) -> List<Text> {
+  route = details.route
+  timetable = route.timetable
+  stops = route.stops.map(it => "{it.id} {it.name} {it.minutes} {it.can_sleep} {it.must_stop}")
+  [
+    details.title,
+    "{details.date}",
+    "{details.leaves_at}",
+    "{route.longest_leg}",
+    "{route.most_stops}",
+    "{timetable?.break_minutes else 0}",
+    "{timetable?.longest_day else 0}",
+    "{timetable?.shortest_rest else 0}",
+    "{timetable?.most_nights else -1}",
+    "{route.origin}, {stops.join(", ")}, {route.destination} {route.final_minutes}",
+  ]
+}
+
+pub type TheirEdit = enter(Entry) | tick | remove | switch
+
+fn save_their_edit(tab: BrowserTab, their_edit: TheirEdit) {
+  was_on = tab.is_checked("Timetable")
+  if their_edit is :switch or (their_edit is :enter(entry) and not tab.is_visible(entry.label)) {
+    tab.click("Timetable")
+    if not was_on {
+      for entry in Entry.all[5..9] { tab.type(entry.label, entry.theirs) }
+    }
+  }
+
+  match their_edit {
+    :enter(entry) => tab.type(entry.label, entry.theirs)
+    :tick => tab.click("Must stop, at stop 2")
+    :remove => tab.click("Remove stop 2")
+    :switch => {}
+  }
+
+  tab.click("Save")
+}
+
+// One press can't have answered a question, so it has to leave all that the other has changed.
+fn expect_theirs_to_stand(
+  has_timetable: Bool,
+  steps: [Step],
+  their_edit: TheirEdit,
+  absence: Absence,
+  has_heard: Bool,
+) {
+  convoy = convoy_with(has_timetable)
+  (tab, other) = (edit_form(convoy), other_form(convoy))
+  original = parts_of(convoy.run().details)
+  take_steps(tab, steps)
+  if not has_heard { leave(tab, absence) }
+  save_their_edit(other, their_edit)
+  theirs = parts_of(convoy.run().details)
+  expect theirs != original
+  if has_heard {
+    wait(20s)
+    leave(tab, absence)
+  }
+
+  come_back(tab, absence)
+  if steps.is_empty() { expect not tab.is_visible(notice) }
+  tab.click("Save")
+  saved = parts_of(convoy.run().details)
+  for i, part in theirs { expect part == original[i] or part == saved[i] }
+}
+
+test "after a reload or Back, one press of Save undoes nothing that someone else has saved" (
+  has_timetable: Bool,
+  steps: Steps,
+  their_edit: TheirEdit,
+  absence: Absence,
+  has_heard: Bool,
+) {
+  set_time_limit(120s)
+  play(() => expect_theirs_to_stand(has_timetable, steps, their_edit, absence, has_heard))
+}
+
+test "that goes for the switch against each change to the timetable, and for an untouched form" {
+  set_time_limit(120s)
+  play(() => {
+    their_edit: TheirEdit = each(
+      :switch,
+      :enter(:break_minutes),
+      :enter(:longest_day),
+      :enter(:shortest_rest),
+      :enter(:most_nights),
+      :remove,
+    )
+    steps: List<Step> = each([], [:press(:timetable)], [:press(:timetable), :enter(:longest_day)])
+    expect_theirs_to_stand(each(true, false), steps, their_edit, :reloading, true)
   })
 }
