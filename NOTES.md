@@ -19,7 +19,7 @@ None.
 13. With the timetable on, no day of a suggested or posted plan has more driving than the daily limit, however popular a stop is. Its nights are only at stops with "Can sleep here", and are no more than are allowed.
 14. Every suggested or posted plan pulls in at every "Must stop", however the drivers scored it, and whether the timetable is on or off. A plan that passes one doesn't fit.
 15. A run with no "Must stop" has the plan and times that the other rules alone give it.
-16. A reload or Back never loses part of a dispatcher's edit without their being told.
+16. A reload or Back never loses part of a dispatcher's edit, or lets it overwrite someone else's, without their being told.
 
 ## Other rules
 - Anyone can join, as a driver. They see nothing until they're assigned to a run.
@@ -50,7 +50,7 @@ None.
 - A stop keeps its scores when it's renamed. In the edit form its row says so, and offers "It's a different place", unless only the case or the surrounding spaces have changed. Pressing that makes it an unscored stop once the run is saved, with the same position and minutes, whatever it's then called, and clears both of its ticks. That counts as an edit to the road.
 - Removing a stop in the form adds its minutes to the next stretch, so the road stays as long as it was. If that stretch is blank, or either is mistyped, it has to be corrected before the run is saved.
 - A stop that came with the run being edited or copied can't be removed while its own minutes are blank, even if it has been given those of the stop before, as in "100 +". Its row stays, and asks for them. So does an added row that was given such a stop's minutes and has since been cleared. Any other added row whose minutes are blank goes, and adds nothing.
-- Two dispatchers' edits to a run's road (its start, stops, ticks, finish and minutes) are never merged, even after a reload, since that could lose part of it. Whoever saves second has to take the other's road, and make their change again. Edits to the other fields, including the timetable's, are merged in the form.
+- Two dispatchers' edits to a run's road (its start, stops, ticks, finish and minutes) are never merged, even after a reload, since that could lose part of it. Whoever saves second has to take the other's road, and make their change again. Edits to the other fields, including the timetable's, are merged in the form. After a reload or Back, a change that clashes with someone else's is listed as lost, and theirs is shown. Switching the timetable off clashes with any change to its fields.
 - A route has up to 60 stops. A stretch, the leg limit, a break, the daily limit and the shortest rest are each from 1 to 1,440 minutes. A timetable allows from 0 to 6 nights.
 - A driver can fill a run's blank stops with their own scores from the 50 newest runs that they've scored. Nothing is filled in until they ask. Stops are matched by name, ignoring case, even on different roads. A name that's on either route twice is only matched between copies made by "Run this route again".
 - A run stays on the first screen for a week after it leaves, and is in the history from the day after it leaves.

@@ -61,7 +61,7 @@ Each save checks that only a dispatcher sets someone else's name. Each request i
 - All that goes by the date: when scoring closes, and that the first screen and the history have every run that they should, in order.
 - That mutations' replies give nothing away, who can be assigned, which scores are reused, and accounts.
 - That a new or edited run is saved as it was typed. So an edit which has missed another is refused, the form doesn't merge two edits to the road, removing a stop that came with the run doesn't shorten the road, and a new run's form outlasts a reload.
-- That after a reload or Back, an edit is either whole or said to be lost. Drawn edits are compared with a form that stayed open.
+- That after a reload or Back, an edit is either whole or said to be lost, and one press of Save undoes nobody else's. Drawn edits are compared with a form that stayed open.
 - That a stop which has been called a different place starts with no stars and no ticks. The form gives it a new random id, and the proofs take the ids as given.
 - That only dispatchers and admins are told whose account is disabled. src/access.tests compares all that a driver is sent with and without that.
 - That nothing but Withdraw withdraws a plan, and that deleting a run leaves the others alone.

@@ -13,7 +13,11 @@ import ./route_drawing { RouteDrawing }
 import ./wording { duration, night_count }
 
 // `began_with` is the saved road that's being edited, if there is one.
-pub view RunFields(edit details: Draft<Details>, began_with: Road? = none) {
+pub view RunFields(
+  edit details: Draft<Details>,
+  began_with: Road? = none,
+  saved_timetable: Timetable? = none,
+) {
   <div class="columns">
     <section class="stack">
       <h2>"The run"</h2>
@@ -28,7 +32,7 @@ pub view RunFields(edit details: Draft<Details>, began_with: Road? = none) {
         value={edit @details.route.most_stops}
         required
       />
-      <TimetableFields timetable={edit @details.route.timetable}/>
+      <TimetableFields timetable={edit @details.route.timetable} saved={saved_timetable}/>
     </section>
     <section class="wide stack">
       <h2>"The road"</h2>
@@ -44,8 +48,21 @@ pub view RunFields(edit details: Draft<Details>, began_with: Road? = none) {
   if @details.route.value() is some(route) { <Preview route={route}/> }
 }
 
-view TimetableFields(edit timetable: Draft<Timetable?>) {
-  <label><input type="checkbox" role="switch" checked={edit @timetable}/> "Timetable"</label>
+view TimetableFields(edit timetable: Draft<Timetable?>, saved: Timetable?) {
+  var began_with = saved
+
+  task follow_saved_timetable {
+    run while @timetable.value() == saved
+    restart on saved
+
+    @began_with = saved
+  }
+
+  // Switching it off erases all four fields. The key keeps the page from putting that back after a
+  // reload or Back, on a timetable that has changed since.
+  <label>
+    <input key={@began_with} type="checkbox" role="switch" checked={edit @timetable}/> "Timetable"
+  </label>
   if @timetable.is_on() {
     <small class="muted">
       "Enter these times in minutes, and tick the stops where the convoy can sleep."

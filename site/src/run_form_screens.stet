@@ -85,7 +85,11 @@ view EditRunScreen(id: Text) at "/runs/{id}/edit" in Shell {
       finish()
     }
   >
-    <RunFields details={edit @draft} began_with={@began_with}/>
+    <RunFields
+      details={edit @draft}
+      began_with={@began_with}
+      saved_timetable={@details.route.timetable}
+    />
     if @has_clash {
       <RoadClash on.give_way={@began_with.enter_in(edit @draft.route)}/>
     }

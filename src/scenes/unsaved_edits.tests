@@ -288,6 +288,41 @@ test "a switch that was turned off doesn't come back to erase someone else's dai
   })
 }
 
+test "one of the timetable's fields comes back beside someone else's change to another" {
+  play(() => {
+    convoy = convoy_with(true)
+    (tab, other) = (edit_form(convoy), other_form(convoy))
+    tab.type("Most nights", "3")
+    other.type(daily_limit, "300")
+    other.click("Save")
+    wait(20s)
+    leave_and_come_back(tab, each(:reloading, :going_back))
+    expect tab.value("Most nights") == "3" and tab.value(daily_limit) == "300"
+    expect not tab.is_visible(notice)
+  })
+}
+
+test "the switch goes by the timetable that was showing when it was turned off" {
+  play(() => {
+    convoy = convoy_with(true)
+    (tab, other) = (edit_form(convoy), other_form(convoy))
+    other.type(daily_limit, "300")
+    other.click("Save")
+    wait(20s)
+    tab.click("Timetable")
+    is_changed_back = each(false, true)
+    if is_changed_back {
+      other.click("Edit")
+      other.type(daily_limit, "360")
+      other.click("Save")
+    }
+
+    leave_and_come_back(tab, each(:reloading, :going_back))
+    expect tab.is_checked("Timetable") == is_changed_back
+    expect tab.is_visible(notice) == is_changed_back
+  })
+}
+
 // The parts of a run that two dispatchers can each change without clashing.
 fn parts_of(details: Details) -> List<Text> {
   route = details.route
