@@ -1,7 +1,12 @@
 // A driver taps one star after another, so a tap mustn't move any of them.
 import test_tabs { BoundingBox, BrowserTab, css }
 import server/scenarios { wait }
-import ../fixtures { fuel_run, new_convoy, pimba, stuart_highway }
+import ../../share/route { Route, Stop }
+import ../account { joined }
+import ../fixtures { Convoy, fuel_run, new_convoy, pimba, quick_convoy, stuart_highway, timed }
+import ../people { id_of }
+import ../crew
+import ../runs
 import ../main { play }
 
 with scenarios, test_tabs
@@ -45,5 +50,112 @@ test "the stars stay put as the offer of earlier scores runs out, and comes back
     for star in [food, shade] { tap_and_expect_no_move(tab, star) }
     expect convoy.points() == [0, 0, 0, 0, 0]
     expect tab.is_visible(offer) and tab.is_visible("You've scored 1 of these stops on other runs.")
+  })
+}
+
+// ## Any run
+// These windows are tall enough not to scroll, since a browser may hide a move by scrolling.
+
+fn road_of(count: Int, minutes: Int) -> Route {
+  stops = List.filled_by(count, i => Stop { id: i + 1, name: "Bore {i + 1}", minutes })
+  Route { ..stuart_highway(longest_leg: 1_440, most_stops: 60), stops }
+}
+
+type StopCount = Int where 1 <= it <= 14
+type Width = Int where 320 <= it <= 1_280
+type Stretch = Int where 1 <= it <= 700
+
+// The stop's number is taken round the route, so that taps often meet.
+pub data Tap { stop: StopCount, is_liked: Bool }
+pub type Taps = List<Tap> where 1 <= it.size <= 4
+
+test "no tap on a star moves one, whatever the road, the screen and the earlier scores" (
+  count: StopCount,
+  minutes: Stretch,
+  has_timetable: Bool,
+  scored_before: StopCount?,
+  width: Width,
+  taps: Taps,
+) {
+  set_time_limit(120s)
+  play(() => {
+    road = road_of(count, minutes)
+    route = if has_timetable { timed(1_440, 6, road.every_stop(), road) } else { road }
+    convoy = quick_convoy(fuel_run(route))
+    score_on_another_run(convoy, road.every_stop()[..min(count, scored_before else 0)])
+
+    tab = convoy.ann.open_tab(convoy.address())
+    tab.resize(width, 5_000)
+    for tap in taps {
+      stars = if tap.is_liked { "5 stars" } else { "1 star" }
+      tap_and_expect_no_move(tab, "{stars} for food at Bore {(tap.stop - 1) % count + 1}")
+    }
+  })
+}
+
+fn score_on_another_run(convoy: Convoy, stop_ids: [Int]) {
+  other = Convoy { ..convoy, id: convoy.dee.send(Server.runs.create(convoy.run().details)) }
+  convoy.dee.send(Server.crew.assign(other.id, convoy.ann_id))
+  other.like(stop_ids)
+}
+
+// ## Any width
+// A tap also rewords and redraws things, which may only need another line at a few widths.
+
+// Whatever moves a row moves those below it.
+fn last_star_at(tab: BrowserTab, width: Int) -> BoundingBox {
+  tab.resize(width, 5_000)
+  tab.bounding_box(css(".scorecard li:last-child .picker:last-child button:last-child"))
+}
+
+fn expect_no_move_at_any_width(convoy: Convoy) {
+  tab = convoy.ann.open_tab(convoy.address())
+  widths = List.filled_by(30, i => 320 + 4 * i) + [480, 500, 520, 640, 768, 896, 920, 1_120, 1_280]
+  before = widths.map(width => last_star_at(tab, width))
+  tab.tap("5 stars for food at Bore 12")
+  wait(1s)
+  for i, width in widths {
+    expect (width, last_star_at(tab, width)) == (width, before[i])
+  }
+}
+
+test "no star moves when another stop makes the drawing too wide for the screen" {
+  set_time_limit(120s)
+  play(() => {
+    convoy = quick_convoy(fuel_run(road_of(14, 5)))
+    convoy.like([1, 2, 3, 4])
+    expect_no_move_at_any_width(convoy)
+  })
+}
+
+test "no star moves when a tenth driver scores" {
+  set_time_limit(120s)
+  play(() => {
+    convoy = quick_convoy(fuel_run(Route { ..road_of(12, 5), most_stops: 0 }))
+    for i in 0..9 {
+      driver = joined("driver{i}")
+      convoy.dee.send(Server.crew.assign(convoy.id, id_of(convoy.dee, "driver{i}")))
+      driver.send(convoy.score(1, :food, 3))
+    }
+
+    expect_no_move_at_any_width(convoy)
+  })
+}
+
+test "no star moves when the offer goes from ten stops to nine" {
+  set_time_limit(120s)
+  play(() => {
+    convoy = quick_convoy(fuel_run(Route { ..road_of(12, 5), most_stops: 0 }))
+    score_on_another_run(convoy, List.filled_by(10, i => i + 3))
+    expect_no_move_at_any_width(convoy)
+  })
+}
+
+test "no star moves when a stop that's far along joins the plan" {
+  set_time_limit(120s)
+  play(() => {
+    convoy = quick_convoy(fuel_run(road_of(13, 701)))
+    convoy.like(List.filled_by(11, i => i + 1) + [13])
+    expect_no_move_at_any_width(convoy)
   })
 }
