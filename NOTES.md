@@ -20,6 +20,7 @@ None.
 14. Every suggested or posted plan pulls in at every "Must stop", however the drivers scored it, and whether the timetable is on or off. A plan that passes one doesn't fit.
 15. A run with no "Must stop" has the plan and times that the other rules alone give it.
 16. A reload or Back never loses part of a dispatcher's edit, or lets it overwrite someone else's, without their being told.
+17. A tap on a star moves no star.
 
 ## Other rules
 - Anyone can join, as a driver. They see nothing until they're assigned to a run.
@@ -52,7 +53,7 @@ None.
 - A stop that came with the run being edited or copied can't be removed while its own minutes are blank, even if it has been given those of the stop before, as in "100 +". Its row stays, and asks for them. So does an added row that was given such a stop's minutes and has since been cleared. Any other added row whose minutes are blank goes, and adds nothing.
 - Two dispatchers' edits to a run's road (its start, stops, ticks, finish and minutes) are never merged, even after a reload, since that could lose part of it. Whoever saves second has to take the other's road, and make their change again. Edits to the other fields, including the timetable's, are merged in the form. After a reload or Back, a change that clashes with someone else's is listed as lost, and theirs is shown. Switching the timetable off clashes with any change to its fields.
 - A route has up to 60 stops. A stretch, the leg limit, a break, the daily limit and the shortest rest are each from 1 to 1,440 minutes. A timetable allows from 0 to 6 nights.
-- A driver can fill a run's blank stops with their own scores from the 50 newest runs that they've scored. Nothing is filled in until they ask. Stops are matched by name, ignoring case, even on different roads. A name that's on either route twice is only matched between copies made by "Run this route again".
+- A driver can fill a run's blank stops with their own scores from the 50 newest runs that they've scored. Nothing is filled in until they ask. The offer counts only the stops that it can fill. Once there are none, its card stays and says so. Stops are matched by name, ignoring case, even on different roads. A name that's on either route twice is only matched between copies made by "Run this route again".
 - A run stays on the first screen for a week after it leaves, and is in the history from the day after it leaves.
 - A new run's form is kept on that device, for that account, until it's created or canceled.
 - An unsaved edit to an existing run may not outlast a reload, or a link and Back. The form then lists what didn't come back, with the road as one item, and the page may also quote what was typed. The list stays in view, and outlasts another reload, until those changes are made again, it's dismissed, or the form is saved or canceled. If the device can't store anything, the browser asks before a changed form is left.

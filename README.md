@@ -66,7 +66,7 @@ Each save checks that only a dispatcher sets someone else's name. Each request i
 - That only dispatchers and admins are told whose account is disabled. src/access.tests compares all that a driver is sent with and without that.
 - That nothing but Withdraw withdraws a plan, and that deleting a run leaves the others alone.
 - People acting at once, lost replies, crashes and restarts. A race is tried in a sample of its orders. The gate calls the longest, in src/scores.tests, "partly tested", so two shorter tests try its races in more orders.
-- All that the page shows. The drawing is checked for overlaps on generated routes, from 320 to 1,280 px, in Chromium alone. Printing is tested with the print styles at a sheet's width, but not its colours, its page breaks or the browser's print dialog.
+- All that the page shows. The drawing is checked for overlaps on generated routes, from 320 to 1,280 px, in Chromium alone. That a tap moves no star is measured in the same way, with no scroll bars showing. Printing is tested with the print styles at a sheet's width, but not its colours, its page breaks or the browser's print dialog.
 
 ## Finding your way
 - share/ has the route, the scoring, the planner and the times, which both sides use. Start at share/route.stet.

@@ -22,10 +22,16 @@ pub fn a_stranger_learns_nothing(
 ) -> ProofOnly<Bool> fails nothing {
   claim result
 
-  from_a =
-    (outcome(() => overviews.one(user, a, now, id)), outcome(() => scores.reusable(user, a, id)))
-  from_b =
-    (outcome(() => overviews.one(user, b, now, id)), outcome(() => scores.reusable(user, b, id)))
+  from_a = (
+    outcome(() => overviews.one(user, a, now, id)),
+    outcome(() => scores.reusable(user, a, id)),
+    outcome(() => scores.has_earlier_scores(user, a, id)),
+  )
+  from_b = (
+    outcome(() => overviews.one(user, b, now, id)),
+    outcome(() => scores.reusable(user, b, id)),
+    outcome(() => scores.has_earlier_scores(user, b, id)),
+  )
   proof_only(is_visible(a, user, id) or is_visible(b, user, id) or identical(from_a, from_b))
 }
 

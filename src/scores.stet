@@ -71,6 +71,14 @@ export mutation give(user: User, edit db: State, edit tx: Tx, question: Question
 // This keeps the search short for someone who has been driving for years.
 const runs_remembered = 50
 
+// Whether the driver has scored any of these stops on another run, whatever they've given on this
+// one.
+export query has_earlier_scores(user: User, db: State, id: Text) -> Bool {
+  claim succeeds == access.is_visible(db, user, id)
+
+  not latest_scores(db, user, id, access.run_to_see(db, user, id).details.route.stops).is_empty()
+}
+
 // How many stops `reuse` would fill in.
 export query reusable(user: User, db: State, id: Text) -> Int {
   claim succeeds == access.is_visible(db, user, id)

@@ -3,8 +3,9 @@ import icons { Icon }
 import ../../share/route { Place }
 import ../../share/times
 import ../../src/overviews { Overview }
+import ./labels { SteadyText }
 import ./route_drawing { RouteDrawing }
-import ./wording { date_after, duration, signed, time_after, turnout }
+import ./wording { date_after, duration, signed, time_after, turnout, turnout_of }
 
 pub view PlanPanel(run: Overview) {
   <div class="landscape">
@@ -20,7 +21,11 @@ pub view PlanPanel(run: Overview) {
         </h2>
       }
     </div>
-    <RouteDrawing route={run.details.route} plan={run.plan}/>
+    <RouteDrawing
+      route={run.details.route}
+      plan={run.plan}
+      is_steady={run.scoring_refusal is none}
+    />
     if run.plan is some(stops) { <Figures run={run} stops={stops}/> }
   </div>
 }
@@ -43,7 +48,11 @@ view Figures(run: Overview, stops: List<Place>) {
     <div>
       <dt>"Points"</dt>
       <dd>{signed(stops.sum(place => run.tallies[place - 1].points()))}</dd>
-      <dd>{turnout(run.crew)}</dd>
+      <dd>
+        <SteadyText longest={turnout_of(run.crew.size, run.crew.size)}>
+          {turnout(run.crew)}
+        </SteadyText>
+      </dd>
     </div>
     if @route.timetable is some(timetable) and times.arrival(@route, stops) is some(arrival) {
       <div>

@@ -19,6 +19,11 @@
 }
 @container (width >= 0.5px) { .scroll-hint { display: block } }
 
+/* Another stop can make the track too wide, so this keeps room for the hint and the scroll bar. */
+@media screen { .steady { overflow-x: scroll; scrollbar-width: thin; scrollbar-color: var(--input) transparent } }
+.steady .scroll-hint { display: block; visibility: hidden }
+@container (width >= 0.5px) { .steady .scroll-hint { visibility: visible } }
+
 /* A leg is at least as wide as its arch, which holds its time and keeps its two pins apart. */
 .sky { height: 2.4rem }
 .arch {

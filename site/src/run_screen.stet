@@ -1,6 +1,7 @@
 // One run: its plan along the road, and then the details.
 import widgets/tabs
 import ../../src/overviews { Overview }
+import ../../src/scores
 import ./crew_panel { CrewPanel }
 import ./dispatching { DispatcherButtons }
 import ./itinerary { Itinerary }
@@ -16,12 +17,15 @@ import ./wording { departure }
 view RunScreen(id: Text) at "/runs/{id}" in Shell {
   live run = await Server.overviews.one(id)
 
+  // This comes with the run, so that the offer doesn't push the stars down a moment later.
+  live has_earlier_scores = await Server.scores.has_earlier_scores(id)
+
   <title>{@run.details.title}</title>
   <Heading run={@run}/>
   <StageNotice stage={@run.stage}/>
   if @run.plan is none { <NoPlan route={@run.details.route}/> }
   <PlanPanel run={@run}/>
-  <Sections key={id} run={@run}/>
+  <Sections key={id} run={@run} has_earlier_scores={@has_earlier_scores}/>
 }
 
 table Section | label: Str {
@@ -30,7 +34,7 @@ table Section | label: Str {
   all_scores  | "All scores"
 }
 
-view Sections(run: Overview) {
+view Sections(run: Overview, has_earlier_scores: Bool) {
   // A driver who can score has most likely come to do that.
   var chosen: Section = if run.scoring_refusal is none { :scorecard } else { :itinerary }
   live offered = Section.all.filter(it => it != :scorecard or run.my_scores is not none)
@@ -51,7 +55,9 @@ view Sections(run: Overview) {
         <Itinerary details={run.details} plan={run.plan} tallies={run.tallies}/>
         <CrewPanel run={run}/>
       </div>
-      :scorecard => <div class="stack screen-only"><Scorecard run={run}/></div>
+      :scorecard => <div class="stack screen-only">
+        <Scorecard run={run} has_earlier_scores={has_earlier_scores}/>
+      </div>
       :all_scores => <div class="stack screen-only"><ScoreTable run={run}/></div>
     }
   </tabs.Panel>

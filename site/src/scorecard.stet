@@ -1,14 +1,17 @@
 // Where a driver gives each stop its stars. Each press is saved by itself.
 import icons { Icon }
 import widgets/toasts
-import ../../share/route { Place }
+import ../../share/route { max_stops, Place }
 import ../../share/scoring { Aspect, Stars }
 import ../../src/overviews { Overview }
 import ../../src/scores { Question }
-import ./labels { AspectIcon, MustStopBadge, PlanBadge }
+import ./labels { AspectIcon, MustStopBadge, PlanBadge, SteadyText }
 import ./wording { duration }
 
-pub view Scorecard(run: Overview) {
+pub view Scorecard(run: Overview, has_earlier_scores: Bool) {
+  // A run's first star can push the last of those out of the runs that are remembered.
+  var had_earlier_scores = has_earlier_scores
+
   my_scores = run.my_scores else return
 
   if run.scoring_refusal is some(reason) {
@@ -21,7 +24,7 @@ pub view Scorecard(run: Overview) {
     <p class="muted">
       "Your stars aren't shown with your name, but dispatchers and other drivers may be able to work them out from the totals."
     </p>
-    <ReuseOffer run_id={run.id}/>
+    if has_earlier_scores or @had_earlier_scores { <ReuseOffer run_id={run.id}/> }
   }
   if my_scores.is_empty() { <p class="empty">"This route has no stops to score."</p> }
   <ol class="scorecard">
@@ -41,24 +44,32 @@ pub view Scorecard(run: Overview) {
   </ol>
 }
 
+// A tap on a star changes what's left to fill in, so this keeps its size even if that's nothing.
 view ReuseOffer(run_id: Text) {
   live reusable = Server.scores.reusable(run_id)
 
-  if @reusable is some(count) and count > 0 {
-    <div class="card row">
-      <p>"You've scored {count} of these stops on other runs."</p>
-      <button
-        class="primary end"
-        on.click={
-          await Server.scores.reuse(run_id)
-          toasts.show("Your scores are filled in. Change any that you like.", kind: :success)
+  <div class="card row">
+    <p>
+      <SteadyText longest={offer(max_stops)}>
+        if @reusable is some(count) {
+          if count > 0 { "{offer(count)}" } else { "There's nothing to fill in from other runs." }
         }
-      >
-        "Use those scores"
-      </button>
-    </div>
-  }
+      </SteadyText>
+    </p>
+    <button
+      class="primary end"
+      class.unseen={(@reusable else 0) == 0}
+      on.click={
+        await Server.scores.reuse(run_id)
+        toasts.show("Your scores are filled in. Change any that you like.", kind: :success)
+      }
+    >
+      "Use those scores"
+    </button>
+  </div>
 }
+
+fn offer(count: Int) -> Text { "You've scored {count} of these stops on other runs." }
 
 view StopHeading(run: Overview, place: Place) {
   live route = run.details.route

@@ -55,9 +55,12 @@ fn midnights_passed(details: Details, minutes: Int) -> Int {
 }
 
 pub fn turnout(crew: [CrewMember]) -> Text {
-  if crew.is_empty() { return "no drivers yet" }
-  scorers = crew.count(member => member.stops_scored > 0)
-  "{scorers} of {crew.size.with_noun("driver", "drivers")} scored"
+  turnout_of(crew.count(member => member.stops_scored > 0), crew.size)
+}
+
+pub fn turnout_of(scorers: Int, drivers: Int) -> Text {
+  if drivers == 0 { return "no drivers yet" }
+  "{scorers} of {drivers.with_noun("driver", "drivers")} scored"
 }
 
 pub fn night_count(route: Route, stops: [Place]) -> Text {

@@ -3,7 +3,9 @@ import test_tabs { BoundingBox, BrowserTab, css }
 import server/scenarios { wait }
 import ../../share/route { Route, Stop }
 import ../account { joined }
-import ../fixtures { Convoy, fuel_run, new_convoy, pimba, quick_convoy, stuart_highway, timed }
+import ../fixtures {
+  Convoy, fuel_run, ingomar, new_convoy, pimba, quick_convoy, stuart_highway, timed,
+}
 import ../people { id_of }
 import ../crew
 import ../runs
@@ -22,6 +24,13 @@ fn tap_and_expect_no_move(tab: BrowserTab, star: Str) {
   after = stars_in(tab)
   expect after.size == before.size
   for i, box in before { expect after[i] == box }
+}
+
+// Another run, with just Ann on it.
+fn another_run(convoy: Convoy, route: Route) -> Convoy {
+  id = convoy.dee.send(Server.runs.create(fuel_run(route)))
+  convoy.dee.send(Server.crew.assign(id, convoy.ann_id))
+  Convoy { ..convoy, id }
 }
 
 test "the stars stay put as the offer of earlier scores runs out, and comes back" {
@@ -50,6 +59,36 @@ test "the stars stay put as the offer of earlier scores runs out, and comes back
     for star in [food, shade] { tap_and_expect_no_move(tab, star) }
     expect convoy.points() == [0, 0, 0, 0, 0]
     expect tab.is_visible(offer) and tab.is_visible("You've scored 1 of these stops on other runs.")
+  })
+}
+
+test "the offer is only made to a driver with earlier scores, and never for more than it can fill" {
+  play(() => {
+    earlier = new_convoy()
+    earlier.like([pimba, ingomar])
+    convoy = earlier.next_run()
+    expect not convoy.bo.open_tab(convoy.address()).is_visible(css(".card"))
+
+    tab = convoy.ann.open_tab(convoy.address())
+    expect tab.texts(css(".card p")) == ["You've scored 2 of these stops on other runs."]
+    tab.click("2 stars for shade at Pimba")
+    expect tab.texts(css(".card p")) == ["You've scored 1 of these stops on other runs."]
+    tab.click(offer)
+    expect tab.texts(css(".card p")) == ["There's nothing to fill in from other runs."]
+  })
+}
+
+test "the offer keeps its room when a first star pushes its run out of the 50 that are remembered" {
+  set_time_limit(120s)
+  play(() => {
+    oldest = quick_convoy()
+    oldest.like([pimba])
+    for _ in 0..49 { another_run(oldest, road_of(1, 5)).like([1]) }
+    convoy = another_run(oldest, stuart_highway())
+    tab = convoy.ann.open_tab(convoy.address())
+    expect tab.is_visible(offer)
+    tab.click("5 stars for food at Ingomar")
+    expect tab.texts(css(".card p")) == ["There's nothing to fill in from other runs."]
   })
 }
 
@@ -82,7 +121,7 @@ test "no tap on a star moves one, whatever the road, the screen and the earlier 
     road = road_of(count, minutes)
     route = if has_timetable { timed(1_440, 6, road.every_stop(), road) } else { road }
     convoy = quick_convoy(fuel_run(route))
-    score_on_another_run(convoy, road.every_stop()[..min(count, scored_before else 0)])
+    another_run(convoy, route).like(road.every_stop()[..min(count, scored_before else 0)])
 
     tab = convoy.ann.open_tab(convoy.address())
     tab.resize(width, 5_000)
@@ -91,12 +130,6 @@ test "no tap on a star moves one, whatever the road, the screen and the earlier 
       tap_and_expect_no_move(tab, "{stars} for food at Bore {(tap.stop - 1) % count + 1}")
     }
   })
-}
-
-fn score_on_another_run(convoy: Convoy, stop_ids: [Int]) {
-  other = Convoy { ..convoy, id: convoy.dee.send(Server.runs.create(convoy.run().details)) }
-  convoy.dee.send(Server.crew.assign(other.id, convoy.ann_id))
-  other.like(stop_ids)
 }
 
 // ## Any width
@@ -146,7 +179,7 @@ test "no star moves when the offer goes from ten stops to nine" {
   set_time_limit(120s)
   play(() => {
     convoy = quick_convoy(fuel_run(Route { ..road_of(12, 5), most_stops: 0 }))
-    score_on_another_run(convoy, List.filled_by(10, i => i + 3))
+    another_run(convoy, road_of(12, 5)).like(List.filled_by(10, i => i + 3))
     expect_no_move_at_any_width(convoy)
   })
 }
