@@ -2,8 +2,10 @@
 import test_tabs { BrowserTab, css }
 import server/scenarios { TestClient }
 import ../account { signed_in }
+import ../fixtures { fuel_run }
 import ../main { play }
 import ../people
+import ../runs
 
 with scenarios, test_tabs
 
@@ -53,4 +55,52 @@ test "Make admin asks first, with the name and the address, and changes only tha
     expected = if answer == "Cancel" { "driver" } else { "admin" }
     expect roles.sorted() == ["admin@example.com admin", "{driver} driver", "{stranger} {expected}"]
   })
+}
+
+// ## Any address
+
+// Each place where staff choose someone by their address.
+pub type Screen = people | make_admin | driver_picker
+
+type Length = Int where 1 <= it <= 60
+type Width = Int where 320 <= it <= 1_280
+
+fn expect_whole_on(screen: Screen, name: Str, address: Str, width: Int) {
+  admin = signed_in("admin")
+  admin.send(Server.people.invite(name, address, :driver))
+  run_id = admin.send(Server.runs.create(fuel_run()))
+  tab = admin.open_tab(if screen is :driver_picker { "/runs/{run_id}" } else { "/people" })
+  tab.resize(width, 800)
+  match screen {
+    :people => expect_whole(tab, ".list li", address, width)
+    :make_admin => {
+      tab.click("Make {address} admin")
+      expect_whole(tab, "dialog", address, width)
+    }
+    :driver_picker => {
+      tab.type("Add a driver", "@")
+      expect_whole(tab, "[role=listbox]", address, width)
+    }
+  }
+}
+
+// Neither has anywhere that a line would break by itself.
+test "an address of any length is whole, wherever it's shown and however wide the screen" (
+  screen: Screen,
+  name: Length,
+  mailbox: Length,
+  domain: Length,
+  width: Width,
+) {
+  set_time_limit(120s)
+  address = "{"w".repeat(mailbox)}@{"m".repeat(domain)}.com.au"
+  play(() => expect_whole_on(screen, "W".repeat(name), address, width))
+}
+
+test "a very long address is whole on each of those screens, on the smallest phone" {
+  set_time_limit(120s)
+  address = "{"w".repeat(60)}@{"m".repeat(60)}.{"m".repeat(60)}.com.au"
+  play(
+    () => expect_whole_on(each(:people, :make_admin, :driver_picker), "W".repeat(60), address, 320)
+  )
 }
