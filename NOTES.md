@@ -24,7 +24,8 @@ None.
 
 ## Other rules
 - Anyone can join, as a driver. They see nothing until they're assigned to a run.
-- An admin is a dispatcher who can also give out roles.
+- An admin is a dispatcher who can also give out roles. "Make admin" asks first, with the person's name and address.
+- An address is shown whole, on more lines if need be, in People, in that question and in the list for "Add a driver".
 - Any dispatcher can edit, post or withdraw any run. The convoy is shown who posted or withdrew a plan.
 - Each stop has two ticks, "Can sleep here" and "Must stop". A new row starts with neither, and a removed row's ticks go with it.
 - A "Must stop" ends a leg and counts toward the most stops. Drivers score it, and its points, good or bad, are in the plan's total. It's only a night if it has "Can sleep here" too, and the day can go no further.

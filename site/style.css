@@ -37,6 +37,11 @@
 .crew .screen-only > small { display: block; margin-top: .5rem }
 .run-form { max-width: none }
 hgroup, .alert { overflow-wrap: anywhere }
+
+/* Two people can have one name, and addresses that only differ at the end. */
+.address { white-space: normal; overflow-wrap: anywhere }
+dialog :is(h2, p) { overflow-wrap: anywhere }
+
 dialog form > p { margin: 0 }
 .stage-notice p { white-space: pre-line }
 

@@ -70,7 +70,7 @@ view DriverPicker(run: Overview) {
     }
   >
     view row(driver) {
-      <span>"{driver.name} "<small class="muted">{driver.email}</small></span>
+      <span class="address">"{driver.name} "<small class="muted">{driver.email}</small></span>
     }
   </combobox.Combobox>
   <small class="muted">"Someone missing? "<a href="/people">"Invite them"</a></small>

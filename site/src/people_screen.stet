@@ -1,6 +1,7 @@
 // The dispatchers' list of accounts. For anyone else the query is refused, and they get the error
 // page.
 import avatar { Avatar }
+import widgets/dialog
 import ../../src/account
 import ../../src/people { Person }
 import ../../src/roles { Role }
@@ -49,21 +50,25 @@ view InviteForm(is_admin: Bool) {
 view PersonRow(person: Person, is_admin: Bool) {
   <li tabindex="-1">
     <Avatar name={person.name}/>
-    <div>
+    <div class="who">
       <div class="row">
         {person.name}
         <span class="badge" class.primary={person.role is not :driver}>{person.role.name}</span>
         if person.is_invited { <span class="badge warning">"invited"</span> }
         if person.is_disabled { <span class="badge danger">"disabled"</span> }
       </div>
-      <small>{person.email}</small>
+      <small class="address">{person.email}</small>
     </div>
     if person.may_change {
       for role in Role.all.filter(it => is_admin and it != person.role) key role {
         <button
           class="ghost small"
           aria-label="Make {person.email} {role.name}"
-          on.click={await Server.people.set_role(person.id, role)}
+          on.click={
+            if role is not :admin or await confirm_admin(person) {
+              await Server.people.set_role(person.id, role)
+            }
+          }
         >
           "Make {role.name}"
         </button>
@@ -87,4 +92,12 @@ view PersonRow(person: Person, is_admin: Bool) {
       }
     }
   </li>
+}
+
+fn confirm_admin(person: Person) -> Bool {
+  await dialog.confirm(
+    "Make {person.name} an admin?",
+    "{person.email} will be able to demote or disable any other admin, including you.",
+    accept: "Make admin",
+  )
 }
