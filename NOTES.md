@@ -44,7 +44,7 @@ None.
 - While scoring is open, "Your scores" tells a driver, above the first stop, that others may be able to work out their stars from the totals.
 - Posting a plan closes scoring, and withdrawing it opens scoring again.
 - A run's date can't be set to a day that has passed, and scoring closes when its day ends. Days end at midnight in Perth, the last on the mainland. A dispatcher can still withdraw, edit and post after that, since the convoy may be on the road.
-- A plan isn't posted or withdrawn, and a run isn't deleted, if the run or its plan's stops have changed since the dispatcher saw them.
+- A plan isn't posted or withdrawn if the run or its plan's stops have changed since the dispatcher saw them. A run isn't deleted if it has been edited, or a plan posted or withdrawn, since they saw it. New scores don't stop a deletion, even if they change the plan.
 - Only an enabled account with the driver's role can be assigned. Someone who is later promoted or disabled stays on their runs until they're taken off.
 - A disabled driver's stars count until they're taken off. The run's list of drivers marks them "Account disabled" for as long as they are, for dispatchers and admins only. The mark isn't printed, since a printout goes to the drivers.
 - Drivers can be assigned and taken off while a plan is posted. That may change the plan's points, but never its stops.

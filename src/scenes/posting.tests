@@ -1,9 +1,12 @@
 // A dispatcher posts a plan, withdraws it, or deletes the run.
+import calls { Edit }
 import test_tabs { css }
 import server/scenarios { becomes_true, wait }
 import ../account { signed_in }
-import ../fixtures { fuel_run, glendambo, new_convoy, stuart_highway }
+import ../fixtures { fuel_run, glendambo, new_convoy, pimba, stuart_highway }
 import ../main { play }
+import ../overviews
+import ../runs
 
 with scenarios, test_tabs
 
@@ -80,5 +83,25 @@ test "deleting a run asks first, and then goes back to the list" {
 
     wait(1s)
     expect tab.address() == "/" and tab.is_visible("Nothing on the road ahead")
+  })
+}
+
+test "while the question is open, an edit stops a deletion and a new score doesn't" {
+  play(() => {
+    convoy = new_convoy()
+    tab = convoy.dee.open_tab(convoy.address())
+    tab.click("More")
+    tab.click("Delete run")
+    is_edited = each(false, true)
+    if is_edited {
+      later = Edit.of(fuel_run(), fuel_run(date: "2027-03-09"))
+      _ = signed_in("admin").send(Server.runs.update(convoy.id, later))
+    } else {
+      convoy.like([pimba])
+    }
+
+    wait(each(0s, 20s))  // The page may or may not have heard yet.
+    tab.click("Delete")
+    expect convoy.dee.send(Server.overviews.current()).size == Int(is_edited)
   })
 }
