@@ -12,6 +12,9 @@ Open http://127.0.0.1:8081, sign in as that admin, and invite dispatchers and dr
 - A row that was added in the form, and whose minutes are blank, adds nothing when it's removed. So if you type part of a stretch into a new row, clear it and then remove it, the road is that much shorter. A stop that came with the run can't be removed until its minutes are entered, and nor can a row that was given them.
 - The edit form only knows what was lost in its own tab. After a closed tab, part of an unsaved edit can still go with no notice.
 - Reusing scores matches a name that's on each route once, even on different roads. So a vague name such as "Rest area" can match the wrong place.
+- Reused scores go by the order in which runs were created, and not by when they leave or were scored. So a driver can get back a score that they've since changed on a run that was created earlier.
+- A newly posted plan doesn't mention one that was withdrawn. A driver who missed the withdrawal isn't told that their printout has been replaced.
+- After a release, a page that's open needs a reload, and an unsent New run form may have to be typed again.
 
 ## What's proved
 `stet prove` shows the rules below. The proofs trust Stet's store and sign-in, and don't rule out a request that crashes or never ends. They go by the saved minutes and ticks, and stop at the answers that the page is given. So saving what a dispatcher typed, and all that the page shows, are only tested.
