@@ -57,7 +57,7 @@ None.
 - A driver can fill a run's blank stops with their own scores from the 50 newest runs that they've scored. Nothing is filled in until they ask. The offer counts only the stops that it can fill. Once there are none, its card stays and says so. Stops are matched by name, ignoring case, even on different roads. A name that's on either route twice is only matched between copies made by "Run this route again".
 - A run stays on the first screen for a week after it leaves, and is in the history from the day after it leaves.
 - A new run's form is kept on that device, for that account, until it's created or canceled, though a release may lose it.
-- An unsaved edit to an existing run may not outlast a reload, or a link and Back. The form then lists what didn't come back, with the road as one item, and the page may also quote what was typed. The list stays in view, and outlasts another reload, until those changes are made again, it's dismissed, or the form is saved or canceled. If the device can't store anything, the browser asks before a changed form is left.
+- An unsaved edit to an existing run may not outlast a reload, or a link and Back. The form then lists what didn't come back, with the road as one item, and the page may also quote what was typed. The list stays in view, and outlasts another reload, until the form has those changes again, it's dismissed, or the form is saved or canceled. If the device can't store anything, the browser asks before a changed form is left.
 - "Run this route again" copies the name, time, route, ticks, limits and timetable, but not the date, drivers or scores.
 - A printed run has the itinerary, whichever tab is open, and never the driver's own stars. If it has over 18 stops, its drawing leaves out their names. A road that's too wide for the sheet goes on in another row.
 - No two pins, times or names in a drawing overlap, so a short stretch or leg may be drawn longer than it is. A road that's then too wide for the screen scrolls sideways, and says so. On the first screen the dots shrink instead, and a route of over 18 stops shows only the plan's.

@@ -60,7 +60,7 @@ Each save checks that only a dispatcher sets someone else's name. Each request i
 
 - The last tie-break, by the longest leg. The planner is compared with trying every plan, and every way to sleep, on small routes with and without a "Must stop".
 - That each day goes as far as it can, even past a "Must stop", that it begins 24 hours after the one before unless the rest needs longer, and turning minutes into clock times and dates.
-- That the built server plans a run with either tick on all 60 stops within a second. Opening it in a browser and typing in its form were only timed by hand.
+- That the built server plans a run with either tick on all 60 stops within a second, and searches 50 such runs for a driver's earlier scores as quickly. Opening it in a browser and typing in its form were only timed by hand.
 - All that goes by the date: when scoring closes, and that the first screen and the history have every run that they should, in order.
 - That mutations' replies give nothing away, who can be assigned, which scores are reused, and accounts.
 - That a new or edited run is saved as it was typed. So an edit which has missed another is refused, the form doesn't merge two edits to the road, removing a stop that came with the run doesn't shorten the road, and a new run's form outlasts a reload.

@@ -1,5 +1,5 @@
 #!/usr/bin/env python3
-"""Has the built server plan the largest routes, with nights and with must stops, and refuse a larger one."""
+"""Has the built server plan the largest routes, with nights and with must stops, search them for scores, and refuse a larger one."""
 import http.cookiejar
 import json
 import os
@@ -103,6 +103,25 @@ def check_must_stops():
         assert run["plan"] == places and seconds < 1
 
 
+# A run's page waits for this, which matches its 60 names against each of the 50 remembered runs.
+def check_earlier_scores():
+    driver_id = call("crew/drivers")[0]["id"]
+    run_ids = [call("runs/create", details=details(60)) for _ in range(51)]
+    for run_id in run_ids:
+        call("crew/assign", id=run_id, driver_id=driver_id)
+
+    call("account/sign_in", **DRIVER)
+    for n, run_id in enumerate(run_ids[:50]):
+        call("scores/give", question={"run_id": run_id, "stop_id": n, "aspect": "food"}, stars=5)
+
+    began = time.monotonic()
+    has_scores = call("scores/has_earlier_scores", id=run_ids[50])
+    seconds = time.monotonic() - began
+    print(f"searched 50 runs for earlier scores in {seconds:.3f} s")
+    assert has_scores and seconds < 1
+    call("account/sign_in", **ADMIN)
+
+
 def check():
     call("account/sign_in", **ADMIN)
     for _ in range(20):
@@ -114,6 +133,7 @@ def check():
     assert [run["plan"] for run in runs] == [[30]] * 20
     check_nights()
     check_must_stops()
+    check_earlier_scores()
 
     try:
         call("runs/create", details=details(61))

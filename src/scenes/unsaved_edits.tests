@@ -1,6 +1,7 @@
 // A dispatcher reloads the edit form, or follows a link and goes Back, before saving.
 import test_tabs { BrowserTab, css }
 import server/scenarios { wait }
+import ../../share/route { Route, Stop }
 import ../account { signed_in }
 import ../fixtures { Convoy, coober_pedy, fuel_run, glendambo, quick_convoy, stuart_highway, timed }
 import ../main { play }
@@ -178,6 +179,28 @@ test "a device that can't store anything asks before an edit is left, but not on
     expect tab.browser_messages() == ["This device can't keep your unsaved edit. Leave anyway?"]
     tab.click(each("Save", "Cancel"))
     expect tab.address() == convoy.address() and tab.browser_messages().size == 1
+  })
+}
+
+test "a change at the far end of the longest road is missed too" {
+  set_time_limit(120s)
+  play(() => {
+    stops = List.filled_by(60, id => Stop { id, name: "Roadhouse {id}", minutes: 30 })
+    tab = edit_form(quick_convoy(fuel_run(Route { ..stuart_highway(most_stops: 60), stops })))
+    tab.click("Remove stop 60")
+    tab.reload()
+    expect lost_parts(tab) == ["Your changes to the road"]
+  })
+}
+
+test "a new run's daily limit comes back, even if its timetable was switched off and on" {
+  play(() => {
+    convoy = convoy_with(true)
+    tab = convoy.dee.open_tab("/runs/new?from={convoy.id}")
+    tab.type(daily_limit, "300")
+    for _ in 0..2 { tab.click("Timetable") }
+    leave_and_come_back(tab, each(:reloading, :going_back))
+    expect tab.value(daily_limit) == "300"
   })
 }
 
