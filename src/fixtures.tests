@@ -155,3 +155,8 @@ pub fn Convoy.like(self, stop_ids: [Int]) {
 }
 
 pub fn Convoy.address(self) -> Text { "/runs/{@id}" }
+
+pub fn Convoy.edit_address(self) -> Text { "/runs/{@id}/edit" }
+
+// The form for a new run that copies this one.
+pub fn Convoy.copy_address(self) -> Text { "/runs/new?from={@id}" }

@@ -5,6 +5,7 @@ import ../account { signed_in }
 import ../fixtures { new_convoy, quick_convoy, stuart_highway }
 import ../main { play }
 import ../overviews
+import ./helpers/run_form { edit_form }
 
 with scenarios, test_tabs
 
@@ -71,7 +72,7 @@ test "each mistake is explained, and what was typed stays" {
 test "removing stops doesn't shorten the road" {
   play(() => {
     convoy = new_convoy()
-    tab = convoy.dee.open_tab("{convoy.address()}/edit")
+    tab = edit_form(convoy)
     tab.click("Remove stop 5")
     tab.click("Remove stop 1")
     expect tab.value("Minutes to stop 1") == "200" and tab.value("Minutes to the finish") == "160"
@@ -84,7 +85,7 @@ test "removing stops doesn't shorten the road" {
 test "removing stops doesn't shorten the road, even once a stretch is too long to save" {
   play(() => {
     convoy = new_convoy()
-    tab = convoy.dee.open_tab("{convoy.address()}/edit")
+    tab = edit_form(convoy)
     tab.type("Minutes to stop 1", "1,400")
     tab.click("Remove stop 1")
     tab.click("Remove stop 1")
@@ -98,7 +99,7 @@ test "removing stops doesn't shorten the road, even once a stretch is too long t
 test "a removed stop's minutes aren't lost in a new row that's still blank" {
   play(() => {
     convoy = new_convoy()
-    tab = convoy.dee.open_tab("{convoy.address()}/edit")
+    tab = edit_form(convoy)
     tab.click("Add a stop before stop 2")
     tab.click(each("Remove stop 1", "Remove stop 2"))
     tab.click("Remove stop 1")
@@ -109,7 +110,7 @@ test "a removed stop's minutes aren't lost in a new row that's still blank" {
 test "a removed stop's minutes aren't lost if they were mistyped" {
   play(() => {
     convoy = new_convoy()
-    tab = convoy.dee.open_tab("{convoy.address()}/edit")
+    tab = edit_form(convoy)
     tab.type("Minutes to stop 1", "2h")
     tab.click("Remove stop 1")
     expect tab.value("Minutes to stop 1") == "2h + 80"
@@ -132,7 +133,7 @@ test "a removed stop's minutes don't stand in for a stretch that hasn't been ent
 test "a stray minus in a removed stop's minutes doesn't shorten the next stretch" {
   play(() => {
     convoy = new_convoy()
-    tab = convoy.dee.open_tab("{convoy.address()}/edit")
+    tab = edit_form(convoy)
     tab.type("Minutes to stop 2", "-80")
     tab.click("Remove stop 2")
     expect tab.value("Minutes to stop 2") == "-80 + 100"
@@ -153,7 +154,7 @@ test "removing a stop only gives a stretch that can be saved if both drives are 
   set_time_limit(120s)
   play(() => {
     convoy = quick_convoy()
-    tab = convoy.dee.open_tab("{convoy.address()}/edit")
+    tab = edit_form(convoy)
     (removed, next) = (Entry.all[each(0..Entry.all.size)], Entry.all[each(0..Entry.all.size)])
     tab.type("Minutes to stop 1", removed.typed)
     tab.type("Minutes to stop 2", next.typed)
@@ -172,7 +173,7 @@ test "removing a stop only gives a stretch that can be saved if both drives are 
 test "a stop can be added between two others" {
   play(() => {
     convoy = new_convoy()
-    tab = convoy.dee.open_tab("{convoy.address()}/edit")
+    tab = edit_form(convoy)
     tab.click("Add a stop before stop 3")
     expect tab.is_focused("Stop 3")
     tab.type("Stop 3", "Bon Bon")
@@ -187,7 +188,7 @@ test "a stop can be added between two others" {
 test "a driver isn't shown either form" {
   play(() => {
     convoy = new_convoy()
-    tab = convoy.ann.open_tab(each("/runs/new", "{convoy.address()}/edit"))
+    tab = convoy.ann.open_tab(each("/runs/new", convoy.edit_address()))
     expect tab.is_visible("Go to the runs") and tab.count(css("form")) == 0
   })
 }
@@ -195,7 +196,7 @@ test "a driver isn't shown either form" {
 test "a new run can start from another's route, but needs its own date" {
   play(() => {
     convoy = new_convoy()
-    tab = convoy.dee.open_tab("/runs/new?from={convoy.id}")
+    tab = convoy.dee.open_tab(convoy.copy_address())
     expect tab.value("Leaves on") == ""
     tab.type("Leaves on", "2027-03-11")
     tab.click("Create run")
@@ -207,8 +208,7 @@ test "a new run can start from another's route, but needs its own date" {
 test "a driver's open screen follows an edit that removes stops" {
   play(() => {
     convoy = new_convoy()
-    (cab, office) =
-      (convoy.ann.open_tab(convoy.address()), convoy.dee.open_tab("{convoy.address()}/edit"))
+    (cab, office) = (convoy.ann.open_tab(convoy.address()), edit_form(convoy))
     (section, rows, expected) = each(
       ("Your scores", ".scorecard h3", "Glendambo, Ingomar"),
       ("All scores", "tbody strong", "Glendambo, Ingomar"),

@@ -2,20 +2,13 @@
 // pieced together from both of their edits could be shorter than the real one.
 import test_tabs { BrowserTab, css }
 import server/scenarios { wait }
-import ../account { signed_in }
-import ../fixtures {
-  Convoy, day, new_convoy, quick_convoy, stuart_highway, fuel_run, ingomar, timed,
-}
+import ../fixtures { day, new_convoy, quick_convoy, stuart_highway, fuel_run, ingomar, timed }
 import ../main { play }
+import ./helpers/run_form { edit_form, tick, two_edit_forms }
 
 with scenarios, test_tabs
 
 const warning = "Someone else has changed the road"
-
-fn two_forms(convoy: Convoy) -> (BrowserTab, BrowserTab) {
-  address = "{convoy.address()}/edit"
-  (convoy.dee.open_tab(address), signed_in("admin").open_tab(address))
-}
 
 type StopNumber = Int where 1 <= it <= 5
 
@@ -53,8 +46,8 @@ fn make_edit(tab: BrowserTab, road_edit: RoadEdit) {
       tab.type("Stop {number}", "Woomera")
       tab.click("It's a different place")
     }
-    :tick(number) => tab.click("Can sleep here, at stop {number}")
-    :must_stop(number) => tab.click("Must stop, at stop {number}")
+    :tick(number) => tab.click(tick(:can_sleep, number))
+    :must_stop(number) => tab.click(tick(:must_stop, number))
     :change_start => tab.type("Start", "Whyalla")
     :change_finish => tab.type("Finish", "Oodnadatta")
   }
@@ -89,7 +82,7 @@ test "no part of an edit that began from an earlier road gets into the saved one
   set_time_limit(120s)
   play(() => {
     convoy = quick_convoy()
-    (first, second) = two_forms(convoy)
+    (first, second) = two_edit_forms(convoy)
     make_edit(first, earlier)
     make_edit(second, later)
     if meanwhile is :is_left_and_gone_back_to { second.click("People") }
@@ -115,7 +108,7 @@ test "two edits to the stops are never merged, so the road stays as long as it w
   set_time_limit(120s)
   play(() => {
     convoy = new_convoy()
-    (first, second) = two_forms(convoy)
+    (first, second) = two_edit_forms(convoy)
     edits: (RoadEdit, RoadEdit) = each(
       (:remove(1), :remove(2)),
       (:remove(2), :remove(1)),
@@ -145,7 +138,7 @@ test "two edits to the stops are never merged, so the road stays as long as it w
 test "minutes that were typed before a reload aren't mixed with someone else's stops" {
   play(() => {
     convoy = new_convoy()
-    (first, second) = two_forms(convoy)
+    (first, second) = two_edit_forms(convoy)
     second.type("Leaves on", "2027-03-09")
     second.type("Minutes to stop 1", "100")
     second.type("Minutes to stop 2", "100")
@@ -161,7 +154,7 @@ test "minutes that were typed before a reload aren't mixed with someone else's s
 test "a new start isn't left with the minutes from the old one" {
   play(() => {
     convoy = new_convoy()
-    (first, second) = two_forms(convoy)
+    (first, second) = two_edit_forms(convoy)
     second.type("Start", "Adelaide")
     second.type("Minutes to stop 1", "330")
     first.click("Remove stop 4")
@@ -175,7 +168,7 @@ test "a new start isn't left with the minutes from the old one" {
 test "taking someone else's stops keeps the rest of what was typed" {
   play(() => {
     convoy = new_convoy()
-    (first, second) = two_forms(convoy)
+    (first, second) = two_edit_forms(convoy)
     second.type("Leaves on", "2027-03-09")
     second.click("Remove stop 2")
     first.click("Remove stop 1")
@@ -192,7 +185,7 @@ test "taking someone else's stops keeps the rest of what was typed" {
 test "an edit to the stops is merged with one to the date and the limits, in either order" {
   play(() => {
     convoy = new_convoy()
-    (road, schedule) = two_forms(convoy)
+    (road, schedule) = two_edit_forms(convoy)
     road.click("Remove stop 1")
     schedule.type("Leaves on", "2027-03-09")
     schedule.type("Most stops", "4")
@@ -212,7 +205,7 @@ test "an edit to the stops is merged with one to the date and the limits, in eit
 test "a dispatcher's own edit isn't taken for someone else's, if its reply is lost" {
   play(() => {
     convoy = new_convoy()
-    tab = convoy.dee.open_tab("{convoy.address()}/edit")
+    tab = edit_form(convoy)
     tab.click("Remove stop 1")
     tab.set_network(:lost_reply(1))
     tab.click("Save")
@@ -231,7 +224,7 @@ test "a tick isn't merged with new minutes or another tick, so whoever is second
   set_time_limit(120s)
   play(() => {
     convoy = quick_convoy(fuel_run(timed(360, 1, [ingomar])))
-    (first, second) = two_forms(convoy)
+    (first, second) = two_edit_forms(convoy)
     edits: (RoadEdit, RoadEdit) = each(
       (:tick(1), :bring_forward(1)),
       (:bring_forward(1), :tick(1)),
@@ -260,7 +253,7 @@ test "a tick isn't merged with new minutes or another tick, so whoever is second
 test "edits to the timetable's fields are merged with each other, and with a tick" {
   play(() => {
     convoy = quick_convoy(fuel_run(timed(360, 1, [])))
-    (one, other) = two_forms(convoy)
+    (one, other) = two_edit_forms(convoy)
     one.type("Most driving in a day", "400")
     other.type("Most nights", "2")
     make_edit(other, :tick(3))
@@ -275,7 +268,7 @@ test "edits to the timetable's fields are merged with each other, and with a tic
 test "switching the timetable off is merged with an edit to the road" {
   play(() => {
     convoy = quick_convoy(fuel_run(timed(360, 1, [])))
-    (schedule, road) = two_forms(convoy)
+    (schedule, road) = two_edit_forms(convoy)
     schedule.click("Timetable")
     make_edit(road, :tick(3))
     (first, second) = each((road, schedule), (schedule, road))
@@ -290,7 +283,7 @@ test "switching the timetable off is merged with an edit to the road" {
 test "if one switches the timetable off while another changes it, whoever is second is asked" {
   play(() => {
     convoy = quick_convoy(fuel_run(timed(360, 1, [ingomar])))
-    (off, changed) = two_forms(convoy)
+    (off, changed) = two_edit_forms(convoy)
     off.click("Timetable")
     changed.type("Most nights", "3")
     (first, second, nights) = each((off, changed, 3), (changed, off, 0))

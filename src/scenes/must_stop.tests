@@ -10,6 +10,7 @@ import ../fixtures {
 }
 import ../main { play }
 import ./timetable { timetable_in }
+import ./helpers/run_form { edit_form }
 
 with scenarios, test_tabs
 
@@ -28,7 +29,7 @@ test "the plan pulls in at a must stop, which alone is marked, until its tick is
     expect tab.texts(css(".drive strong")) == ["2h", "3h", "4h"]
     expect marked(tab, ".halt") == ["Pimba"] and tab.texts(css(".must-stop")) == ["Must stop"]
 
-    form = convoy.dee.open_tab("{convoy.address()}/edit")
+    form = edit_form(convoy)
     form.click("Must stop, at stop 1")
     form.click("Save")
     expect drawn_stops(form) == ["Glendambo", "Coober Pedy"] and not form.is_visible("Must stop")

@@ -4,25 +4,19 @@ import server/scenarios
 import ../fixtures { fuel_run, glendambo, pimba, quick_convoy, stopping_at }
 import ../main { play }
 import ../overviews
+import ./helpers/run_form { edit_form, run_again, tick, ticked }
 
 with scenarios, test_tabs
-
-fn tick(number: Int) -> Text { "Must stop, at stop {number}" }
-
-fn ticked(tab: BrowserTab) -> List<Int> {
-  numbers = List.filled_by(tab.count(css(".ticks")), i => i + 1)
-  numbers.filter(number => tab.is_checked(tick(number)))
-}
 
 fn drawn_stops(tab: BrowserTab) -> List<Text> { tab.texts(css(".chosen .place")) }
 
 test "the preview follows the ticks, and a removed row takes its tick with it" {
   play(() => {
     convoy = quick_convoy(fuel_run(stopping_at([])))
-    tab = convoy.dee.open_tab("{convoy.address()}/edit")
+    tab = edit_form(convoy)
     scores_decide = "The drivers' scores will decide where the convoy pulls in"
     expect tab.has_text(css(".landscape"), "can be done with 2 stops. {scores_decide}.")
-    for number in [1, 2] { tab.click(tick(number)) }
+    for number in [1, 2] { tab.click(tick(:must_stop, number)) }
     expect tab.has_text(
       css(".landscape"),
       "can be done with 3 stops. {scores_decide}, apart from each “Must stop”.",
@@ -46,13 +40,11 @@ test "running a route again copies its must stops, and a row that's added isn't 
   play(() => {
     convoy = quick_convoy(fuel_run(stopping_at([pimba])))
     convoy.dee.send(convoy.post())
-    tab = convoy.dee.open_tab(convoy.address())
-    tab.click("More")
-    tab.click("Run this route again")
-    expect ticked(tab) == [1]
+    tab = run_again(convoy)
+    expect ticked(tab, :must_stop) == [1]
     tab.click("Add a stop before stop 1")
     tab.click("Add a stop")
-    expect ticked(tab) == [2]
+    expect ticked(tab, :must_stop) == [2]
 
     for number in [7, 1] { tab.click("Remove stop {number}") }
     tab.type("Leaves on", "2027-03-11")
@@ -66,12 +58,12 @@ test "a must stop that's renamed stays one, until it's called a different place"
     convoy = quick_convoy(fuel_run(stopping_at([pimba])))
     convoy.dee.send(convoy.post())
     convoy.dee.send(convoy.withdraw())
-    tab = convoy.dee.open_tab("{convoy.address()}/edit")
+    tab = edit_form(convoy)
     tab.type("Stop 1", "Woomera")
-    expect ticked(tab) == [1]
+    expect ticked(tab, :must_stop) == [1]
 
     tab.click("It's a different place")
-    expect ticked(tab) == [] and drawn_stops(tab) == ["Glendambo", "Coober Pedy"]
+    expect ticked(tab, :must_stop) == [] and drawn_stops(tab) == ["Glendambo", "Coober Pedy"]
     tab.click("Save")
     expect convoy.run().details.route.stops.map(stop => stop.must_stop) == List.filled(5, false)
   })
@@ -80,10 +72,10 @@ test "a must stop that's renamed stays one, until it's called a different place"
 test "a tick that's been set or cleared outlasts a reload" {
   play(() => {
     convoy = quick_convoy(fuel_run(stopping_at([pimba])))
-    tab = convoy.dee.open_tab(each("/runs/new?from={convoy.id}", "{convoy.address()}/edit"))
-    for number in [1, 3] { tab.click(tick(number)) }
+    tab = convoy.dee.open_tab(each(convoy.copy_address(), convoy.edit_address()))
+    for number in [1, 3] { tab.click(tick(:must_stop, number)) }
     tab.reload()
-    expect ticked(tab) == [3] and not tab.is_checked("Can sleep here, at stop 3")
+    expect ticked(tab, :must_stop) == [3] and not tab.is_checked(tick(:can_sleep, 3))
   })
 }
 
@@ -91,7 +83,7 @@ test "on a phone, each row shows both ticks with their labels, and nothing overl
   set_time_limit(120s)
   play(() => {
     convoy = quick_convoy(fuel_run(stopping_at([pimba])))
-    tab = convoy.dee.open_tab("{convoy.address()}/edit")
+    tab = edit_form(convoy)
     tab.type("Stop 1", "Woomera")  // That adds a remark to its row.
     for width in [320, 390] {
       tab.resize(width, 800)

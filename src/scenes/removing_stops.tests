@@ -7,6 +7,7 @@ import ../fixtures { fuel_run, new_convoy, quick_convoy, stuart_highway }
 import ../main { play }
 import ../overviews
 import ../runs
+import ./helpers/run_form { edit_form, row_count, run_again }
 
 with scenarios, test_tabs
 
@@ -19,7 +20,7 @@ fn asks_for_minutes(tab: BrowserTab, number: Int) -> Bool {
 test "a saved stop can't be removed until its minutes are entered" {
   play(() => {
     convoy = new_convoy()
-    tab = convoy.dee.open_tab("{convoy.address()}/edit")
+    tab = edit_form(convoy)
     name = each("Ingomar", "")
     tab.type("Stop 3", name)
     tab.type("Minutes to stop 3", each("", " "))
@@ -41,9 +42,7 @@ test "a saved stop can't be removed until its minutes are entered" {
 test "a copied stop needs its minutes even after a reload, and a row that was added doesn't" {
   play(() => {
     convoy = new_convoy()
-    tab = convoy.dee.open_tab(convoy.address())
-    tab.click("More")
-    tab.click("Run this route again")
+    tab = run_again(convoy)
     tab.type("Minutes to stop 3", "")
     tab.reload()
     tab.click("Remove stop 3")
@@ -64,7 +63,7 @@ test "a copied stop needs its minutes even after a reload, and a row that was ad
 test "the minutes of the stop before don't stand in for a saved stop's own" {
   play(() => {
     convoy = quick_convoy()
-    tab = convoy.dee.open_tab("{convoy.address()}/edit")
+    tab = edit_form(convoy)
     tab.type("Minutes to stop 4", "")
     tab.click("Remove stop 3")
     tab.click("Remove stop 3")
@@ -76,7 +75,7 @@ test "the minutes of the stop before don't stand in for a saved stop's own" {
 test "a row counts as added until it's saved, even if someone else's edit comes in" {
   play(() => {
     convoy = quick_convoy()
-    tab = convoy.dee.open_tab("{convoy.address()}/edit")
+    tab = edit_form(convoy)
     for _ in 0..2 { tab.click("Add a stop") }
     tab.type("Stop 6", "Rest area")
     tab.type("Minutes to stop 6", "25")
@@ -98,7 +97,7 @@ test "a row counts as added until it's saved, even if someone else's edit comes 
 test "an added row that was given a saved stop's minutes asks for them once it's cleared" {
   play(() => {
     convoy = new_convoy(fuel_run(stuart_highway(most_stops: 5)))
-    tab = convoy.dee.open_tab("{convoy.address()}/edit")
+    tab = edit_form(convoy)
     tab.click("Add a stop before stop 2")
     tab.type("Minutes to stop 2", "30")
     tab.type("Minutes to stop 3", "50")
@@ -121,9 +120,7 @@ test "an added row that was given a saved stop's minutes asks for them once it's
 test "a blank row passes on a copied stop's minutes, and asks for them if it's cleared and reloaded" {
   play(() => {
     convoy = new_convoy()
-    tab = convoy.dee.open_tab(convoy.address())
-    tab.click("More")
-    tab.click("Run this route again")
+    tab = run_again(convoy)
     tab.click("Add a stop before stop 2")
     tab.click("Remove stop 1")
     expect tab.value("Minutes to stop 1") == "120 +"
@@ -143,7 +140,7 @@ test "a blank row passes on a copied stop's minutes, and asks for them if it's c
 test "a cleared row goes at once if it only ever had minutes that were typed in added rows" {
   play(() => {
     convoy = quick_convoy()
-    tab = convoy.dee.open_tab("{convoy.address()}/edit")
+    tab = edit_form(convoy)
     for _ in 0..2 { tab.click("Add a stop before stop 2") }
     tab.type("Minutes to stop 2", "30")
     tab.click("Remove stop 2")
@@ -186,7 +183,7 @@ pub type Slips = List<Slip> where it.size <= 8
 pub type Form = editing | copying | copying_a_run_that_changes
 
 fn names_in(tab: BrowserTab) -> List<Text> {
-  List.filled_by(tab.count(css(".tools")), i => tab.value("Stop {i + 1}"))
+  List.filled_by(row_count(tab), i => tab.value("Stop {i + 1}"))
 }
 
 // The true distances at the two ends of the stretch that leads to this row.
@@ -252,7 +249,7 @@ fn tidy_up(tab: BrowserTab) {
 
 fn expect_true_distances(form: Form, slips: [Slip]) {
   convoy = quick_convoy()
-  address = if form is :editing { "{convoy.address()}/edit" } else { "/runs/new?from={convoy.id}" }
+  address = if form is :editing { convoy.edit_address() } else { convoy.copy_address() }
 
   tab = convoy.dee.open_tab(address)
   tab.type("Leaves on", "2027-03-11")

@@ -2,10 +2,10 @@
 import test_tabs { BrowserTab, css }
 import server/scenarios { wait }
 import ../../share/route { Route, Stop }
-import ../account { signed_in }
 import ../fixtures { Convoy, day, fuel_run, new_convoy, pimba, quick_convoy, stuart_highway }
 import ../main { play }
 import ../crew
+import ./helpers/run_form { edit_form, two_edit_forms }
 
 with scenarios, test_tabs
 
@@ -19,7 +19,7 @@ fn scored_convoy() -> Convoy {
 }
 
 fn form_with_woomera(convoy: Convoy) -> BrowserTab {
-  tab = convoy.dee.open_tab("{convoy.address()}/edit")
+  tab = edit_form(convoy)
   tab.type("Stop 1", "Woomera")
   tab
 }
@@ -52,7 +52,7 @@ test "nothing is offered for a change of case or spaces, an added row or a copie
     tab.type("Stop 6", "Woomera")
     expect tab.count(css(".remark")) == 0
 
-    tab.visit("/runs/new?from={convoy.id}")
+    tab.visit(convoy.copy_address())
     tab.type("Stop 1", "Woomera")
     expect tab.count(css(".remark")) == 0
   })
@@ -139,8 +139,8 @@ test "calling it a different place clashes with another edit to the road, even t
 test "a different place stays unscored when someone else's new date is merged with it" {
   play(() => {
     convoy = scored_convoy()
-    (road, schedule) =
-      (form_with_woomera(convoy), signed_in("admin").open_tab("{convoy.address()}/edit"))
+    (road, schedule) = two_edit_forms(convoy)
+    road.type("Stop 1", "Woomera")
     road.click(offer)
     schedule.type("Leaves on", "2027-03-09")
     (first, second) = each((road, schedule), (schedule, road))
@@ -170,7 +170,7 @@ test "the largest route's form fits a phone, with a long name in its row and the
     stops = List.filled_by(60, id => Stop { id, name: "W".repeat(60), minutes: 30 })
     convoy = quick_convoy(fuel_run(Route { ..stuart_highway(most_stops: 60), stops }))
     convoy.ann.send(convoy.score(59, :food, 5))
-    tab = convoy.dee.open_tab("{convoy.address()}/edit")
+    tab = edit_form(convoy)
     tab.resize(360, 800)
     tab.type("Stop 60", "Woomera")
     expect tab.is_visible(css(".scroll-hint")) and not tab.overflows_horizontally(css("html"))

@@ -12,6 +12,7 @@ import ../main { play }
 import ../crew
 import ../runs
 import ../state { Details }
+import ./helpers/run_form { edit_form }
 
 with scenarios, test_tabs
 
@@ -323,7 +324,7 @@ test "with the timetable off again there are no nights or times, and the ticks a
   play(() => {
     convoy = posted_with_a_night()
     convoy.dee.send(convoy.withdraw())
-    tab = convoy.dee.open_tab("{convoy.address()}/edit")
+    tab = edit_form(convoy)
     tab.click("Timetable")
     tab.click("Save")
     expect timetable_in(tab).lines() == ["Port Augusta", "Glendambo", "Coober Pedy", "Marla"]

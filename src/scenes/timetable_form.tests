@@ -5,6 +5,7 @@ import ../account { signed_in }
 import ../fixtures { fuel_run, ingomar, pimba, quick_convoy, stuart_highway, timed }
 import ../main { play }
 import ../overviews
+import ./helpers/run_form { edit_form, run_again, tick, ticked }
 
 with scenarios, test_tabs
 
@@ -15,13 +16,6 @@ const fields: List<Text> = [
   "Most nights",
 ]
 
-fn tick(number: Int) -> Text { "Can sleep here, at stop {number}" }
-
-fn ticked(tab: BrowserTab) -> List<Int> {
-  numbers = List.filled_by(tab.count(css(".ticks")), i => i + 1)
-  numbers.filter(number => tab.is_checked(tick(number)))
-}
-
 fn turn_on(tab: BrowserTab) {
   tab.click("Timetable")
   for i, typed in ["30", "360", "420", "1"] { tab.type(fields[i], typed) }
@@ -31,7 +25,7 @@ test "the timetable starts off, and a new row starts unticked" {
   play(() => {
     tab = signed_in("admin").open_tab("/runs/new")
     tab.click("Add a stop")
-    expect not tab.is_checked("Timetable") and not tab.is_checked(tick(1))
+    expect not tab.is_checked("Timetable") and not tab.is_checked(tick(:can_sleep, 1))
     expect fields.all(field => not tab.is_visible(field))
   })
 }
@@ -39,10 +33,10 @@ test "the timetable starts off, and a new row starts unticked" {
 test "a timetable and its ticks are previewed, and saved as they were entered" {
   play(() => {
     convoy = quick_convoy()
-    tab = convoy.dee.open_tab("{convoy.address()}/edit")
+    tab = edit_form(convoy)
     turn_on(tab)
     expect tab.is_visible("No plan fits")
-    tab.click(tick(3))
+    tab.click(tick(:can_sleep, 3))
     expect tab.has_text(css(".landscape"), "can be done with 2 stops, with 1 night. The drivers'")
     tab.click("Save")
     expect convoy.run().details.route == timed(360, 1, [ingomar])
@@ -53,7 +47,7 @@ test "each of the four fields is required, and has its limits" {
   set_time_limit(120s)
   play(() => {
     convoy = quick_convoy()
-    tab = convoy.dee.open_tab("{convoy.address()}/edit")
+    tab = edit_form(convoy)
     turn_on(tab)
     for field in fields {
       (mistakes, message, largest) = if field == "Most nights" {
@@ -83,7 +77,7 @@ test "each of the four fields is required, and has its limits" {
 test "a mistake in a timetable that's been switched off doesn't stop the form" {
   play(() => {
     convoy = quick_convoy(fuel_run(timed(360, 1, [ingomar])))
-    tab = convoy.dee.open_tab("{convoy.address()}/edit")
+    tab = edit_form(convoy)
     tab.type("Most nights", each("", "7"))
     tab.click("Timetable")
     tab.click("Save")
@@ -94,15 +88,15 @@ test "a mistake in a timetable that's been switched off doesn't stop the form" {
 test "a tick stays with its stop as rows come and go, until it's called a different place" {
   play(() => {
     convoy = quick_convoy(fuel_run(timed(360, 1, [pimba, ingomar])))
-    tab = convoy.dee.open_tab("{convoy.address()}/edit")
+    tab = edit_form(convoy)
     tab.click("Add a stop before stop 3")
-    expect ticked(tab) == [1, 4]
+    expect ticked(tab, :can_sleep) == [1, 4]
     for number in [3, 1] { tab.click("Remove stop {number}") }
     tab.type("Stop 2", "Bon Bon")
-    expect ticked(tab) == [2]
+    expect ticked(tab, :can_sleep) == [2]
 
     tab.click("It's a different place")
-    expect ticked(tab) == []
+    expect ticked(tab, :can_sleep) == []
     tab.click("Save")
     expect convoy.run().details.route.stops.map(stop => stop.can_sleep) == List.filled(4, false)
   })
@@ -112,10 +106,9 @@ test "running a route again copies its timetable and ticks" {
   play(() => {
     convoy = quick_convoy(fuel_run(timed(360, 1, [ingomar])))
     convoy.dee.send(convoy.post())
-    tab = convoy.dee.open_tab(convoy.address())
-    tab.click("More")
-    tab.click("Run this route again")
-    expect fields.map(field => tab.value(field)) == ["30", "360", "420", "1"] and ticked(tab) == [3]
+    tab = run_again(convoy)
+    expect fields.map(field => tab.value(field)) == ["30", "360", "420", "1"]
+      and ticked(tab, :can_sleep) == [3]
     tab.type("Leaves on", "2027-03-11")
     tab.click("Create run")
     expect convoy.dee.send(Server.overviews.current())[1].details.route == timed(360, 1, [ingomar])
@@ -125,10 +118,11 @@ test "running a route again copies its timetable and ticks" {
 test "a timetable that's been typed outlasts a reload" {
   play(() => {
     convoy = quick_convoy()
-    tab = convoy.dee.open_tab(each("/runs/new?from={convoy.id}", "{convoy.address()}/edit"))
+    tab = convoy.dee.open_tab(each(convoy.copy_address(), convoy.edit_address()))
     turn_on(tab)
-    tab.click(tick(3))
+    tab.click(tick(:can_sleep, 3))
     tab.reload()
-    expect fields.map(field => tab.value(field)) == ["30", "360", "420", "1"] and ticked(tab) == [3]
+    expect fields.map(field => tab.value(field)) == ["30", "360", "420", "1"]
+      and ticked(tab, :can_sleep) == [3]
   })
 }

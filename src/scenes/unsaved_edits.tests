@@ -2,10 +2,10 @@
 import test_tabs { BrowserTab, css }
 import server/scenarios { wait }
 import ../../share/route { Route, Stop }
-import ../account { signed_in }
 import ../fixtures { Convoy, coober_pedy, fuel_run, glendambo, quick_convoy, stuart_highway, timed }
 import ../main { play }
 import ../runs { Details }
+import ./helpers/run_form { Tick, edit_form, row_count, tick, two_edit_forms }
 
 with scenarios, test_tabs
 
@@ -32,13 +32,6 @@ fn convoy_with(has_timetable: Bool) -> Convoy {
   quick_convoy(
     fuel_run(if has_timetable { timed(360, 2, [glendambo, coober_pedy], route) } else { route })
   )
-}
-
-fn edit_form(convoy: Convoy) -> BrowserTab { convoy.dee.open_tab("{convoy.address()}/edit") }
-
-// The same form in another browser.
-fn other_form(convoy: Convoy) -> BrowserTab {
-  signed_in("admin").open_tab("{convoy.address()}/edit")
 }
 
 fn lost_parts(tab: BrowserTab) -> List<Text> {
@@ -196,7 +189,7 @@ test "a change at the far end of the longest road is missed too" {
 test "a new run's daily limit comes back, even if its timetable was switched off and on" {
   play(() => {
     convoy = convoy_with(true)
-    tab = convoy.dee.open_tab("/runs/new?from={convoy.id}")
+    tab = convoy.dee.open_tab(convoy.copy_address())
     tab.type(daily_limit, "300")
     for _ in 0..2 { tab.click("Timetable") }
     leave_and_come_back(tab, each(:reloading, :going_back))
@@ -252,11 +245,9 @@ fn contents(tab: BrowserTab) -> List<Text> {
   was_on = tab.is_checked("Timetable")
   if not was_on { tab.click("Timetable") }
   var found = Entry.all.map(entry => Text(tab.value(entry.label))) + ["{was_on}"]
-  for number in 1..=tab.count(css(".tools")) {
+  for number in 1..=row_count(tab) {
     found += ["Stop", "Minutes to stop"].map(label => tab.value("{label} {number}"))
-    found += ["Can sleep here", "Must stop"].map(
-      label => "{tab.is_checked("{label}, at stop {number}")}"
-    )
+    found += Tick.all.map(kind => "{tab.is_checked(tick(kind, number))}")
   }
 
   found + ["{tab.count(css(".remark button"))} of {tab.count(css(".remark"))}"]
@@ -265,7 +256,7 @@ fn contents(tab: BrowserTab) -> List<Text> {
 // The same steps in a form that stays open show what the whole edit is.
 fn expect_whole_or_told(has_timetable: Bool, steps: [Step], absence: Absence) {
   convoy = convoy_with(has_timetable)
-  (tab, twin) = (edit_form(convoy), other_form(convoy))
+  (tab, twin) = two_edit_forms(convoy)
   take_steps(tab, steps)
   take_steps(twin, steps)
   leave_and_come_back(tab, absence)
@@ -295,7 +286,7 @@ test "that goes for each field, when the timetable is then switched off or a row
 test "a switch that was turned off doesn't come back to erase someone else's daily limit" {
   play(() => {
     convoy = convoy_with(true)
-    (tab, other) = (edit_form(convoy), other_form(convoy))
+    (tab, other) = two_edit_forms(convoy)
     tab.click("Timetable")
     absence: Absence = each(:reloading, :going_back)
     leave(tab, absence)
@@ -314,7 +305,7 @@ test "a switch that was turned off doesn't come back to erase someone else's dai
 test "one of the timetable's fields comes back beside someone else's change to another" {
   play(() => {
     convoy = convoy_with(true)
-    (tab, other) = (edit_form(convoy), other_form(convoy))
+    (tab, other) = two_edit_forms(convoy)
     tab.type("Most nights", "3")
     other.type(daily_limit, "300")
     other.click("Save")
@@ -328,7 +319,7 @@ test "one of the timetable's fields comes back beside someone else's change to a
 test "the switch goes by the timetable that was showing when it was turned off" {
   play(() => {
     convoy = convoy_with(true)
-    (tab, other) = (edit_form(convoy), other_form(convoy))
+    (tab, other) = two_edit_forms(convoy)
     other.type(daily_limit, "300")
     other.click("Save")
     wait(20s)
@@ -395,7 +386,7 @@ fn expect_theirs_to_stand(
   has_heard: Bool,
 ) {
   convoy = convoy_with(has_timetable)
-  (tab, other) = (edit_form(convoy), other_form(convoy))
+  (tab, other) = two_edit_forms(convoy)
   original = parts_of(convoy.run().details)
   take_steps(tab, steps)
   if not has_heard { leave(tab, absence) }

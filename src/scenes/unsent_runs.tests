@@ -1,6 +1,6 @@
 // A dispatcher leaves the form for a new run before sending it.
 import calls { Edit }
-import test_tabs { BrowserTab, css }
+import test_tabs { BrowserTab }
 import server/scenarios { TestClient }
 import ../account { signed_in }
 import ../fixtures { fuel_run, stuart_highway }
