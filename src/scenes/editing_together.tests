@@ -5,6 +5,7 @@ import server/scenarios { wait }
 import ../fixtures { day, new_convoy, quick_convoy, stuart_highway, fuel_run, ingomar, timed }
 import ../main { play }
 import ./helpers/run_form { edit_form, tick, two_edit_forms }
+import ./helpers/absence { ReloadOrBack, come_back, leave }
 
 with scenarios, test_tabs
 
@@ -71,13 +72,11 @@ fn insist(tab: BrowserTab) {
   }
 }
 
-// What becomes of the second dispatcher's form while the first one saves.
-pub type Meanwhile = stays_open | is_reloaded | is_left_and_gone_back_to
-
+// With no absence, the second dispatcher's form stays open while the first one saves.
 test "no part of an edit that began from an earlier road gets into the saved one" (
   earlier: RoadEdit,
   later: RoadEdit,
-  meanwhile: Meanwhile,
+  absence: ReloadOrBack?,
 ) {
   set_time_limit(120s)
   play(() => {
@@ -85,17 +84,12 @@ test "no part of an edit that began from an earlier road gets into the saved one
     (first, second) = two_edit_forms(convoy)
     make_edit(first, earlier)
     make_edit(second, later)
-    if meanwhile is :is_left_and_gone_back_to { second.click("People") }
+    if absence is some(way) { leave(second, way) }
     first.click("Save")
     saved = copy convoy.run().details.route
     expect saved != stuart_highway()
 
-    match meanwhile {
-      :stays_open => {}
-      :is_reloaded => second.reload()
-      :is_left_and_gone_back_to => second.back()
-    }
-
+    if absence is some(way) { come_back(second, way) }
     insist(second)
     expect convoy.run().details.route == saved
     if second.is_visible(warning) { second.click("Use their road") }

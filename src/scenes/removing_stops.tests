@@ -8,6 +8,7 @@ import ../main { play }
 import ../overviews
 import ../runs
 import ./helpers/run_form { edit_form, row_count, run_again }
+import ./helpers/absence { continue_if_asked }
 
 with scenarios, test_tabs
 
@@ -214,14 +215,12 @@ fn make_slip(tab: BrowserTab, slip: Slip) {
       tab.type("Minutes to stop {row}", "5")
       tab.type("Minutes to stop {row + 1}", "{minutes - 5}")
     }
-    :reload => reload(tab)
+    :reload => {
+      tab.reload()
+      continue_if_asked(tab)
+    }
     else => {}
   }
-}
-
-fn reload(tab: BrowserTab) {
-  tab.reload()
-  if tab.is_visible("Continue here") { tab.click("Continue here") }
 }
 
 // Removes the added rows, and types the true minutes in just the fields that the form asks for or
@@ -256,7 +255,8 @@ fn expect_true_distances(form: Form, slips: [Slip]) {
   if form is :copying_a_run_that_changes {
     no_stops = fuel_run(Route { ..stuart_highway(), stops: [], final_minutes: 540 })
     _ = convoy.dee.send(Server.runs.update(convoy.id, Edit.of(fuel_run(), no_stops)))
-    reload(tab)
+    tab.reload()
+    continue_if_asked(tab)
     expect names_in(tab).size == 5
   }
 

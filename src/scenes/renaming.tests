@@ -6,6 +6,7 @@ import ../fixtures { Convoy, day, fuel_run, new_convoy, pimba, quick_convoy, stu
 import ../main { play }
 import ../crew
 import ./helpers/run_form { edit_form, two_edit_forms }
+import ./helpers/absence { leave_and_come_back }
 
 with scenarios, test_tabs
 
@@ -111,13 +112,7 @@ test "a different place doesn't get the old one's stars by a reload or Back" {
     convoy = scored_convoy()
     tab = form_with_woomera(convoy)
     tab.click(offer)
-    if each(false, true) {
-      tab.reload()
-    } else {
-      tab.click("People")
-      tab.back()
-    }
-
+    leave_and_come_back(tab, each(:reloading, :going_back))
     tab.click("Save")
     expect plan_and_points(tab) == "Pimba, Ingomar: +2"
   })

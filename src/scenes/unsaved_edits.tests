@@ -6,26 +6,12 @@ import ../fixtures { Convoy, coober_pedy, fuel_run, glendambo, quick_convoy, stu
 import ../main { play }
 import ../runs { Details }
 import ./helpers/run_form { Tick, edit_form, row_count, tick, two_edit_forms }
+import ./helpers/absence { ReloadOrBack, come_back, leave, leave_and_come_back }
 
 with scenarios, test_tabs
 
 const notice = "Unsaved changes were lost"
 const daily_limit = "Most driving in a day"
-
-pub type Absence = reloading | going_back
-
-fn leave(tab: BrowserTab, absence: Absence) {
-  if absence is :going_back { tab.click("People") }
-}
-
-fn come_back(tab: BrowserTab, absence: Absence) {
-  if absence is :going_back { tab.back() } else { tab.reload() }
-}
-
-fn leave_and_come_back(tab: BrowserTab, absence: Absence) {
-  leave(tab, absence)
-  come_back(tab, absence)
-}
 
 fn convoy_with(has_timetable: Bool) -> Convoy {
   route = stuart_highway(most_stops: 5)
@@ -45,7 +31,7 @@ test "a daily limit that doesn't come back is named, until it's typed again" {
     tab.type("Longest leg, in minutes", "200")
     tab.type(daily_limit, "300")
     for _ in 0..2 { tab.click("Timetable") }
-    absence: Absence = each(:reloading, :going_back)
+    absence: ReloadOrBack = each(:reloading, :going_back)
     for _ in 0..each(1, 2) { leave_and_come_back(tab, absence) }
     expect tab.value("Longest leg, in minutes") == "200" and tab.value(daily_limit) == "360"
     expect lost_parts(tab) == ["Most driving in a day: “300”"]
@@ -75,7 +61,7 @@ test "a tick and a removal that don't come back are missed, and typed text is st
 test "nothing is said to be lost if nothing was changed, or the edit was saved or canceled" {
   play(() => {
     tab = edit_form(convoy_with(true))
-    absence: Absence = each(:reloading, :going_back)
+    absence: ReloadOrBack = each(:reloading, :going_back)
     leave_and_come_back(tab, absence)
     expect not tab.is_visible(notice)
 
@@ -115,7 +101,7 @@ test "the notice doesn't show for a moment while an edit is being put back" {
     tab = edit_form(convoy_with(true))
     tab.type(daily_limit, "300")
     tab.click("Must stop, at stop 5")
-    absence: Absence = each(:reloading, :going_back)
+    absence: ReloadOrBack = each(:reloading, :going_back)
     always(() => not tab.is_visible(notice), () => leave_and_come_back(tab, absence))
     expect tab.value(daily_limit) == "300" and tab.is_checked("Must stop, at stop 5")
   })
@@ -254,7 +240,7 @@ fn contents(tab: BrowserTab) -> List<Text> {
 }
 
 // The same steps in a form that stays open show what the whole edit is.
-fn expect_whole_or_told(has_timetable: Bool, steps: [Step], absence: Absence) {
+fn expect_whole_or_told(has_timetable: Bool, steps: [Step], absence: ReloadOrBack) {
   convoy = convoy_with(has_timetable)
   (tab, twin) = two_edit_forms(convoy)
   take_steps(tab, steps)
@@ -267,7 +253,7 @@ fn expect_whole_or_told(has_timetable: Bool, steps: [Step], absence: Absence) {
 test "the form says that an edit was lost exactly when it doesn't come back whole" (
   has_timetable: Bool,
   steps: Steps,
-  absence: Absence,
+  absence: ReloadOrBack,
 ) {
   set_time_limit(120s)
   play(() => expect_whole_or_told(has_timetable, steps, absence))
@@ -288,7 +274,7 @@ test "a switch that was turned off doesn't come back to erase someone else's dai
     convoy = convoy_with(true)
     (tab, other) = two_edit_forms(convoy)
     tab.click("Timetable")
-    absence: Absence = each(:reloading, :going_back)
+    absence: ReloadOrBack = each(:reloading, :going_back)
     leave(tab, absence)
     other.type(daily_limit, "300")
     other.click("Save")
@@ -382,7 +368,7 @@ fn expect_theirs_to_stand(
   has_timetable: Bool,
   steps: [Step],
   their_edit: TheirEdit,
-  absence: Absence,
+  absence: ReloadOrBack,
   has_heard: Bool,
 ) {
   convoy = convoy_with(has_timetable)
@@ -409,7 +395,7 @@ test "after a reload or Back, one press of Save undoes nothing that someone else
   has_timetable: Bool,
   steps: Steps,
   their_edit: TheirEdit,
-  absence: Absence,
+  absence: ReloadOrBack,
   has_heard: Bool,
 ) {
   set_time_limit(120s)

@@ -1,38 +1,15 @@
 // A dispatcher leaves the form for a new run before sending it.
 import calls { Edit }
-import test_tabs { BrowserTab }
-import server/scenarios { TestClient }
+import test_tabs
+import server/scenarios
 import ../account { signed_in }
 import ../fixtures { fuel_run, stuart_highway }
 import ../main { play }
 import ../overviews
 import ../runs
+import ./helpers/absence { Absence, resume_draft }
 
 with scenarios, test_tabs
-
-type Absence = reloading | going_back | following_links | closing_the_tab
-
-// Leaves the form, and returns the tab in which it's open again.
-fn come_back(tab: BrowserTab, absence: Absence, dispatcher: TestClient) -> BrowserTab {
-  address = tab.address()
-  match absence {
-    :reloading => tab.reload()
-    :going_back => {
-      tab.click("People")
-      tab.back()
-    }
-    :following_links => {
-      tab.click("People")
-      tab.visit(address)
-    }
-    :closing_the_tab => {
-      tab.close()
-      return dispatcher.open_tab(address)
-    }
-  }
-
-  tab
-}
 
 test "the run that's created is the one that was typed, however the form was left meanwhile" {
   set_time_limit(120s)
@@ -59,9 +36,7 @@ test "the run that's created is the one that was typed, however the form was lef
       _ = admin.send(Server.runs.update(earlier, Edit.of(fuel_run(), fuel_run(route))))
     }
 
-    absence: Absence = each(:reloading, :going_back, :following_links, :closing_the_tab)
-    tab = come_back(first_tab, absence, admin)
-    if tab.is_visible("Continue here") { tab.click("Continue here") }
+    tab = resume_draft(first_tab, Absence.all[each(0..Absence.all.size)], admin)
     tab.click("Create run")
 
     created = copy admin.send(Server.overviews.current()).last() else never
