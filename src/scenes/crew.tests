@@ -8,6 +8,7 @@ import ../crew
 import ../overviews
 import ../people
 import ../people { invited }
+import ./helpers/run_page { drawn_stops, points_in }
 
 with scenarios, test_tabs
 
@@ -74,8 +75,8 @@ test "a disabled driver's stars count, and only dispatchers and admins see that 
     wait(15s)
     expect office.texts(css(".crew li > div"))
       == ["ann Scored 1 of 5 stops Account disabled", "bo Scored 0 of 5 stops"]
-    expect office.texts(css(".chosen .place")) == ["Pimba", "Ingomar"]
-    expect office.texts(css(".stats dd"))[6] == "+2"
+    expect drawn_stops(office) == ["Pimba", "Ingomar"]
+    expect points_in(office) == "+2"
     expect cab.texts(css(".crew, .stats")) == shown and cab.received_text() == received
     expect convoy.bo.send(Server.overviews.one(convoy.id)) == sent
 

@@ -5,6 +5,7 @@ import ../../share/route { Route, Stop }
 import ../fixtures { fuel_run, quick_convoy, timed, to_darwin }
 import ../main { play }
 import ./timetable { darwin_convoy }
+import ./helpers/run_page { drawn_stops, put_on_paper }
 
 with scenarios, test_tabs
 
@@ -27,7 +28,7 @@ test "on a phone, the road to Darwin has its pins and times apart, and says that
     for id in [2, 3, 6, 10, 13, 15, 18, 20] { convoy.ann.send(convoy.score(id, :food, 5)) }
     tab = convoy.ann.open_tab(convoy.address())
     tab.resize(390, 800)
-    expect tab.texts(css(".chosen .place")).join(", ")
+    expect drawn_stops(tab).join(", ")
       == "Glendambo, Coober Pedy, Kulgera, Aileron, Wycliffe Well, Threeways, Dunmarra, Mataranka"
     expect tab.texts(css(".arch")).join(", ")
       == "3h 10m, 2h 50m, 4h 35m, 4h 34m, 2h 42m, 1h 45m, 3h 40m, 2h 22m, 4h 47m"
@@ -130,8 +131,7 @@ fn expect_readable(clusters: [Cluster], longest_leg: Int, longest_day: Int? = no
     expect tab.overflows_horizontally(css(".drawing")) == tab.is_visible(css(".scroll-hint"))
   }
 
-  tab.resize(700, 1_000)
-  tab.set_printing(true)
+  put_on_paper(tab)
   expect_no_overlap(tab, 700)
   expect not tab.overflows_horizontally(css(".drawing")) and not tab.is_visible(css(".scroll-hint"))
 

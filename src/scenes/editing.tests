@@ -180,7 +180,8 @@ test "a stop can be added between two others" {
     tab.type("Minutes to stop 3", "55")
     tab.type("Minutes to stop 4", "45")
     tab.click("Save")
-    expect tab.texts(css(".place"))[2..5] == ["Glendambo", "Bon Bon", "Ingomar"]
+    expect tab.texts(css(".place")).join(", ")
+      == "Port Augusta, Pimba, Glendambo, Bon Bon, Ingomar, Coober Pedy, Cadney Park, Marla"
     expect convoy.run().details.route.total_minutes() == 540
   })
 }

@@ -9,12 +9,10 @@ import ../fixtures {
   stopping_at, stuart_highway, timed,
 }
 import ../main { play }
-import ./timetable { timetable_in }
 import ./helpers/run_form { edit_form }
+import ./helpers/run_page { drawn_stops, figure, points_in, put_on_paper, timetable_in }
 
 with scenarios, test_tabs
-
-fn drawn_stops(tab: BrowserTab) -> List<Text> { tab.texts(css(".chosen .place")) }
 
 // The names of the rows that are marked.
 fn marked(tab: BrowserTab, rows: Str) -> List<Text> { tab.texts(css("{rows}:has(.must-stop) h3")) }
@@ -42,12 +40,12 @@ test "a must stop that's disliked stays in the plan, and its points count" {
     tab = convoy.ann.open_tab(convoy.address())
     for aspect in Aspect.all { tab.click("1 star for {aspect.name} at Cadney Park") }
     expect drawn_stops(tab) == ["Pimba", "Ingomar", "Cadney Park"]
-    expect tab.texts(css(".stats dd"))[6] == "−6"
+    expect points_in(tab) == "−6"
 
     convoy.bo.send(convoy.score(coober_pedy, :food, 5))
     tab.reload()
     expect drawn_stops(tab) == ["Glendambo", "Coober Pedy", "Cadney Park"]
-    expect tab.texts(css(".stats dd"))[6] == "−4"
+    expect points_in(tab) == "−4"
   })
 }
 
@@ -80,7 +78,7 @@ test "a must stop with a bed is only a night if the day can go no further, and i
     expect marked(tab, ".scorecard li") == ["Glendambo"]
     tab.click("Itinerary")
     expect tab.texts(css(".halt:has(.overnight) h3")) == [night]
-    expect tab.texts(css(".stats dd"))[10..] == [arrival, "Fri 5 Mar"]
+    expect figure(tab, "Arrives") == [arrival, "Fri 5 Mar"]
     expect marked(tab, ".halt") == ["Glendambo"]
   })
 }
@@ -119,8 +117,7 @@ test "a posted plan's must stop is marked after a restart, on screen and on pape
     expect drawn_stops(tab) == ["Pimba", "Ingomar"] and marked(tab, ".halt") == ["Pimba"]
 
     tab.click(each("Itinerary", "Your scores"))
-    tab.resize(700, 1_000)
-    tab.set_printing(true)
+    put_on_paper(tab)
     expect tab.is_visible(css(".halt .must-stop")) and marked(tab, ".halt") == ["Pimba"]
   })
 }

@@ -1,14 +1,13 @@
 // A dispatcher ticks the stops where the convoy must pull in.
-import test_tabs { BrowserTab, css }
+import test_tabs { css }
 import server/scenarios
 import ../fixtures { fuel_run, glendambo, pimba, quick_convoy, stopping_at }
 import ../main { play }
 import ../overviews
 import ./helpers/run_form { edit_form, run_again, tick, ticked }
+import ./helpers/run_page { drawn_stops }
 
 with scenarios, test_tabs
-
-fn drawn_stops(tab: BrowserTab) -> List<Text> { tab.texts(css(".chosen .place")) }
 
 test "the preview follows the ticks, and a removed row takes its tick with it" {
   play(() => {

@@ -8,6 +8,7 @@ import ../fixtures {
 import ../main { play }
 import ../people { invited }
 import ../state { Details }
+import ./helpers/run_page { drawn_stops, figure }
 
 with scenarios, test_tabs
 
@@ -21,7 +22,7 @@ test "the drawing, the figures and the itinerary all show the best plan" {
     tab = convoy.bo.open_tab(convoy.address())
 
     expect tab.is_visible("Port Augusta to Marla · Thu 4 Mar 2027, 5:30 am")
-    expect tab.texts(css(".chosen .place")) == ["Pimba", "Ingomar"]
+    expect drawn_stops(tab) == ["Pimba", "Ingomar"]
     expect tab.texts(css(".chosen .dot")) == ["1", "2"]
     expect tab.texts(css(".arch")) == ["2h", "3h", "4h"]
     expect tab.texts(css(".stats dd")) == [
@@ -49,8 +50,9 @@ test "the drawing, the figures and the itinerary all show the best plan" {
 test "the figures tell what a plan uses from what it's allowed" {
   play(() => {
     convoy = new_convoy()
-    figures = convoy.ann.open_tab(convoy.address()).texts(css(".stats dd"))
-    expect figures[..4] == ["2", "of 3 allowed", "3h 20m", "limit 4h"]
+    tab = convoy.ann.open_tab(convoy.address())
+    expect figure(tab, "Stops") == ["2", "of 3 allowed"]
+    expect figure(tab, "Longest leg") == ["3h 20m", "limit 4h"]
   })
 }
 

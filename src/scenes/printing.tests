@@ -1,18 +1,13 @@
 // What a posted plan looks like on paper, which may be all that a driver has on the road.
-import test_tabs { BrowserTab, css }
+import test_tabs { css }
 import server/scenarios
 import ../../share/route { Route, Stop }
 import ../fixtures { fuel_run, new_convoy, stuart_highway }
 import ../main { play }
 import ../people
+import ./helpers/run_page { put_on_paper }
 
 with scenarios, test_tabs
-
-// That's about the size of an A4 sheet, inside its margins.
-fn put_on_paper(tab: BrowserTab) {
-  tab.resize(700, 1_000)
-  tab.set_printing(true)
-}
 
 test "the itinerary is printed whichever tab is open, and a driver's own stars aren't" {
   set_time_limit(120s)

@@ -9,6 +9,7 @@ import ../overviews
 import ../runs
 import ./helpers/run_form { edit_form, row_count, run_again }
 import ./helpers/absence { continue_if_asked }
+import ./helpers/run_page { drawn_stops }
 
 with scenarios, test_tabs
 
@@ -36,7 +37,7 @@ test "a saved stop can't be removed until its minutes are entered" {
     expect tab.value("Stop 3") == "Coober Pedy" and tab.value("Minutes to stop 3") == "180"
     tab.click("Save")
     expect convoy.run().details.route.total_minutes() == 540
-    expect tab.texts(css(".chosen .place")) == ["Glendambo", "Coober Pedy"]
+    expect drawn_stops(tab) == ["Glendambo", "Coober Pedy"]
   })
 }
 
@@ -114,7 +115,7 @@ test "an added row that was given a saved stop's minutes asks for them once it's
     route = copy convoy.run().details.route
     expect route.name_of(1) == "Glendambo" and route.minutes_between(0, 1) == 200
     expect route.total_minutes() == 540
-    expect tab.texts(css(".chosen .place")) == ["Glendambo", "Coober Pedy"]
+    expect drawn_stops(tab) == ["Glendambo", "Coober Pedy"]
   })
 }
 

@@ -7,6 +7,7 @@ import ../main { play }
 import ../crew
 import ./helpers/run_form { edit_form, two_edit_forms }
 import ./helpers/absence { leave_and_come_back }
+import ./helpers/run_page { drawn_stops, points_in }
 
 with scenarios, test_tabs
 
@@ -25,9 +26,7 @@ fn form_with_woomera(convoy: Convoy) -> BrowserTab {
   tab
 }
 
-fn plan_and_points(tab: BrowserTab) -> Text {
-  "{tab.texts(css(".chosen .place")).join(", ")}: {tab.texts(css(".stats dd"))[6]}"
-}
+fn plan_and_points(tab: BrowserTab) -> Text { "{drawn_stops(tab).join(", ")}: {points_in(tab)}" }
 
 test "a renamed stop keeps its stars, and its row says so" {
   play(() => {

@@ -74,7 +74,6 @@ test "the history has the runs that have left, newest first, and for a driver on
     ]
     unposted: List<Text> = ["Fuel run", "2 Mar 2027", "Port Augusta", "Marla", "Not posted", "9h"]
     expect convoy.ann.open_tab("/history").texts(css("tbody td")) == posted
-    cells = convoy.dee.open_tab("/history").texts(css("tbody td"))
-    expect cells[..6] == unposted and cells[6..] == posted
+    expect convoy.dee.open_tab("/history").texts(css("tbody td")) == unposted + posted
   })
 }

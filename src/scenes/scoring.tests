@@ -4,6 +4,7 @@ import server/scenarios { becomes_true, wait }
 import ../../share/route { Route, Stop }
 import ../fixtures { Convoy, fuel_run, glendambo, ingomar, new_convoy, stuart_highway }
 import ../main { play }
+import ./helpers/run_page { drawn_stops, scores_of }
 
 with scenarios, test_tabs
 
@@ -20,8 +21,8 @@ test "a driver's stars redraw the plan, on their screen and on the dispatcher's"
     expect cab.attribute("5 stars for shade at Ingomar", "aria-pressed") == "true"
     expect convoy.run().tallies[2].shade.stars == 5 and convoy.run().tallies[1].showers.stars == 1
     expect cab.texts(css(".scorecard li:nth-child(3) .row > *")) == ["5h from the start", "Stop 2"]
-    expect cab.texts(css(".chosen .place")) == ["Pimba", "Ingomar"]
-    expect becomes_true(15s, () => office.texts(css(".chosen .place")) == ["Pimba", "Ingomar"])
+    expect drawn_stops(cab) == ["Pimba", "Ingomar"]
+    expect becomes_true(15s, () => drawn_stops(office) == ["Pimba", "Ingomar"])
     expect cab.is_visible("Your scores") and not office.is_visible("Your scores")
   })
 }
@@ -30,7 +31,8 @@ test "a driver is told, above the first stop, that their stars may be worked out
   play(() => {
     shown = anns_scorecard(new_convoy()).texts(css("[role=tabpanel] :is(p, h3)"))
     warning = "Your stars aren't shown with your name, but dispatchers and other drivers may be able to work them out from the totals."
-    expect shown[1..3] == [warning, "Pimba"]
+    [_instructions, below_those, first_stop, ..] = shown else never
+    expect below_those == warning and first_stop == "Pimba"
   })
 }
 
@@ -79,9 +81,12 @@ test "the table has each stop's averages and points, and sorts by them" {
     convoy.bo.send(convoy.score(glendambo, :showers, 1))
     tab = convoy.dee.open_tab(convoy.address())
     tab.click("All scores")
-    cells = tab.texts(css("tbody td"))
-    expect cells[8..16] == ["Glendambo", "", "3h 20m", "–", "1.0", "–", "1 of 2", "−2"]
-    expect cells[16..24] == ["Ingomar", "Stop 2", "5h", "4.5", "–", "2.0", "2 of 2", "+2"]
+    expect tab.texts(css("tbody strong"))
+      == ["Pimba", "Glendambo", "Ingomar", "Coober Pedy", "Cadney Park"]
+    expect scores_of(tab, "Glendambo")
+      == ["Glendambo", "", "3h 20m", "–", "1.0", "–", "1 of 2", "−2"]
+    expect scores_of(tab, "Ingomar")
+      == ["Ingomar", "Stop 2", "5h", "4.5", "–", "2.0", "2 of 2", "+2"]
     tab.click(css("th button", text: "Points"))
     expect tab.texts(css("tbody .points")) == ["−2", "0", "0", "0", "+2"]
   })

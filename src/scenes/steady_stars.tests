@@ -10,6 +10,7 @@ import ../people { id_of }
 import ../crew
 import ../runs
 import ../main { play }
+import ./helpers/run_page { drawn_stops }
 
 with scenarios, test_tabs
 
@@ -47,7 +48,7 @@ test "the stars stay put as the offer of earlier scores runs out, and comes back
 
     for star in [food, shade] { tap_and_expect_no_move(tab, star) }
     expect convoy.points() == [4, 0, 0, 0, 0] and convoy.run().tallies[1].drivers == 0
-    expect tab.texts(css(".chosen .place")) == ["Pimba", "Ingomar"]
+    expect drawn_stops(tab) == ["Pimba", "Ingomar"]
     expect not tab.is_visible(offer) and not tab.has_text(css("body"), "You've scored")
 
     // It also has to have its room on a screen that opens with nothing to offer.

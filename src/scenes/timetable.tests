@@ -13,22 +13,9 @@ import ../crew
 import ../runs
 import ../state { Details }
 import ./helpers/run_form { edit_form }
+import ./helpers/run_page { figure, points_in, put_on_paper, timetable_in }
 
 with scenarios, test_tabs
-
-// A line for each day's heading, and for each place with its times.
-pub fn timetable_in(tab: BrowserTab) -> Text {
-  var lines = List<Text>()
-  for piece in tab.texts(css(".day, .halt h3, .times > *")) {
-    if ["Arrive ", "Leave ", "Night ", "after "].any(word => piece.starts_with(word)) {
-      lines[lines.size - 1] += " | {piece}"
-    } else {
-      lines.push(piece)
-    }
-  }
-
-  lines.join("\n")
-}
 
 fn opened(details: Details, liked: [Int] = []) -> BrowserTab {
   convoy = quick_convoy(details)
@@ -39,8 +26,6 @@ fn opened(details: Details, liked: [Int] = []) -> BrowserTab {
 fn leaving_at(hour: Int, minute: Int, details: Details) -> Details {
   Details { ..details, leaves_at: time.TimeOfDay.of(hour, minute, 0) else never }
 }
-
-fn points_in(tab: BrowserTab) -> Text { tab.texts(css(".stats dd"))[6] }
 
 test "a run that's exactly one day's driving has times and no nights" {
   play(() => {
@@ -58,7 +43,7 @@ test "a run that's exactly one day's driving has times and no nights" {
   })
 }
 
-pub const night_at_ingomar = """
+const night_at_ingomar = """
   Day 1 5h of driving
   Port Augusta | Leave Thu 4 Mar, 5:30 am
   Glendambo | Arrive 8:50 am | Leave 9:20 am
@@ -82,25 +67,31 @@ test "a liked stop is passed when the night needs its place" {
   play(() => {
     route = timed(360, 1, [ingomar], stuart_highway(most_stops: 2))
     tab = opened(fuel_run(route), [glendambo, coober_pedy])
-    expect points_in(tab) == "+2"
-      and timetable_in(tab).lines()[2..] == [
-        "Glendambo | Arrive 8:50 am | Leave 9:20 am",
-        "Ingomar | Arrive 11:00 am | Night 1",
-        "Day 2 4h of driving",
-        "Ingomar | Leave Fri 5 Mar, 5:30 am | after 18h 30m of rest",
-        "Marla | Arrive 9:30 am",
-      ]
+    expect points_in(tab) == "+2" and timetable_in(tab) == """
+      Day 1 5h of driving
+      Port Augusta | Leave Thu 4 Mar, 5:30 am
+      Glendambo | Arrive 8:50 am | Leave 9:20 am
+      Ingomar | Arrive 11:00 am | Night 1
+      Day 2 4h of driving
+      Ingomar | Leave Fri 5 Mar, 5:30 am | after 18h 30m of rest
+      Marla | Arrive 9:30 am
+      """
   })
 }
 
 test "a long rest puts off the next day" {
   play(() => {
     tab = opened(fuel_run(timed(360, 1, [ingomar], shortest_rest: 1_200)), [glendambo, coober_pedy])
-    expect timetable_in(tab).lines()[5..] == [
-      "Ingomar | Leave Fri 5 Mar, 7:00 am | after 20h of rest",
-      "Coober Pedy | Arrive 8:20 am | Leave 8:50 am",
-      "Marla | Arrive 11:30 am",
-    ]
+    expect timetable_in(tab) == """
+      Day 1 5h of driving
+      Port Augusta | Leave Thu 4 Mar, 5:30 am
+      Glendambo | Arrive 8:50 am | Leave 9:20 am
+      Ingomar | Arrive 11:00 am | Night 1
+      Day 2 4h of driving
+      Ingomar | Leave Fri 5 Mar, 7:00 am | after 20h of rest
+      Coober Pedy | Arrive 8:20 am | Leave 8:50 am
+      Marla | Arrive 11:30 am
+      """
   })
 }
 
@@ -125,7 +116,8 @@ test "a break can end at midnight, even the last of a year or of the calendar" {
     (date, leaves) =
       each(("2027-12-31", "Sat 1 Jan, 12:00 am"), ("9999-12-31", "1 day after leaving, 12:00 am"))
     tab = opened(leaving_at(20, 10, fuel_run(timed(540, 0, []), date)))
-    expect timetable_in(tab).lines()[2] == "Glendambo | Arrive 11:30 pm | Leave {leaves}"
+    [_day, _start, first_break, ..] = timetable_in(tab).lines() else never
+    expect first_break == "Glendambo | Arrive 11:30 pm | Leave {leaves}"
   })
 }
 
@@ -148,6 +140,8 @@ test "the convoy sleeps at the last ticked stop that it can reach" {
       (
         380,
         """
+          Day 1 6h 20m of driving
+          Port Augusta | Leave Thu 4 Mar, 5:30 am
           Glendambo | Arrive 8:50 am | Leave 9:20 am
           Coober Pedy | Arrive 12:20 pm | Night 1
           Day 2 2h 40m of driving
@@ -158,6 +152,8 @@ test "the convoy sleeps at the last ticked stop that it can reach" {
       (
         379,
         """
+          Day 1 3h 20m of driving
+          Port Augusta | Leave Thu 4 Mar, 5:30 am
           Glendambo | Arrive 8:50 am | Night 1
           Day 2 5h 40m of driving
           Glendambo | Leave Fri 5 Mar, 5:30 am | after 20h 40m of rest
@@ -167,7 +163,7 @@ test "the convoy sleeps at the last ticked stop that it can reach" {
       ),
     )
     tab = opened(fuel_run(timed(longest_day, 2, [glendambo, coober_pedy])))
-    expect timetable_in(tab).lines()[2..] == lines.lines()
+    expect timetable_in(tab) == lines
   })
 }
 
@@ -257,7 +253,9 @@ test "the figures, the card and the dialog for posting give the nights and the a
       ),
     )
     tab = opened(fuel_run(route), [glendambo, coober_pedy])
-    expect tab.texts(css(".stats dd"))[8..].join(", ") == figures
+    expect tab.texts(css(".stats dt"))
+      == ["Stops", "Longest leg", "Driving", "Points", "Nights", "Arrives"]
+    expect (figure(tab, "Nights") + figure(tab, "Arrives")).join(", ") == figures
     tab.click("Post plan")
     expect tab.is_visible(summary) and tab.is_visible("{timing}.")
     tab.click("Post for the convoy")
@@ -314,8 +312,7 @@ test "a posted plan's night and times outlast its scores and a restart, on scree
     expect timetable_in(tab) == night_at_ingomar and points_in(tab) == "0"
 
     tab.click("Your scores")
-    tab.resize(700, 1_000)
-    tab.set_printing(true)
+    put_on_paper(tab)
     expect timetable_in(tab) == night_at_ingomar and tab.is_visible(css(".clock-note"))
   })
 }

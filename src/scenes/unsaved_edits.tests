@@ -202,6 +202,8 @@ table Entry     | label: Str                | mine: Str    | theirs: Str {
   final_minutes | "Minutes to the finish"   | "70"         | "50"
 }
 
+const timetable_entries: List<Entry> = [:break_minutes, :longest_day, :shortest_rest, :most_nights]
+
 table Control | label: Str {
   timetable   | "Timetable"
   can_sleep   | "Can sleep here, at stop 1"
@@ -349,7 +351,7 @@ fn save_their_edit(tab: BrowserTab, their_edit: TheirEdit) {
   if their_edit is :switch or (their_edit is :enter(entry) and not tab.is_visible(entry.label)) {
     tab.click("Timetable")
     if not was_on {
-      for entry in Entry.all[5..9] { tab.type(entry.label, entry.theirs) }
+      for entry in timetable_entries { tab.type(entry.label, entry.theirs) }
     }
   }
 
