@@ -65,6 +65,12 @@ pub fn to_darwin() -> Route {
   }
 }
 
+// The same ends, with this many stops that are 30 minutes apart. Their ids count from 0.
+pub fn roadhouses(count: Int, most_stops: Int = 60) -> Route {
+  stops = List.filled_by(count, id => Stop { id, name: "Roadhouse {id}", minutes: 30 })
+  Route { ..stuart_highway(most_stops: most_stops), stops }
+}
+
 // The same route with its timetable on, and "Can sleep here" at the stops that have these ids.
 pub fn timed(
   longest_day: Int,
@@ -122,16 +128,29 @@ pub fn quick_convoy(details: Details = fuel_run()) -> Convoy {
   Convoy { id, dee, ann, ann_id, bo: anonymous(), bo_id: "" }
 }
 
-// Another run for the same people.
+// Three days to Darwin, with nine liked stops.
+pub fn darwin_convoy() -> Convoy {
+  convoy = quick_convoy(fuel_run(timed(720, 2, [3, 5, 7, 9, 14, 19, 21], to_darwin())))
+  convoy.like([2, 3, 5, 6, 10, 13, 15, 18, 20])
+  convoy
+}
+
+// Another run with the same drivers.
 pub fn Convoy.next_run(self, details: Details = fuel_run()) -> Convoy {
   id = @dee.send(Server.runs.create(details))
   @dee.send(Server.crew.assign(id, @ann_id))
-  @dee.send(Server.crew.assign(id, @bo_id))
+  if not @bo_id.is_empty() { @dee.send(Server.crew.assign(id, @bo_id)) }
   Convoy { ..self, id }
 }
 
 // The run as Dee sees it now.
 pub fn Convoy.run(self) -> Overview { @dee.send(Server.overviews.one(@id)) }
+
+// The only other run, which leaves after this one.
+pub fn Convoy.later_run(self) -> Overview {
+  [_this, later] = @dee.send(Server.overviews.current()) else panic("there should be two runs")
+  later
+}
 
 pub fn Convoy.points(self) -> List<Int> { @run().tallies.map(tally => tally.points()) }
 

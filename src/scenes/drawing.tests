@@ -2,9 +2,8 @@
 import test_tabs { BoundingBox, BrowserTab, css }
 import server/scenarios { becomes_true }
 import ../../share/route { Route, Stop }
-import ../fixtures { fuel_run, quick_convoy, timed, to_darwin }
+import ../fixtures { darwin_convoy, fuel_run, quick_convoy, timed, to_darwin }
 import ../main { play }
-import ./timetable { darwin_convoy }
 import ./helpers/run_page { drawn_stops, put_on_paper }
 
 with scenarios, test_tabs

@@ -201,7 +201,7 @@ test "a new run can start from another's route, but needs its own date" {
     expect tab.value("Leaves on") == ""
     tab.type("Leaves on", "2027-03-11")
     tab.click("Create run")
-    again = copy convoy.dee.send(Server.overviews.current())[1]
+    again = convoy.later_run()
     expect again.details.route == convoy.run().details.route and again.crew.is_empty()
   })
 }

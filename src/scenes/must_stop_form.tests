@@ -3,7 +3,6 @@ import test_tabs { css }
 import server/scenarios
 import ../fixtures { fuel_run, glendambo, pimba, quick_convoy, stopping_at }
 import ../main { play }
-import ../overviews
 import ./helpers/run_form { edit_form, run_again, tick, ticked }
 import ./helpers/run_page { drawn_stops }
 
@@ -48,7 +47,7 @@ test "running a route again copies its must stops, and a row that's added isn't 
     for number in [7, 1] { tab.click("Remove stop {number}") }
     tab.type("Leaves on", "2027-03-11")
     tab.click("Create run")
-    expect convoy.dee.send(Server.overviews.current())[1].details.route == stopping_at([pimba])
+    expect convoy.later_run().details.route == stopping_at([pimba])
   })
 }
 

@@ -1,8 +1,7 @@
 // What a posted plan looks like on paper, which may be all that a driver has on the road.
 import test_tabs { css }
 import server/scenarios
-import ../../share/route { Route, Stop }
-import ../fixtures { fuel_run, new_convoy, stuart_highway }
+import ../fixtures { fuel_run, new_convoy, roadhouses }
 import ../main { play }
 import ../people
 import ./helpers/run_page { put_on_paper }
@@ -48,8 +47,7 @@ test "only a posted plan has a Print button, and it prints with its note and no 
 test "a long road isn't cut off at the edge of the paper" {
   set_time_limit(120s)
   play(() => {
-    stops = List.filled_by(each(18, 19, 60), id => Stop { id, name: "Roadhouse {id}", minutes: 30 })
-    convoy = new_convoy(fuel_run(Route { ..stuart_highway(most_stops: 60), stops }))
+    convoy = new_convoy(fuel_run(roadhouses(each(18, 19, 60))))
     convoy.dee.send(convoy.post())
     tab = convoy.ann.open_tab(convoy.address())
     put_on_paper(tab)

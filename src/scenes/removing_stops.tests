@@ -58,7 +58,7 @@ test "a copied stop needs its minutes even after a reload, and a row that was ad
     expect tab.value("Stop 3") == "Ingomar" and not tab.is_visible(asking)
     tab.type("Leaves on", "2027-03-11")
     tab.click("Create run")
-    expect convoy.dee.send(Server.overviews.current())[1].details.route.total_minutes() == 540
+    expect convoy.later_run().details.route.total_minutes() == 540
   })
 }
 

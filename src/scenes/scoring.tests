@@ -1,8 +1,8 @@
 // A driver scores the stops.
 import test_tabs { BrowserTab, css }
 import server/scenarios { becomes_true, wait }
-import ../../share/route { Route, Stop }
-import ../fixtures { Convoy, fuel_run, glendambo, ingomar, new_convoy, stuart_highway }
+import ../../share/route { Stop }
+import ../fixtures { Convoy, fuel_run, glendambo, ingomar, new_convoy, roadhouses }
 import ../main { play }
 import ./helpers/run_page { drawn_stops, scores_of }
 
@@ -109,8 +109,7 @@ test "the table's points are in view, from a phone to a desk" {
 test "the table has every stop of the longest route" {
   set_time_limit(120s)
   play(() => {
-    stops = List.filled_by(60, id => Stop { id, name: "Roadhouse {id}", minutes: 30 })
-    convoy = new_convoy(fuel_run(Route { ..stuart_highway(), stops }))
+    convoy = new_convoy(fuel_run(roadhouses(60, most_stops: 3)))
     tab = convoy.dee.open_tab(convoy.address())
     tab.click("All scores")
     expect tab.count(css("tbody strong")) == 60

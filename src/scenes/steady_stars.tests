@@ -8,7 +8,6 @@ import ../fixtures {
 }
 import ../people { id_of }
 import ../crew
-import ../runs
 import ../main { play }
 import ./helpers/run_page { drawn_stops }
 
@@ -25,13 +24,6 @@ fn tap_and_expect_no_move(tab: BrowserTab, star: Str) {
   after = stars_in(tab)
   expect after.size == before.size
   for i, box in before { expect after[i] == box }
-}
-
-// Another run, with just Ann on it.
-fn another_run(convoy: Convoy, route: Route) -> Convoy {
-  id = convoy.dee.send(Server.runs.create(fuel_run(route)))
-  convoy.dee.send(Server.crew.assign(id, convoy.ann_id))
-  Convoy { ..convoy, id }
 }
 
 test "the stars stay put as the offer of earlier scores runs out, and comes back" {
@@ -84,8 +76,8 @@ test "the offer keeps its room when a first star pushes its run out of the 50 th
   play(() => {
     oldest = quick_convoy()
     oldest.like([pimba])
-    for _ in 0..49 { another_run(oldest, road_of(1, 5)).like([1]) }
-    convoy = another_run(oldest, stuart_highway())
+    for _ in 0..49 { oldest.next_run(fuel_run(road_of(1, 5))).like([1]) }
+    convoy = oldest.next_run()
     tab = convoy.ann.open_tab(convoy.address())
     expect tab.is_visible(offer)
     tab.click("5 stars for food at Ingomar")
@@ -122,7 +114,7 @@ test "no tap on a star moves one, whatever the road, the screen and the earlier 
     road = road_of(count, minutes)
     route = if has_timetable { timed(1_440, 6, road.every_stop(), road) } else { road }
     convoy = quick_convoy(fuel_run(route))
-    another_run(convoy, route).like(road.every_stop()[..min(count, scored_before else 0)])
+    convoy.next_run(fuel_run(route)).like(road.every_stop()[..min(count, scored_before else 0)])
 
     tab = convoy.ann.open_tab(convoy.address())
     tab.resize(width, 5_000)
@@ -180,7 +172,7 @@ test "no star moves when the offer goes from ten stops to nine" {
   set_time_limit(120s)
   play(() => {
     convoy = quick_convoy(fuel_run(Route { ..road_of(12, 5), most_stops: 0 }))
-    another_run(convoy, road_of(12, 5)).like(List.filled_by(10, i => i + 3))
+    convoy.next_run(fuel_run(road_of(12, 5))).like(List.filled_by(10, i => i + 3))
     expect_no_move_at_any_width(convoy)
   })
 }

@@ -5,8 +5,8 @@ import time
 import server/scenarios { kill, start }
 import ../../share/route { Route, Timetable }
 import ../fixtures {
-  Convoy, coober_pedy, fuel_run, glendambo, ingomar, new_convoy, quick_convoy, stuart_highway,
-  timed, to_darwin,
+  Convoy, coober_pedy, darwin_convoy, fuel_run, glendambo, ingomar, new_convoy, quick_convoy,
+  stuart_highway, timed,
 }
 import ../main { play }
 import ../crew
@@ -183,13 +183,6 @@ test "points come before nights, and nights before stops" {
     expect points_in(tab) == points and timetable_in(tab).contains("Leave {last_day}, 5:30 am")
     if last_day == "Sat 6 Mar" { expect timetable_in(tab).ends_with("Marla | Arrive 8:10 am") }
   })
-}
-
-// Three days to Darwin, with nine liked stops.
-pub fn darwin_convoy() -> Convoy {
-  convoy = quick_convoy(fuel_run(timed(720, 2, [3, 5, 7, 9, 14, 19, 21], to_darwin())))
-  convoy.like([2, 3, 5, 6, 10, 13, 15, 18, 20])
-  convoy
 }
 
 test "the road to Darwin is driven in three days" {

@@ -4,7 +4,6 @@ import server/scenarios
 import ../account { signed_in }
 import ../fixtures { fuel_run, ingomar, pimba, quick_convoy, stuart_highway, timed }
 import ../main { play }
-import ../overviews
 import ./helpers/run_form { edit_form, run_again, tick, ticked }
 
 with scenarios, test_tabs
@@ -111,7 +110,7 @@ test "running a route again copies its timetable and ticks" {
       and ticked(tab, :can_sleep) == [3]
     tab.type("Leaves on", "2027-03-11")
     tab.click("Create run")
-    expect convoy.dee.send(Server.overviews.current())[1].details.route == timed(360, 1, [ingomar])
+    expect convoy.later_run().details.route == timed(360, 1, [ingomar])
   })
 }
 

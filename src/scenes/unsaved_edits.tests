@@ -1,8 +1,10 @@
 // A dispatcher reloads the edit form, or follows a link and goes Back, before saving.
 import test_tabs { BrowserTab, css }
 import server/scenarios { wait }
-import ../../share/route { Route, Stop }
-import ../fixtures { Convoy, coober_pedy, fuel_run, glendambo, quick_convoy, stuart_highway, timed }
+import ../../share/route { Stop }
+import ../fixtures {
+  Convoy, coober_pedy, fuel_run, glendambo, quick_convoy, roadhouses, stuart_highway, timed,
+}
 import ../main { play }
 import ../runs { Details }
 import ./helpers/run_form { Tick, edit_form, row_count, tick, two_edit_forms }
@@ -164,8 +166,7 @@ test "a device that can't store anything asks before an edit is left, but not on
 test "a change at the far end of the longest road is missed too" {
   set_time_limit(120s)
   play(() => {
-    stops = List.filled_by(60, id => Stop { id, name: "Roadhouse {id}", minutes: 30 })
-    tab = edit_form(quick_convoy(fuel_run(Route { ..stuart_highway(most_stops: 60), stops })))
+    tab = edit_form(quick_convoy(fuel_run(roadhouses(60))))
     tab.click("Remove stop 60")
     tab.reload()
     expect lost_parts(tab) == ["Your changes to the road"]
