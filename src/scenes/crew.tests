@@ -2,9 +2,9 @@
 import test_tabs { css }
 import server/scenarios { becomes_true, wait }
 import ../account { signed_in }
+import ../crew
 import ../fixtures { ingomar, new_convoy, pimba }
 import ../main { play }
-import ../crew
 import ../overviews
 import ../people
 import ../people { invited }

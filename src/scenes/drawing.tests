@@ -151,7 +151,7 @@ test "no pins, times or names overlap, and a road that's cut off says so" (
   play(() => expect_readable(clusters, if has_plan { 1_440 } else { 90 }))
 }
 
-test "that holds with the most stops, and with the most that are named on paper" {
+test "nothing in a drawing overlaps with the most stops, or the most that are named on paper" {
   set_time_limit(120s)
   play(() => {
     count = each(9, 30)
@@ -164,7 +164,7 @@ test "that holds with the most stops, and with the most that are named on paper"
   })
 }
 
-test "that holds with the most nights, whether they're side by side or among many breaks" {
+test "nothing in a drawing overlaps with the most nights, side by side or among many breaks" {
   set_time_limit(120s)
   play(() => {
     (count, longest_day) = each((3, 1), (9, 3), (30, 9))

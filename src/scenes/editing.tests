@@ -1,30 +1,13 @@
 // A dispatcher sets up a run, and changes it.
-import test_tabs { BrowserTab, css }
+import test_tabs { css }
 import server/scenarios { becomes_true, wait }
 import ../account { signed_in }
-import ../fixtures { new_convoy, quick_convoy, stuart_highway }
+import ../fixtures { new_convoy }
 import ../main { play }
 import ../overviews
-import ./helpers/run_form { edit_form }
+import ./helpers/run_form { edit_form, fill_in }
 
 with scenarios, test_tabs
-
-fn fill_in(tab: BrowserTab) {
-  tab.type("Name", "Cattle run")
-  tab.type("Leaves on", "2027-03-05")
-  tab.type("Leaves at (local time)", "06:00")
-  tab.type("Longest leg, in minutes", "150")
-  tab.type("Most stops", "1")
-  tab.type("Start", "Katherine")
-  for i, (name, minutes) in [("Pine Creek", "65"), ("Adelaide River", "75")] {
-    tab.click("Add a stop")
-    tab.type("Stop {i + 1}", name)
-    tab.type("Minutes to stop {i + 1}", minutes)
-  }
-
-  tab.type("Finish", "Darwin")
-  tab.type("Minutes to the finish", "85")
-}
 
 test "a new run is previewed as it's typed, and is created once even if the reply is lost" {
   play(() => {
@@ -44,15 +27,6 @@ test "a new run is previewed as it's typed, and is created once even if the repl
   })
 }
 
-test "a new run's stops outlast a reload" {
-  play(() => {
-    tab = signed_in("admin").open_tab("/runs/new")
-    fill_in(tab)
-    tab.reload()
-    expect tab.value("Name") == "Cattle run" and tab.value("Stop 2") == "Adelaide River"
-  })
-}
-
 test "each mistake is explained, and what was typed stays" {
   play(() => {
     tab = signed_in("admin").open_tab("/runs/new")
@@ -66,107 +40,6 @@ test "each mistake is explained, and what was typed stays" {
     tab.type(field, typed)
     tab.click("Create run")
     expect tab.is_visible(message) and tab.value("Stop 2") == "Adelaide River"
-  })
-}
-
-test "removing stops doesn't shorten the road" {
-  play(() => {
-    convoy = new_convoy()
-    tab = edit_form(convoy)
-    tab.click("Remove stop 5")
-    tab.click("Remove stop 1")
-    expect tab.value("Minutes to stop 1") == "200" and tab.value("Minutes to the finish") == "160"
-    tab.click("Save")
-    expect tab.address() == convoy.address()
-    expect convoy.run().details.route.total_minutes() == 540
-  })
-}
-
-test "removing stops doesn't shorten the road, even once a stretch is too long to save" {
-  play(() => {
-    convoy = new_convoy()
-    tab = edit_form(convoy)
-    tab.type("Minutes to stop 1", "1,400")
-    tab.click("Remove stop 1")
-    tab.click("Remove stop 1")
-    expect tab.value("Minutes to stop 1") == "1580"
-    tab.click("Save")
-    expect tab.is_visible("Enter from 1 to 1,440 minutes.")
-    expect convoy.run().details.route == stuart_highway()
-  })
-}
-
-test "a removed stop's minutes aren't lost in a new row that's still blank" {
-  play(() => {
-    convoy = new_convoy()
-    tab = edit_form(convoy)
-    tab.click("Add a stop before stop 2")
-    tab.click(each("Remove stop 1", "Remove stop 2"))
-    tab.click("Remove stop 1")
-    expect tab.value("Stop 1") == "Glendambo" and tab.value("Minutes to stop 1") == "200"
-  })
-}
-
-test "a removed stop's minutes aren't lost if they were mistyped" {
-  play(() => {
-    convoy = new_convoy()
-    tab = edit_form(convoy)
-    tab.type("Minutes to stop 1", "2h")
-    tab.click("Remove stop 1")
-    expect tab.value("Minutes to stop 1") == "2h + 80"
-    tab.click("Save")
-    expect convoy.run().details.route == stuart_highway()
-  })
-}
-
-test "a removed stop's minutes don't stand in for a stretch that hasn't been entered" {
-  play(() => {
-    tab = signed_in("admin").open_tab("/runs/new")
-    fill_in(tab)
-    tab.type("Minutes to the finish", "")
-    tab.click("Remove stop 2")
-    tab.click("Create run")
-    expect tab.address() == "/runs/new" and tab.value("Minutes to the finish") == "75 +"
-  })
-}
-
-test "a stray minus in a removed stop's minutes doesn't shorten the next stretch" {
-  play(() => {
-    convoy = new_convoy()
-    tab = edit_form(convoy)
-    tab.type("Minutes to stop 2", "-80")
-    tab.click("Remove stop 2")
-    expect tab.value("Minutes to stop 2") == "-80 + 100"
-  })
-}
-
-// What a field for minutes may hold, and the drive that it stands for.
-table Entry | typed: Str | minutes: Int? {
-  valid     | "90"       | 90
-  too_many  | "1441"     | none
-  zero      | "0"        | none
-  negative  | "-30"      | none
-  mistyped  | "2h"       | none
-  blank     | ""         | none
-}
-
-test "removing a stop only gives a stretch that can be saved if both drives are known" {
-  set_time_limit(120s)
-  play(() => {
-    convoy = quick_convoy()
-    tab = edit_form(convoy)
-    (removed, next) = (Entry.all[each(0..Entry.all.size)], Entry.all[each(0..Entry.all.size)])
-    tab.type("Minutes to stop 1", removed.typed)
-    tab.type("Minutes to stop 2", next.typed)
-    tab.click("Remove stop 1")
-    tab.click("Save")
-
-    route = copy convoy.run().details.route
-    if removed.minutes is some(first) and next.minutes is some(second) {
-      expect route.name_of(1) == "Glendambo" and route.minutes_between(0, 1) == first + second
-    } else {
-      expect route == stuart_highway()
-    }
   })
 }
 

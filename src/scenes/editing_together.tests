@@ -4,8 +4,8 @@ import test_tabs { BrowserTab, css }
 import server/scenarios { wait }
 import ../fixtures { day, new_convoy, quick_convoy, stuart_highway, fuel_run, ingomar, timed }
 import ../main { play }
-import ./helpers/run_form { edit_form, tick, two_edit_forms }
 import ./helpers/absence { ReloadOrBack, come_back, leave }
+import ./helpers/run_form { edit_form, tick, two_edit_forms }
 
 with scenarios, test_tabs
 

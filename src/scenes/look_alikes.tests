@@ -97,7 +97,7 @@ test "an address of any length is whole, wherever it's shown and however wide th
   play(() => expect_whole_on(screen, "W".repeat(name), address, width))
 }
 
-test "a very long address is whole on each of those screens, on the smallest phone" {
+test "a very long address is whole wherever staff choose by it, on the smallest phone" {
   set_time_limit(120s)
   address = "{"w".repeat(60)}@{"m".repeat(60)}.{"m".repeat(60)}.com.au"
   play(

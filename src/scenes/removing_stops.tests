@@ -1,14 +1,15 @@
-// A dispatcher removes stops while some of the form's minutes are blank.
+// A dispatcher removes stops, whatever the form's minutes hold, and the road gets no shorter.
 import calls { Edit }
 import test_tabs { BrowserTab, css }
 import server/scenarios { becomes_true }
 import ../../share/route { Route }
+import ../account { signed_in }
 import ../fixtures { fuel_run, new_convoy, quick_convoy, stuart_highway }
 import ../main { play }
 import ../overviews
 import ../runs
-import ./helpers/run_form { edit_form, row_count, run_again }
 import ./helpers/absence { continue_if_asked }
+import ./helpers/run_form { edit_form, fill_in, row_count, run_again }
 import ./helpers/run_page { drawn_stops }
 
 with scenarios, test_tabs
@@ -18,6 +19,109 @@ const asking = "Enter the minutes first, so that they can be added to the next s
 fn asks_for_minutes(tab: BrowserTab, number: Int) -> Bool {
   tab.has_text(css(".places li:nth-child({number + 1})"), asking)
 }
+
+test "removing stops doesn't shorten the road" {
+  play(() => {
+    convoy = new_convoy()
+    tab = edit_form(convoy)
+    tab.click("Remove stop 5")
+    tab.click("Remove stop 1")
+    expect tab.value("Minutes to stop 1") == "200" and tab.value("Minutes to the finish") == "160"
+    tab.click("Save")
+    expect tab.address() == convoy.address()
+    expect convoy.run().details.route.total_minutes() == 540
+  })
+}
+
+test "removing stops doesn't shorten the road, even once a stretch is too long to save" {
+  play(() => {
+    convoy = new_convoy()
+    tab = edit_form(convoy)
+    tab.type("Minutes to stop 1", "1,400")
+    tab.click("Remove stop 1")
+    tab.click("Remove stop 1")
+    expect tab.value("Minutes to stop 1") == "1580"
+    tab.click("Save")
+    expect tab.is_visible("Enter from 1 to 1,440 minutes.")
+    expect convoy.run().details.route == stuart_highway()
+  })
+}
+
+test "a removed stop's minutes aren't lost in a new row that's still blank" {
+  play(() => {
+    convoy = new_convoy()
+    tab = edit_form(convoy)
+    tab.click("Add a stop before stop 2")
+    tab.click(each("Remove stop 1", "Remove stop 2"))
+    tab.click("Remove stop 1")
+    expect tab.value("Stop 1") == "Glendambo" and tab.value("Minutes to stop 1") == "200"
+  })
+}
+
+test "a removed stop's minutes aren't lost if they were mistyped" {
+  play(() => {
+    convoy = new_convoy()
+    tab = edit_form(convoy)
+    tab.type("Minutes to stop 1", "2h")
+    tab.click("Remove stop 1")
+    expect tab.value("Minutes to stop 1") == "2h + 80"
+    tab.click("Save")
+    expect convoy.run().details.route == stuart_highway()
+  })
+}
+
+test "a removed stop's minutes don't stand in for a stretch that hasn't been entered" {
+  play(() => {
+    tab = signed_in("admin").open_tab("/runs/new")
+    fill_in(tab)
+    tab.type("Minutes to the finish", "")
+    tab.click("Remove stop 2")
+    tab.click("Create run")
+    expect tab.address() == "/runs/new" and tab.value("Minutes to the finish") == "75 +"
+  })
+}
+
+test "a stray minus in a removed stop's minutes doesn't shorten the next stretch" {
+  play(() => {
+    convoy = new_convoy()
+    tab = edit_form(convoy)
+    tab.type("Minutes to stop 2", "-80")
+    tab.click("Remove stop 2")
+    expect tab.value("Minutes to stop 2") == "-80 + 100"
+  })
+}
+
+// What a field for minutes may hold, and the drive that it stands for.
+table Entry | typed: Str | minutes: Int? {
+  valid     | "90"       | 90
+  too_many  | "1441"     | none
+  zero      | "0"        | none
+  negative  | "-30"      | none
+  mistyped  | "2h"       | none
+  blank     | ""         | none
+}
+
+test "removing a stop only gives a stretch that can be saved if both drives are known" {
+  set_time_limit(120s)
+  play(() => {
+    convoy = quick_convoy()
+    tab = edit_form(convoy)
+    (removed, next) = (Entry.all[each(0..Entry.all.size)], Entry.all[each(0..Entry.all.size)])
+    tab.type("Minutes to stop 1", removed.typed)
+    tab.type("Minutes to stop 2", next.typed)
+    tab.click("Remove stop 1")
+    tab.click("Save")
+
+    route = copy convoy.run().details.route
+    if removed.minutes is some(first) and next.minutes is some(second) {
+      expect route.name_of(1) == "Glendambo" and route.minutes_between(0, 1) == first + second
+    } else {
+      expect route == stuart_highway()
+    }
+  })
+}
+
+// ## A stop whose minutes are blank
 
 test "a saved stop can't be removed until its minutes are entered" {
   play(() => {

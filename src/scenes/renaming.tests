@@ -2,11 +2,11 @@
 import test_tabs { BrowserTab, css }
 import server/scenarios { wait }
 import ../../share/route { Route, Stop }
+import ../crew
 import ../fixtures { Convoy, day, fuel_run, new_convoy, pimba, quick_convoy, stuart_highway }
 import ../main { play }
-import ../crew
-import ./helpers/run_form { edit_form, two_edit_forms }
 import ./helpers/absence { leave_and_come_back }
+import ./helpers/run_form { edit_form, two_edit_forms }
 import ./helpers/run_page { drawn_stops, points_in }
 
 with scenarios, test_tabs

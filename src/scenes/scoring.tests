@@ -117,16 +117,3 @@ test "the table has every stop of the longest route" {
     expect tab.count(css("tbody strong")) == 60
   })
 }
-
-test "a driver brings their scores along from another run" {
-  play(() => {
-    first = new_convoy()
-    first.ann.send(first.score(ingomar, :food, 4))
-    tab = anns_scorecard(first.next_run())
-    expect tab.is_visible("You've scored 1 of these stops on other runs.")
-    tab.click("Use those scores")
-    expect tab.attribute("4 stars for food at Ingomar", "aria-pressed") == "true"
-    expect tab.is_visible("Your scores are filled in. Change any that you like.")
-    expect not tab.is_visible("Use those scores")
-  })
-}

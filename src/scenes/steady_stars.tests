@@ -3,12 +3,10 @@ import test_tabs { BoundingBox, BrowserTab, css }
 import server/scenarios { wait }
 import ../../share/route { Route, Stop }
 import ../account { joined }
-import ../fixtures {
-  Convoy, fuel_run, ingomar, new_convoy, pimba, quick_convoy, stuart_highway, timed,
-}
-import ../people { id_of }
 import ../crew
+import ../fixtures { Convoy, fuel_run, new_convoy, pimba, quick_convoy, stuart_highway, timed }
 import ../main { play }
+import ../people { id_of }
 import ./helpers/run_page { drawn_stops }
 
 with scenarios, test_tabs
@@ -52,22 +50,6 @@ test "the stars stay put as the offer of earlier scores runs out, and comes back
     for star in [food, shade] { tap_and_expect_no_move(tab, star) }
     expect convoy.points() == [0, 0, 0, 0, 0]
     expect tab.is_visible(offer) and tab.is_visible("You've scored 1 of these stops on other runs.")
-  })
-}
-
-test "the offer is only made to a driver with earlier scores, and never for more than it can fill" {
-  play(() => {
-    earlier = new_convoy()
-    earlier.like([pimba, ingomar])
-    convoy = earlier.next_run()
-    expect not convoy.bo.open_tab(convoy.address()).is_visible(css(".card"))
-
-    tab = convoy.ann.open_tab(convoy.address())
-    expect tab.texts(css(".card p")) == ["You've scored 2 of these stops on other runs."]
-    tab.click("2 stars for shade at Pimba")
-    expect tab.texts(css(".card p")) == ["You've scored 1 of these stops on other runs."]
-    tab.click(offer)
-    expect tab.texts(css(".card p")) == ["There's nothing to fill in from other runs."]
   })
 }
 

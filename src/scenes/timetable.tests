@@ -4,12 +4,12 @@ import test_tabs { BrowserTab, css, open_blank_tab }
 import time
 import server/scenarios { kill, start }
 import ../../share/route { Route, Timetable }
+import ../crew
 import ../fixtures {
   Convoy, coober_pedy, darwin_convoy, fuel_run, glendambo, ingomar, new_convoy, quick_convoy,
   stuart_highway, timed,
 }
 import ../main { play }
-import ../crew
 import ../runs
 import ../state { Details }
 import ./helpers/run_form { edit_form }

@@ -7,8 +7,8 @@ import ../fixtures {
 }
 import ../main { play }
 import ../runs { Details }
-import ./helpers/run_form { Tick, edit_form, row_count, tick, two_edit_forms }
 import ./helpers/absence { ReloadOrBack, come_back, leave, leave_and_come_back }
+import ./helpers/run_form { Tick, edit_form, row_count, tick, two_edit_forms }
 
 with scenarios, test_tabs
 
@@ -163,24 +163,13 @@ test "a device that can't store anything asks before an edit is left, but not on
   })
 }
 
-test "a change at the far end of the longest road is missed too" {
+test "a change at the far end of the longest road is said to be lost" {
   set_time_limit(120s)
   play(() => {
     tab = edit_form(quick_convoy(fuel_run(roadhouses(60))))
     tab.click("Remove stop 60")
     tab.reload()
     expect lost_parts(tab) == ["Your changes to the road"]
-  })
-}
-
-test "a new run's daily limit comes back, even if its timetable was switched off and on" {
-  play(() => {
-    convoy = convoy_with(true)
-    tab = convoy.dee.open_tab(convoy.copy_address())
-    tab.type(daily_limit, "300")
-    for _ in 0..2 { tab.click("Timetable") }
-    leave_and_come_back(tab, each(:reloading, :going_back))
-    expect tab.value(daily_limit) == "300"
   })
 }
 
@@ -262,7 +251,7 @@ test "the form says that an edit was lost exactly when it doesn't come back whol
   play(() => expect_whole_or_told(has_timetable, steps, absence))
 }
 
-test "that goes for each field, when the timetable is then switched off or a row is added" {
+test "each field comes back or is said to be lost, if the timetable is then off or a row is added" {
   set_time_limit(120s)
   play(() => {
     entry = Entry.all[each(0..Entry.all.size)]
@@ -405,7 +394,7 @@ test "after a reload or Back, one press of Save undoes nothing that someone else
   play(() => expect_theirs_to_stand(has_timetable, steps, their_edit, absence, has_heard))
 }
 
-test "that goes for the switch against each change to the timetable, and for an untouched form" {
+test "after a reload, neither the switch nor an untouched form undoes someone else's edit" {
   set_time_limit(120s)
   play(() => {
     their_edit: TheirEdit = each(

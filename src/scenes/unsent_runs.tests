@@ -3,13 +3,35 @@ import calls { Edit }
 import test_tabs
 import server/scenarios
 import ../account { signed_in }
-import ../fixtures { fuel_run, stuart_highway }
+import ../fixtures { coober_pedy, fuel_run, glendambo, quick_convoy, stuart_highway, timed }
 import ../main { play }
 import ../overviews
 import ../runs
-import ./helpers/absence { Absence, resume_draft }
+import ./helpers/absence { Absence, leave_and_come_back, resume_draft }
+import ./helpers/run_form { fill_in }
 
 with scenarios, test_tabs
+
+test "a new run's stops outlast a reload" {
+  play(() => {
+    tab = signed_in("admin").open_tab("/runs/new")
+    fill_in(tab)
+    tab.reload()
+    expect tab.value("Name") == "Cattle run" and tab.value("Stop 2") == "Adelaide River"
+  })
+}
+
+test "a new run's daily limit comes back, even if its timetable was switched off and on" {
+  play(() => {
+    route = timed(360, 2, [glendambo, coober_pedy], stuart_highway(most_stops: 5))
+    convoy = quick_convoy(fuel_run(route))
+    tab = convoy.dee.open_tab(convoy.copy_address())
+    tab.type("Most driving in a day", "300")
+    for _ in 0..2 { tab.click("Timetable") }
+    leave_and_come_back(tab, each(:reloading, :going_back))
+    expect tab.value("Most driving in a day") == "300"
+  })
+}
 
 test "the run that's created is the one that was typed, however the form was left meanwhile" {
   set_time_limit(120s)

@@ -18,6 +18,24 @@ pub fn run_again(convoy: Convoy) -> BrowserTab {
   tab
 }
 
+// Types a whole run into a blank form.
+pub fn fill_in(tab: BrowserTab) {
+  tab.type("Name", "Cattle run")
+  tab.type("Leaves on", "2027-03-05")
+  tab.type("Leaves at (local time)", "06:00")
+  tab.type("Longest leg, in minutes", "150")
+  tab.type("Most stops", "1")
+  tab.type("Start", "Katherine")
+  for i, (name, minutes) in [("Pine Creek", "65"), ("Adelaide River", "75")] {
+    tab.click("Add a stop")
+    tab.type("Stop {i + 1}", name)
+    tab.type("Minutes to stop {i + 1}", minutes)
+  }
+
+  tab.type("Finish", "Darwin")
+  tab.type("Minutes to the finish", "85")
+}
+
 pub fn row_count(tab: BrowserTab) -> Int { tab.count(css(".tools")) }
 
 pub table Tick | label: Str {
