@@ -2,7 +2,7 @@
 import test_tabs { css }
 import server/scenarios { becomes_true, wait }
 import ../account { signed_in }
-import ../fixtures { new_convoy }
+import ../fixtures { fuel_run, new_convoy, roadhouses }
 import ../main { play }
 import ../overviews
 import ./helpers/run_form { edit_form, fill_in }
@@ -56,6 +56,18 @@ test "a stop can be added between two others" {
     expect tab.texts(css(".place")).join(", ")
       == "Port Augusta, Pimba, Glendambo, Bon Bon, Ingomar, Coober Pedy, Cadney Park, Marla"
     expect convoy.run().details.route.total_minutes() == 540
+  })
+}
+
+test "no row can be added while the road has 60 stops" {
+  set_time_limit(120s)
+  play(() => {
+    tab = edit_form(new_convoy(fuel_run(roadhouses(60, most_stops: 3))))
+    expect tab.is_disabled("Add a stop") and tab.is_disabled("Add a stop before stop 1")
+    tab.click("Remove stop 60")
+    expect tab.value("Minutes to the finish") == "90" and tab.is_enabled("Add a stop")
+    tab.click("Add a stop")
+    expect tab.is_disabled("Add a stop")
   })
 }
 

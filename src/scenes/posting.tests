@@ -51,6 +51,49 @@ test "if the plan changes while the dispatcher is confirming it, they have to pr
   })
 }
 
+test "a plan with no stops is one leg, and is posted and remembered as straight through" {
+  play(() => {
+    convoy = new_convoy(fuel_run(stuart_highway(longest_leg: 540)))
+    tab = convoy.dee.open_tab(convoy.address())
+    expect tab.texts(css(".drive strong")) == ["9h"]
+    expect tab.texts(css(".spare")) == ["Right on the limit"]
+    expect tab.texts(css(".drive small"))
+      == ["Passes Pimba · Glendambo · Ingomar · Coober Pedy · Cadney Park"]
+    tab.click("Post plan")
+    expect tab.is_visible("Port Augusta to Marla, without stopping.")
+    tab.click("Post for the convoy")
+
+    tab.close()
+    wait(80h)  // That's past the end of the run's day.
+    expect convoy.dee.open_tab("/history").texts(css("tbody td"))
+      == ["Fuel run", "4 Mar 2027", "Port Augusta", "Marla", "Straight through", "9h"]
+  })
+}
+
+test "if no plan fits once one is withdrawn, a driver is told both, and can still score" {
+  play(() => {
+    convoy = new_convoy()
+    convoy.dee.send(convoy.post())
+    office = convoy.dee.open_tab(convoy.address())
+    office.click("Withdraw plan")
+    office.type("Reason (optional)", "Glendambo is flooded")
+    office.click("Withdraw")
+    office.click("Edit")
+    office.type("Most stops", "1")
+    office.click("Save")
+
+    cab = convoy.ann.open_tab(convoy.address())
+    expect cab.texts(css(".stage")) == ["No plan fits"]
+    expect cab.has_text(css(".stage-notice"), "dee withdrew the posted plan")
+    expect cab.is_visible("Glendambo is flooded")
+      and cab.texts(css(".landscape h2")) == ["The road"]
+    cab.click("4 stars for food at Pimba")
+    expect convoy.points() == [1, 0, 0, 0, 0]
+    cab.click("Itinerary")
+    expect cab.is_visible("There will be an itinerary once a plan fits.")
+  })
+}
+
 test "there's nothing to post when no plan fits" {
   play(() => {
     convoy = new_convoy(fuel_run(stuart_highway(most_stops: 1)))

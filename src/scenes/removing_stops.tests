@@ -10,7 +10,7 @@ import ../overviews
 import ../runs
 import ./helpers/absence { continue_if_asked }
 import ./helpers/run_form { edit_form, fill_in, row_count, run_again }
-import ./helpers/run_page { drawn_stops }
+import ./helpers/run_page { drawn_stops, figure }
 
 with scenarios, test_tabs
 
@@ -240,6 +240,28 @@ test "a blank row passes on a copied stop's minutes, and asks for them if it's c
     } else {
       expect tab.value("Stop 1") == "Glendambo" and tab.value("Minutes to stop 1") == "200"
     }
+  })
+}
+
+test "a row that was cleared of one saved stop's minutes still asks when it's given another's" {
+  play(() => {
+    convoy = new_convoy()
+    tab = edit_form(convoy)
+    tab.click("Add a stop")
+    tab.click("Remove stop 5")
+    expect tab.value("Minutes to stop 5") == "100 +"
+    tab.type("Minutes to stop 5", "")
+    tab.click("Remove stop 4")
+    expect tab.value("Minutes to stop 4") == "80 +"
+    tab.click("Remove stop 4")
+    expect tab.value("Minutes to stop 4") == "80 +" and asks_for_minutes(tab, 4)
+
+    tab.type("Minutes to stop 4", "180")
+    tab.click("Remove stop 4")
+    tab.click("Save")
+    route = copy convoy.run().details.route
+    expect route.stops.map(stop => Text(stop.name)) == ["Pimba", "Glendambo", "Ingomar"]
+    expect route.final_minutes == 240 and figure(tab, "Driving") == ["9h", "not counting breaks"]
   })
 }
 

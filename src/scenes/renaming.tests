@@ -3,10 +3,13 @@ import test_tabs { BrowserTab, css }
 import server/scenarios { wait }
 import ../../share/route { Route, Stop }
 import ../crew
-import ../fixtures { Convoy, day, fuel_run, new_convoy, pimba, quick_convoy, stuart_highway }
+import ../fixtures {
+  Convoy, day, fuel_run, ingomar, new_convoy, pimba, quick_convoy, stopping_at, stuart_highway,
+  timed,
+}
 import ../main { play }
 import ./helpers/absence { leave_and_come_back }
-import ./helpers/run_form { edit_form, two_edit_forms }
+import ./helpers/run_form { edit_form, ticked, two_edit_forms }
 import ./helpers/run_page { drawn_stops, points_in }
 
 with scenarios, test_tabs
@@ -72,6 +75,19 @@ test "a different place has the old one's position and minutes, and none of its 
     expect run.details.route.stops.map(stop => Int(stop.minutes)) == [120, 80, 100, 80, 100]
     expect tab.texts(css(".crew li small")) == ["Scored 0 of 5 stops", "Scored 0 of 5 stops"]
     expect plan_and_points(tab) == "Glendambo, Coober Pedy: 0"
+  })
+}
+
+test "a different place loses both ticks, and the preview says if there's then nowhere to sleep" {
+  play(() => {
+    tab = edit_form(new_convoy(fuel_run(timed(360, 1, [ingomar], stopping_at([ingomar])))))
+    tab.type("Stop 3", "Bon Bon")
+    expect ticked(tab, :can_sleep) == [3] and ticked(tab, :must_stop) == [3]
+    tab.click(offer)
+    expect ticked(tab, :can_sleep) == [] and ticked(tab, :must_stop) == []
+    expect tab.value("Minutes to stop 3") == "100"
+    expect tab.texts(css(".no-plan p"))
+      == ["Port Augusta to Marla is 3h over the 6h daily limit, with nowhere to sleep on the way."]
   })
 }
 

@@ -1,8 +1,10 @@
 // A driver is offered the scores that they gave the same stops on other runs.
+import calls { Seen }
 import test_tabs { css }
-import server/scenarios
+import server/scenarios { wait }
 import ../fixtures { ingomar, new_convoy, pimba }
 import ../main { play }
+import ../runs
 
 with scenarios, test_tabs
 
@@ -34,5 +36,20 @@ test "the offer is only made to a driver with earlier scores, and never for more
     expect tab.texts(css(".card p")) == ["You've scored 1 of these stops on other runs."]
     tab.click(offer)
     expect tab.texts(css(".card p")) == ["There's nothing to fill in from other runs."]
+  })
+}
+
+test "the offer's card stays until a reload if the earlier run is deleted, with nothing to fill in" {
+  play(() => {
+    earlier = new_convoy()
+    earlier.like([pimba])
+    tab = earlier.ann.open_tab(earlier.next_run().address())
+    expect tab.texts(css(".card p")) == ["You've scored 1 of these stops on other runs."]
+    earlier.dee.send(Server.runs.delete(Seen.of(earlier.run().version)))
+    wait(20s)
+    expect tab.texts(css(".card p")) == ["There's nothing to fill in from other runs."]
+    expect not tab.is_visible(offer)
+    tab.reload()
+    expect tab.is_visible(css(".scorecard")) and tab.count(css(".card")) == 0
   })
 }

@@ -1,8 +1,8 @@
 // A driver scores the stops.
 import test_tabs { BrowserTab, css }
 import server/scenarios { becomes_true, wait }
-import ../../share/route { Stop }
-import ../fixtures { Convoy, fuel_run, glendambo, ingomar, new_convoy, roadhouses }
+import ../../share/route { Route, Stop }
+import ../fixtures { Convoy, fuel_run, glendambo, ingomar, new_convoy, roadhouses, stuart_highway }
 import ../main { play }
 import ./helpers/run_page { drawn_stops, scores_of }
 
@@ -115,5 +115,18 @@ test "the table has every stop of the longest route" {
     expect tab.count(css("tbody strong")) == 60
     tab.click(css("th button", text: "Points"))
     expect tab.count(css("tbody strong")) == 60
+  })
+}
+
+test "a road with no stops has nothing to score, and no reminder to score it" {
+  play(() => {
+    convoy = new_convoy(fuel_run(Route { ..stuart_highway(), stops: [], final_minutes: 200 }))
+    tab = anns_scorecard(convoy)
+    expect tab.is_visible("This route has no stops to score.")
+    tab.click("All scores")
+    expect tab.is_visible("This route has no stops.")
+    tab.click("Runs")
+    expect tab.texts(css(".facts")) == ["3h 20m · 0 stops · 0 of 2 drivers scored"]
+    expect tab.count(css(".reminder")) == 0
   })
 }

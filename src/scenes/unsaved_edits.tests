@@ -3,7 +3,8 @@ import test_tabs { BrowserTab, css }
 import server/scenarios { wait }
 import ../../share/route { Stop }
 import ../fixtures {
-  Convoy, coober_pedy, fuel_run, glendambo, quick_convoy, roadhouses, stuart_highway, timed,
+  Convoy, coober_pedy, fuel_run, glendambo, new_convoy, quick_convoy, roadhouses, stuart_highway,
+  timed,
 }
 import ../main { play }
 import ../runs { Details }
@@ -134,6 +135,23 @@ test "a notice that's dismissed stays away, and what's entered since is still lo
     expect not tab.is_visible(notice)
     tab.reload()
     expect lost_parts(tab) == ["Most driving in a day: “300”"]
+  })
+}
+
+test "a lost edit is only mentioned in its own run's form, until it's made again" {
+  play(() => {
+    first = new_convoy()
+    second = first.next_run()
+    tab = edit_form(first)
+    tab.click("Remove stop 1")
+    tab.reload()
+    expect lost_parts(tab) == ["Your changes to the road"]
+    tab.visit(second.edit_address())
+    expect tab.is_visible("Save") and not tab.is_visible(notice)
+    tab.visit(first.edit_address())
+    expect lost_parts(tab) == ["Your changes to the road"]
+    tab.click("Remove stop 1")
+    expect not tab.is_visible(notice)
   })
 }
 
