@@ -9,7 +9,7 @@ import locale
 import router
 import ../../share/route { Route }
 import ../../src/runs { Details }
-import ./run_fields { typed_in }
+import ./minutes_field { minutes_text }
 
 // Some parts of the form, by label, each with its text.
 type Parts = Map<Text, Text>
@@ -117,12 +117,12 @@ fn parts_of(draft: Draft<Details>) -> Parts {
     ("Name", draft.title.text()),
     ("Leaves on", draft.date.text()),
     ("Leaves at", draft.leaves_at.value().map(time => locale.time(time)) else ""),
-    ("Longest leg", typed_in(route.longest_leg)),
+    ("Longest leg", minutes_text(route.longest_leg)),
     ("Most stops", route.most_stops.text()),
     ("Timetable", if timetable.is_on() { "on" } else { "off" }),
-    ("Minutes at a break", typed_in(timetable.break_minutes)),
-    ("Most driving in a day", typed_in(timetable.longest_day)),
-    ("Shortest night's rest", typed_in(timetable.shortest_rest)),
+    ("Minutes at a break", minutes_text(timetable.break_minutes)),
+    ("Most driving in a day", minutes_text(timetable.longest_day)),
+    ("Shortest night's rest", minutes_text(timetable.shortest_rest)),
     ("Most nights", timetable.most_nights.text()),
     (road_label, road_text(route)),
   ]
@@ -133,8 +133,8 @@ fn parts_of(draft: Draft<Details>) -> Parts {
 fn road_text(route: Draft<Route>) -> Text {
   stops = route.stops.map(stop => {
     ticks = "{stop.can_sleep.value() == true} {stop.must_stop.value() == true}"
-    "{stop.id.value() else 0}\t{stop.name.text()}\t{typed_in(stop.minutes)}\t{ticks}\n"
+    "{stop.id.value() else 0}\t{stop.name.text()}\t{minutes_text(stop.minutes)}\t{ticks}\n"
   })
 
-  "{route.origin.text()}\n{stops.join("")}{route.destination.text()}\t{typed_in(route.final_minutes)}"
+  "{route.origin.text()}\n{stops.join("")}{route.destination.text()}\t{minutes_text(route.final_minutes)}"
 }

@@ -21,7 +21,6 @@
 .ticks { display: flex; flex-wrap: wrap; grid-column: 1 / -1; gap: .4rem 1.2rem }
 .ticks label { font-weight: normal }
 .remark { grid-column: 1 / -1; margin: 0; font-size: .9rem; overflow-wrap: anywhere }
-.hours { white-space: nowrap }
 
 @media (width < 40rem) {
   .places li { grid-template-columns: minmax(0, 1fr) auto }
