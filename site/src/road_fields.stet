@@ -3,21 +3,19 @@ import editing { Draft }
 import icons { Icon }
 import text_search
 import unicode
-import ../../share/route { max_stops, Minutes, Route, Stop }
+import ../../share/route { max_stops, Route, Stop }
 import ./layout { Field }
-import ./minutes_field { minutes_text, MinutesField }
+import ./minutes_field { MinutesField }
 import ./road { Road }
+import ./stop_removal { came_with_the_run, can_remove, new_row, remove_row }
 
 pub view RoadFields(edit route: Draft<Route>, began_with: Road?) {
   var refused_id: Int? = none  // the last stop whose removal was refused
   live is_full = @route.stops.size >= max_stops
 
   fn insert_stop(index: Int) {
-    var stop = Draft<Stop>.blank()
     id = new_stop_id()
-    stop.id.set(id)
-    mark(edit stop, :added)
-    @route.stops.insert(index, stop)
+    @route.stops.insert(index, new_row(id))
     Window.focus("stop-{id}")
   }
 
@@ -30,29 +28,10 @@ pub view RoadFields(edit route: Draft<Route>, began_with: Road?) {
     Window.focus("stop-{id}")
   }
 
-  // The road is no shorter without the stop, so its minutes go to the next stretch. Dropping them
-  // would let through a leg that's really over the limit.
   fn remove_stop(index: Int) {
-    if needs_minutes(@route.stops[index]) {
-      @refused_id = @route.stops[index].id.value()
-      Window.focus("minutes-{@refused_id else 0}")
-      return
-    }
-
-    removed = @route.stops.remove(index)
-    extra = minutes_text(removed.minutes)
-    if index < @route.stops.size {
-      edit next = @route.stops[index]
-      match kind_of(next) {
-        :added if kind_of(removed) is not :added => mark(edit next, :carrying)
-        :carrying if needs_minutes(next) => mark(edit next, :owing)
-        else => {}
-      }
-
-      lengthen(edit next.minutes, extra)
-    } else {
-      lengthen(edit @route.final_minutes, extra)
-    }
+    if can_remove(@route.stops[index]) { return remove_row(edit @route, index) }
+    @refused_id = @route.stops[index].id.value()
+    Window.focus("minutes-{@refused_id else 0}")
   }
 
   <ol class="places">
@@ -95,12 +74,12 @@ pub view RoadFields(edit route: Draft<Route>, began_with: Road?) {
           <Tick label="Can sleep here" number={i + 1} is_ticked={edit @route.stops[i].can_sleep}/>
           <Tick label="Must stop" number={i + 1} is_ticked={edit @route.stops[i].must_stop}/>
         </div>
-        if stop.id.value() == @refused_id and needs_minutes(stop) {
+        if stop.id.value() == @refused_id and not can_remove(stop) {
           <p class="remark danger" role="alert">
             "Enter the minutes first, so that they can be added to the next stretch."
           </p>
         }
-        if began_with is some(road) and kind_of(stop) is :saved {
+        if began_with is some(road) and came_with_the_run(stop) {
           <ScoresRemark stop={stop} saved={road.stops} on.different={make_different_place(i)}/>
         }
       </li>
@@ -143,48 +122,3 @@ view ScoresRemark(stop: Draft<Stop>, saved: List<Stop>, on.different) {
 }
 
 fn new_stop_id() -> Int { Random.below(1 << 50) }
-
-type RowKind =
-  // It came with the run that's being edited or copied. The others were added in this form.
-  | saved
-  | added     // It has no saved stop's minutes.
-  | carrying  // It has been given a saved stop's minutes.
-  | owing     // Those had been cleared when it was given more.
-
-// An added row has its kind as the text of its id, which no field shows. Being in the draft, that
-// outlasts a reload, even if the run that's being copied has changed. It isn't saved.
-fn mark(edit stop: Draft<Stop>, kind: RowKind) {
-  id = stop.id.value() else panic("a row has no id")
-  editing.enter(edit stop.id, "{id}", shown: kind.name)
-}
-
-fn kind_of(stop: Draft<Stop>) -> RowKind { RowKind.from_name(stop.id.text()) else :saved }
-
-// Whether removing it would lose a drive that came with the run. A field that reads "75 +" has only
-// the minutes of the stop before, so whatever it had of its own is still missing.
-fn needs_minutes(stop: Draft<Stop>) -> Bool {
-  typed = minutes_text(stop.minutes)
-  match kind_of(stop) {
-    :added => false
-    :carrying => typed.is_empty()
-    :saved | :owing => typed.is_empty() or typed.ends_with(" +")
-  }
-}
-
-// This works on the fields' text, so that minutes which are too many or mistyped aren't dropped,
-// but stay for the form to refuse.
-fn lengthen(edit stretch: Draft<Minutes>, extra: Str) {
-  editing.enter(edit stretch, typed_sum(extra, minutes_text(stretch)))
-}
-
-// An added row that was left blank adds nothing. A stretch that stays has to be filled in, so a
-// blank one becomes "75 +".
-fn typed_sum(removed: Str, staying: Str) -> Text {
-  extra = removed.strip_suffix(" +") else removed
-  if extra.is_empty() { return staying }
-  if extra.to_int() is some(a) and staying.to_int() is some(b) and a > 0 and b > 0 {
-    return "{i128(a) + b}"
-  }
-
-  "{extra} + {staying}".trim()
-}
