@@ -14,8 +14,7 @@ import ./minutes_field { minutes_text }
 // Some parts of the form, by label, each with its text.
 type Parts = Map<Text, Text>
 
-// `followed` is the value that the draft has when it's untouched.
-pub view LostEdit(run_id: Text, draft: Draft<Details>, followed: Details) {
+pub view LostEdit(run_id: Text, draft: Draft<Details>, untouched: Details) {
   var lost = noted_changes(run_id)  // until the form is seen to have them
   var last_seen = parts_of(draft)
   var is_settled = false
@@ -25,13 +24,13 @@ pub view LostEdit(run_id: Text, draft: Draft<Details>, followed: Details) {
   task follow_changes {
     restart on @parts
 
-    (now, untouched) = (@parts, parts_of(Draft.of(followed)))
+    (now, unchanged) = (@parts, parts_of(Draft.of(untouched)))
     var changes = noted_changes(run_id)
     for label, text in now {
       if text == @last_seen.get(label) { continue }
 
       // It has been changed back, or someone else's change has come in.
-      if text == untouched.get(label) {
+      if text == unchanged.get(label) {
         _ = changes.swap_remove(label)
       } else {
         changes[label] = text

@@ -13,7 +13,7 @@ pub fn Road.new(route: Route) -> Road {
 }
 
 // Returns none while any of its fields is blank or mistyped.
-pub fn Road.typed_in(draft: Draft<Route>) -> Road? {
+pub fn Road.from_draft(draft: Draft<Route>) -> Road? {
   Road {
     origin: try draft.origin.value(),
     stops: try draft.stops.value(),
@@ -29,7 +29,7 @@ pub fn Road.enter_in(self, edit draft: Draft<Route>) {
   draft.final_minutes.set(@final_minutes)
 }
 
-pub fn Road.with_limits_of(self, route: Route) -> Route {
+pub fn Road.with_limits_and_timetable_of(self, route: Route) -> Route {
   Road { origin, stops, destination, final_minutes } = self
   Route { ..route, origin, stops, destination, final_minutes }
 }

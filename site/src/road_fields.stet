@@ -4,12 +4,12 @@ import icons { Icon }
 import text_search
 import unicode
 import ../../share/route { max_stops, Route, Stop }
+import ./baseline { Baseline }
 import ./layout { Field }
 import ./minutes_field { MinutesField }
-import ./road { Road }
 import ./stop_removal { came_with_the_run, can_remove, new_row, remove_row }
 
-pub view RoadFields(edit route: Draft<Route>, began_with: Road?) {
+pub view RoadFields(edit route: Draft<Route>, baseline: Baseline?) {
   var refused_id: Int? = none  // the last stop whose removal was refused
   live is_full = @route.stops.size >= max_stops
 
@@ -79,8 +79,12 @@ pub view RoadFields(edit route: Draft<Route>, began_with: Road?) {
             "Enter the minutes first, so that they can be added to the next stretch."
           </p>
         }
-        if began_with is some(road) and came_with_the_run(stop) {
-          <ScoresRemark stop={stop} saved={road.stops} on.different={make_different_place(i)}/>
+        if baseline is some(began) and came_with_the_run(stop) {
+          <ScoresRemark
+            stop={stop}
+            saved={began.road.stops}
+            on.different={make_different_place(i)}
+          />
         }
       </li>
     }

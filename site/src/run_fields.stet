@@ -2,18 +2,16 @@
 import editing { Draft }
 import ../../share/route { Timetable }
 import ../../src/runs { Details }
+import ./baseline { Baseline }
 import ./layout { Field }
 import ./minutes_field { MinutesField }
-import ./road { Road }
 import ./road_fields { RoadFields }
 import ./run_preview { Preview }
 
-// `began_with` is the saved road that's being edited, if there is one.
-pub view RunFields(
-  edit details: Draft<Details>,
-  began_with: Road? = none,
-  saved_timetable: Timetable? = none,
-) {
+// A new run has no baseline. baseline.stet says why its parts are used as keys.
+pub view RunFields(edit details: Draft<Details>, baseline: Baseline? = none) {
+  live road_key = baseline?.road
+
   <div class="columns">
     <section class="stack">
       <h2>"The run"</h2>
@@ -28,36 +26,23 @@ pub view RunFields(
         value={edit @details.route.most_stops}
         required
       />
-      <TimetableFields timetable={edit @details.route.timetable} saved={saved_timetable}/>
+      <TimetableFields timetable={edit @details.route.timetable} baseline={baseline}/>
     </section>
     <section class="wide stack">
       <h2>"The road"</h2>
       <p class="muted">
         "List every place where the convoy could pull in, with the drive to each from the one before."
       </p>
-
-      // After a reload or Back, the page puts back what was typed, a field at a time. The key keeps
-      // it from doing so on a road that has changed since.
-      <RoadFields key={began_with} route={edit @details.route} began_with={began_with}/>
+      <RoadFields key={@road_key} route={edit @details.route} baseline={baseline}/>
     </section>
   </div>
   if @details.route.value() is some(route) { <Preview route={route}/> }
 }
 
-view TimetableFields(edit timetable: Draft<Timetable?>, saved: Timetable?) {
-  var began_with = saved
-
-  task follow_saved_timetable {
-    run while @timetable.value() == saved
-    restart on saved
-
-    @began_with = saved
-  }
-
-  // Switching it off erases all four fields. The key keeps the page from putting that back after a
-  // reload or Back, on a timetable that has changed since.
+view TimetableFields(edit timetable: Draft<Timetable?>, baseline: Baseline?) {
   <label>
-    <input key={@began_with} type="checkbox" role="switch" checked={edit @timetable}/> "Timetable"
+    <input key={baseline?.timetable} type="checkbox" role="switch" checked={edit @timetable}/>
+    "Timetable"
   </label>
   if @timetable.is_on() {
     <small class="muted">

@@ -4,9 +4,9 @@ import editing { Draft }
 import icons { Icon }
 import router
 import ../../src/runs { Details }
+import ./baseline { Baseline }
 import ./layout { Shell }
 import ./lost_edit { forget_edit, LostEdit }
-import ./road { Road }
 import ./run_fields { RunFields }
 
 // `from` is the id of a run whose route is to be driven again.
@@ -48,24 +48,17 @@ view NewRunScreen(from: Text? = none) at "/runs/new" in Shell {
   </form>
 }
 
-// A form merges other people's changes into its draft, a field at a time, but merging two edits to
-// the road can lose part of it. Once this dispatcher has changed the road, the draft is therefore
-// kept on the one that they began with. The server refuses an edit that began from anything but
-// what's saved. It has no Autosave, which would put a draft back beside someone else's change.
+// This has no Autosave, which would put a draft back beside someone else's change.
 view EditRunScreen(id: Text) at "/runs/{id}/edit" in Shell {
-  live details = await Server.runs.to_edit(id)
-  live saved = Road(@details.route)
-  var began_with = @saved
-  live followed = Details { ..@details, route: @began_with.with_limits_of(@details.route) }
-  var draft = Draft.of(@followed)
-  live typed = Road.typed_in(@draft.route)
-  live has_clash = @saved != @began_with and @typed != @began_with and @typed != @saved
+  live saved = await Server.runs.to_edit(id)
+  var baseline = Baseline(@saved.route)
+  live untouched = @baseline.untouched_form(@saved)
+  var draft = Draft.of(@untouched)
 
-  task follow_saved_road {
-    run while not @has_clash
-    restart on @saved
+  task catch_up {
+    restart on @baseline.caught_up(@saved.route, @draft.route)
 
-    @began_with = @saved
+    @baseline = @baseline.caught_up(@saved.route, @draft.route)
   }
 
   fn finish() {
@@ -73,9 +66,9 @@ view EditRunScreen(id: Text) at "/runs/{id}/edit" in Shell {
     router.push("/runs/{id}")
   }
 
-  <title>"Edit {@details.title}"</title>
-  <h1>"Edit {@details.title}"</h1>
-  <LostEdit run_id={id} draft={@draft} followed={@followed}/>
+  <title>"Edit {@saved.title}"</title>
+  <h1>"Edit {@saved.title}"</h1>
+  <LostEdit run_id={id} draft={@draft} untouched={@untouched}/>
   <form
     class="run-form"
     edits={edit @draft}
@@ -85,13 +78,9 @@ view EditRunScreen(id: Text) at "/runs/{id}/edit" in Shell {
       finish()
     }
   >
-    <RunFields
-      details={edit @draft}
-      began_with={@began_with}
-      saved_timetable={@details.route.timetable}
-    />
-    if @has_clash {
-      <RoadClash on.give_way={@began_with.enter_in(edit @draft.route)}/>
+    <RunFields details={edit @draft} baseline={@baseline}/>
+    if @baseline.has_road_clash(@saved.route, @draft.route) {
+      <RoadClash on.give_way={@baseline.road.enter_in(edit @draft.route)}/>
     }
     <footer>
       <button class="primary">"Save"</button>
