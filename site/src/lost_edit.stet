@@ -5,14 +5,9 @@
 import editing { Draft }
 import icons { Icon }
 import json
-import locale
 import router
-import ../../share/route { Route }
 import ../../src/runs { Details }
-import ./minutes_field { minutes_text }
-
-// Some parts of the form, by label, each with its text.
-type Parts = Map<Text, Text>
+import ./form_parts { Parts, parts_of, road_label }
 
 pub view LostEdit(run_id: Text, draft: Draft<Details>, untouched: Details) {
   var lost = noted_changes(run_id)  // until the form is seen to have them
@@ -104,36 +99,4 @@ fn note_changes(run_id: Str, changes: Parts) -> Bool {
 fn noted_changes(run_id: Str) -> Parts {
   stored = Storage.get(:session, storage_key(run_id)) else return Parts()
   json.decode<Parts>(stored) catch _ { Parts() }
-}
-
-const road_label = "Your changes to the road"
-
-// Minutes and times are written one way however they were typed, so an edit that was saved after
-// all is found again. The timetable's fields count even while it's off, since it may go on again.
-fn parts_of(draft: Draft<Details>) -> Parts {
-  (route, timetable) = (draft.route, draft.route.timetable)
-  parts: List<(Text, Text)> = [
-    ("Name", draft.title.text()),
-    ("Leaves on", draft.date.text()),
-    ("Leaves at", draft.leaves_at.value().map(time => locale.time(time)) else ""),
-    ("Longest leg", minutes_text(route.longest_leg)),
-    ("Most stops", route.most_stops.text()),
-    ("Timetable", if timetable.is_on() { "on" } else { "off" }),
-    ("Minutes at a break", minutes_text(timetable.break_minutes)),
-    ("Most driving in a day", minutes_text(timetable.longest_day)),
-    ("Shortest night's rest", minutes_text(timetable.shortest_rest)),
-    ("Most nights", timetable.most_nights.text()),
-    (road_label, road_text(route)),
-  ]
-
-  Map.of(parts, part => part)
-}
-
-fn road_text(route: Draft<Route>) -> Text {
-  stops = route.stops.map(stop => {
-    ticks = "{stop.can_sleep.value() == true} {stop.must_stop.value() == true}"
-    "{stop.id.value() else 0}\t{stop.name.text()}\t{minutes_text(stop.minutes)}\t{ticks}\n"
-  })
-
-  "{route.origin.text()}\n{stops.join("")}{route.destination.text()}\t{minutes_text(route.final_minutes)}"
 }

@@ -2,6 +2,7 @@
 // the place before it, so these only make sense together.
 import editing { Draft }
 import ../../share/route { Minutes, PlaceName, Route, Stops }
+import ./minutes_field { minutes_text }
 
 pub data Road { origin: PlaceName, stops: Stops, destination: PlaceName, final_minutes: Minutes }
 
@@ -20,6 +21,16 @@ pub fn Road.from_draft(draft: Draft<Route>) -> Road? {
     destination: try draft.destination.value(),
     final_minutes: try draft.final_minutes.value(),
   }
+}
+
+// All that the draft has of its road, whether or not it could be saved. It's only for comparing.
+pub fn road_text(route: Draft<Route>) -> Text {
+  stops = route.stops.map(stop => {
+    ticks = "{stop.can_sleep.value() == true} {stop.must_stop.value() == true}"
+    "{stop.id.value() else 0}\t{stop.name.text()}\t{minutes_text(stop.minutes)}\t{ticks}\n"
+  })
+
+  "{route.origin.text()}\n{stops.join("")}{route.destination.text()}\t{minutes_text(route.final_minutes)}"
 }
 
 pub fn Road.enter_in(self, edit draft: Draft<Route>) {
