@@ -5,8 +5,9 @@ import icons { Icon }
 import router
 import ../../src/runs { Details }
 import ./baseline { Baseline }
+import ./edit_note { forget_edit }
 import ./layout { Shell }
-import ./lost_edit { forget_edit, LostEdit }
+import ./lost_edit { LostEdit }
 import ./run_fields { RunFields }
 
 // `from` is the id of a run whose route is to be driven again.
