@@ -19,8 +19,6 @@
   background: var(--sand);
 }
 .landscape > .row { margin-bottom: .6rem }
-/* A figure that wrapped as the plan changed would move a driver's stars. */
-.landscape .stats dd:first-of-type { white-space: nowrap }
 /* With a timetable there are six figures, which shouldn't leave one in a row by itself. */
 @media (width >= 40rem) { .landscape .stats:has(> :nth-child(6)) { grid-template-columns: repeat(3, 1fr) } }
 @media (width >= 70rem) { .landscape .stats:has(> :nth-child(6)) { grid-template-columns: repeat(6, auto) } }

@@ -35,8 +35,3 @@ pub view MustStopBadge() {
 
 // Marks a place that's in the plan.
 pub view PlanBadge(number: Int) { <span class="badge in-plan">"Stop {number}"</span> }
-
-// Text that changes above a driver's stars. It always takes the room that `longest` would.
-pub view SteadyText(longest: Str, children: view()) {
-  <span class="steady-text" data-longest={longest}><span>children()</span></span>
-}

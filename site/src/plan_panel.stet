@@ -3,9 +3,9 @@ import icons { Icon }
 import ../../share/route { Place }
 import ../../share/times
 import ../../src/overviews { Overview }
-import ./labels { SteadyText }
 import ./route_drawing { RouteDrawing }
-import ./wording { date_after, duration, signed, time_after, turnout, turnout_of }
+import ./steady_stars { SteadyDrawing, SteadyFigures, SteadyText }
+import ./wording { date_after, duration, longest_turnout, signed, time_after, turnout }
 
 pub view PlanPanel(run: Overview) {
   <div class="landscape">
@@ -21,11 +21,9 @@ pub view PlanPanel(run: Overview) {
         </h2>
       }
     </div>
-    <RouteDrawing
-      route={run.details.route}
-      plan={run.plan}
-      is_steady={run.scoring_refusal is none}
-    />
+    <SteadyDrawing can_score={run.scoring_refusal is none}>
+      <RouteDrawing route={run.details.route} plan={run.plan}/>
+    </SteadyDrawing>
     if run.plan is some(stops) { <Figures run={run} stops={stops}/> }
   </div>
 }
@@ -35,7 +33,7 @@ view Figures(run: Overview, stops: List<Place>) {
   live longest =
     @route.legs(stops).map(leg => @route.minutes_between(leg.from, leg.to)).max() else 0
 
-  <dl class="stats">
+  <SteadyFigures>
     <div><dt>"Stops"</dt><dd>"{stops.size}"</dd><dd>"of {@route.most_stops} allowed"</dd></div>
     <div>
       <dt>"Longest leg"</dt>
@@ -49,9 +47,7 @@ view Figures(run: Overview, stops: List<Place>) {
       <dt>"Points"</dt>
       <dd>{signed(stops.sum(place => run.tallies[place - 1].points()))}</dd>
       <dd>
-        <SteadyText longest={turnout_of(run.crew.size, run.crew.size)}>
-          {turnout(run.crew)}
-        </SteadyText>
+        <SteadyText longest={longest_turnout(run.crew)}>{turnout(run.crew)}</SteadyText>
       </dd>
     </div>
     if @route.timetable is some(timetable) and times.arrival(@route, stops) is some(arrival) {
@@ -66,5 +62,5 @@ view Figures(run: Overview, stops: List<Place>) {
         <dd>{date_after(run.details, arrival)}</dd>
       </div>
     }
-  </dl>
+  </SteadyFigures>
 }

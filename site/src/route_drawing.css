@@ -6,7 +6,7 @@
 .leg { flex-basis: 0 }
 
 /* This has a width only if the track is wider than the drawing. Measuring those in code would make
-   every scene need Chromium. */
+   every scene need Chromium. steady_stars.css keeps room for the hint above a driver's stars. */
 .overhang { position: sticky; left: 0; container-type: inline-size; width: clamp(0px, 100% - 100cqw, 1px) }
 .scroll-hint {
   display: none;
@@ -18,11 +18,6 @@
   overflow-wrap: anywhere;
 }
 @container (width >= 0.5px) { .scroll-hint { display: block } }
-
-/* Another stop can make the track too wide, so this keeps room for the hint and the scroll bar. */
-@media screen { .steady { overflow-x: scroll; scrollbar-width: thin; scrollbar-color: var(--input) transparent } }
-.steady .scroll-hint { display: block; visibility: hidden }
-@container (width >= 0.5px) { .steady .scroll-hint { visibility: visible } }
 
 /* A leg is at least as wide as its arch, which holds its time and keeps its two pins apart. */
 .sky { height: 2.4rem }

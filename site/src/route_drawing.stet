@@ -7,14 +7,8 @@ import ./wording { duration, plan_summary }
 // Paper and a thumbnail can't scroll, so for a route with more they draw only the plan's stops.
 const most_stops_without_scrolling = 18
 
-// With no plan, it marks the stretches that are over the limit instead. A steady one has the same
-// height whatever the plan.
-pub view RouteDrawing(
-  route: Route,
-  plan: List<Place>?,
-  is_small: Bool = false,
-  is_steady: Bool = false,
-) {
+// With no plan, it marks the stretches that are over the limit instead.
+pub view RouteDrawing(route: Route, plan: List<Place>?, is_small: Bool = false) {
   live stops = plan else []
   live nights = route.nights(@stops) else []
   live legs = if plan is none { route.stretches() } else { route.legs(@stops) }
@@ -23,7 +17,6 @@ pub view RouteDrawing(
   <div
     class="drawing"
     class.thumbnail={is_small}
-    class.steady={is_steady}
     class.crowded={@is_crowded}
     style.--thumbnail-dots="{2 + if @is_crowded { @stops.size } else { route.stops.size }}"
     role="img"

@@ -9,6 +9,7 @@ import ./labels { StageBadge }
 import ./layout { Shell }
 import ./no_plan { NoPlan }
 import ./plan_panel { PlanPanel }
+import ./reuse_offer { ReuseOffer }
 import ./score_table { ScoreTable }
 import ./scorecard { Scorecard }
 import ./stage_notice { StageNotice }
@@ -25,7 +26,13 @@ view RunScreen(id: Text) at "/runs/{id}" in Shell {
   <StageNotice stage={@run.stage}/>
   if @run.plan is none { <NoPlan route={@run.details.route}/> }
   <PlanPanel run={@run}/>
-  <Sections key={id} run={@run} has_earlier_scores={@has_earlier_scores}/>
+  <Sections key={id} run={@run}>
+    view scorecard() {
+      <Scorecard run={@run}>
+        <ReuseOffer run={@run} has_earlier_scores={@has_earlier_scores}/>
+      </Scorecard>
+    }
+  </Sections>
 }
 
 table Section | label: Str {
@@ -34,7 +41,7 @@ table Section | label: Str {
   all_scores  | "All scores"
 }
 
-view Sections(run: Overview, has_earlier_scores: Bool) {
+view Sections(run: Overview, scorecard: view()) {
   // A driver who can score has most likely come to do that.
   var chosen: Section = if run.scoring_refusal is none { :scorecard } else { :itinerary }
   live offered = Section.all.filter(it => it != :scorecard or run.my_scores is not none)
@@ -55,9 +62,7 @@ view Sections(run: Overview, has_earlier_scores: Bool) {
         <Itinerary details={run.details} plan={run.plan} tallies={run.tallies}/>
         <CrewPanel run={run}/>
       </div>
-      :scorecard => <div class="stack screen-only">
-        <Scorecard run={run} has_earlier_scores={has_earlier_scores}/>
-      </div>
+      :scorecard => <div class="stack screen-only">scorecard()</div>
       :all_scores => <div class="stack screen-only"><ScoreTable run={run}/></div>
     }
   </tabs.Panel>

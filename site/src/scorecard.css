@@ -10,10 +10,6 @@
 }
 h3 { margin: 0; font-size: 1.05rem; overflow-wrap: anywhere }
 
-/* The rows keep their height as stops join and leave the plan, so no star moves under a finger. */
-h3 + .row { flex-wrap: nowrap; min-height: 1.7rem; white-space: nowrap }
-.unseen { visibility: hidden }
-
 .bed { display: flex; align-items: center; gap: .25rem }
 
 .aspect {

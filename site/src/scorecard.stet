@@ -1,17 +1,15 @@
 // Where a driver gives each stop its stars. Each press is saved by itself.
 import icons { Icon }
-import widgets/toasts
-import ../../share/route { max_stops, Place }
+import ../../share/route { Place }
 import ../../share/scoring { Aspect, Stars }
 import ../../src/overviews { Overview }
 import ../../src/scores { Question }
-import ./labels { AspectIcon, MustStopBadge, PlanBadge, SteadyText }
+import ./labels { AspectIcon, MustStopBadge, PlanBadge }
+import ./steady_stars { SteadyRow }
 import ./wording { duration }
 
-pub view Scorecard(run: Overview, has_earlier_scores: Bool) {
-  // A run's first star can push the last of those out of the runs that are remembered.
-  var had_earlier_scores = has_earlier_scores
-
+// The children go just above the first stop.
+pub view Scorecard(run: Overview, children: view()) {
   my_scores = run.my_scores else return
 
   if run.scoring_refusal is some(reason) {
@@ -24,8 +22,8 @@ pub view Scorecard(run: Overview, has_earlier_scores: Bool) {
     <p class="muted">
       "Your stars aren't shown with your name, but dispatchers and other drivers may be able to work them out from the totals."
     </p>
-    if has_earlier_scores or @had_earlier_scores { <ReuseOffer run_id={run.id}/> }
   }
+  children()
   if my_scores.is_empty() { <p class="empty">"This route has no stops to score."</p> }
   <ol class="scorecard">
     for i, stop in run.details.route.stops {
@@ -44,42 +42,15 @@ pub view Scorecard(run: Overview, has_earlier_scores: Bool) {
   </ol>
 }
 
-// A tap on a star changes what's left to fill in, so this keeps its size even if that's nothing.
-view ReuseOffer(run_id: Text) {
-  live reusable = Server.scores.reusable(run_id)
-
-  <div class="card row">
-    <p>
-      <SteadyText longest={offer(max_stops)}>
-        if @reusable is some(count) {
-          if count > 0 { "{offer(count)}" } else { "There's nothing to fill in from other runs." }
-        }
-      </SteadyText>
-    </p>
-    <button
-      class="primary end"
-      class.unseen={(@reusable else 0) == 0}
-      on.click={
-        await Server.scores.reuse(run_id)
-        toasts.show("Your scores are filled in. Change any that you like.", kind: :success)
-      }
-    >
-      "Use those scores"
-    </button>
-  </div>
-}
-
-fn offer(count: Int) -> Text { "You've scored {count} of these stops on other runs." }
-
 view StopHeading(run: Overview, place: Place) {
   live route = run.details.route
 
   <div>
     <h3>{@route.name_of(place)}</h3>
-    <div class="row">
+    <SteadyRow>
       <small class="muted">"{duration(@route.minutes_between(0, place))} from the start"</small>
       if (run.plan else []).find(place) is some(index) { <PlanBadge number={index + 1}/> }
-    </div>
+    </SteadyRow>
     if @route.must_stop_at(place) { <MustStopBadge/> }
     if @route.can_sleep_at(place) {
       <small class="bed"><Icon name={icons.bed}/>"Can sleep here"</small>

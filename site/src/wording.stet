@@ -58,7 +58,10 @@ pub fn turnout(crew: [CrewMember]) -> Text {
   turnout_of(crew.count(member => member.stops_scored > 0), crew.size)
 }
 
-pub fn turnout_of(scorers: Int, drivers: Int) -> Text {
+// The turnout once everyone has scored, which steady_stars.SteadyText keeps room for.
+pub fn longest_turnout(crew: [CrewMember]) -> Text { turnout_of(crew.size, crew.size) }
+
+fn turnout_of(scorers: Int, drivers: Int) -> Text {
   if drivers == 0 { return "no drivers yet" }
   "{scorers} of {drivers.with_noun("driver", "drivers")} scored"
 }
