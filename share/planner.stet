@@ -25,8 +25,8 @@ fn points_at(points: [Int], place: Place) -> Int {
   if 1 <= place <= points.size { points[place - 1] } else { 0 }
 }
 
-// Returns the plan with the most points, then the fewest nights, and then the fewest stops, or none
-// if no plan fits.
+// Returns the plan with the most points, then the fewest nights, then the fewest stops, and then
+// the shortest longest leg, or none if no plan fits. That last tie-break is only tested.
 pub fn best_plan(route: Route, points: [Int]) -> List<Place>? {
   claim if result is some(best) { route.allows(best) }
   claim every other: List<Place> {

@@ -40,7 +40,7 @@ test "a tie goes to the fewest nights, even if that takes more stops" {
   expect best_plan(Route { ..route, most_stops: 2 }, [0, 0, 0, 2, 0]) == some([2, 4])
 }
 
-test "the largest route is planned with every stop ticked" {
+test "the largest route is planned with a bed at every stop" {
   route = with_nights(road(List.filled(61, 20), 1_440, 60), 200, 6, List.filled_by(60, i => i + 1))
   points = List.filled_by(60, i => if i % 2 == 0 { 1 } else { -1 })
   expect best_plan(route, points) == some(List.filled_by(30, i => 2 * i + 1))
@@ -136,8 +136,8 @@ pub data Sample {
 
 pub fn Sample.route(self) -> Route {
   route = road(@stops.map(stop => Int(stop.0)) + [Int(@last)], @leg_limit, @most_stops)
-  ticked = List.filled_by(@stops.size, i => i + 1).filter(place => @stops[place - 1].2)
-  with_nights(route, @day_limit, @most_nights, ticked)
+  beds = List.filled_by(@stops.size, i => i + 1).filter(place => @stops[place - 1].2)
+  with_nights(route, @day_limit, @most_nights, beds)
 }
 
 // Tries each choice of the plan's stops as its nights, and returns those that keep the daily limit.

@@ -14,11 +14,11 @@ pub fn road(stretches: [Int], longest_leg: Int, most_stops: Int) -> Route {
   }
 }
 
-// The same route with its timetable on, and "Can sleep here" ticked at these places.
-pub fn with_nights(route: Route, longest_day: Int, most_nights: Int, ticked: [Place]) -> Route {
+// The same route with its timetable on, and "Can sleep here" at these places.
+pub fn with_nights(route: Route, longest_day: Int, most_nights: Int, beds: [Place]) -> Route {
   var timed = copy route
   timed.timetable = Timetable { break_minutes: 30, longest_day, shortest_rest: 420, most_nights }
-  for place in ticked { timed.stops[place - 1].can_sleep = true }
+  for place in beds { timed.stops[place - 1].can_sleep = true }
   timed
 }
 
@@ -65,13 +65,13 @@ test "each day goes as far as it can, and may be as long as the limit" {
   expect route.nights([2, 4]) == some(nights)
 }
 
-test "the convoy only sleeps at a stop that's both ticked and in the plan" {
+test "the convoy only sleeps at a stop that both has a bed and is in the plan" {
   route = with_nights(road([10, 10, 10, 10], 100, 3), 30, 2, [1, 3])
   expect route.nights([1, 2]) == some([1])
   expect route.nights([2]) is none
 }
 
-test "with the timetable off there are no nights, whatever is ticked" {
+test "with the timetable off there are no nights, even at a stop with a bed" {
   route = Route { ..with_nights(road([900, 900], 900, 1), 900, 1, [1]), timetable: none }
   expect route.nights([1]) == some([]) and not route.can_sleep_at(1)
 }

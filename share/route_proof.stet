@@ -81,7 +81,7 @@ pub proof fn no_day_is_too_long(route: Route, stops: [Place], from: Place, to: P
   minutes_add_up(route, from, to)
 }
 
-// Nor is a day refused that's within the limit, even exactly, or a bed that's ticked.
+// Nor is a day refused that's within the limit, even exactly, or a stop with "Can sleep here".
 pub proof fn no_good_day_is_refused(route: Route, day: Leg, timetable: Timetable) {
   require route.timetable == timetable and 0 <= day.from < day.to <= entered_minutes(route).size
   claim if entered_minutes(route)[day.from..day.to].sum() <= timetable.longest_day {
@@ -95,7 +95,7 @@ pub proof fn no_good_day_is_refused(route: Route, day: Leg, timetable: Timetable
 }
 
 // The convoy only sleeps at the plan's stops with a bed, and no more often than a timetable allows.
-pub proof fn nights_are_at_ticked_stops(route: Route, stops: [Place]) {
+pub proof fn nights_are_at_stops_with_beds(route: Route, stops: [Place]) {
   require route.allows(stops)
   claim route.nights(stops) is some(nights)
     and nights.size <= (route.timetable?.most_nights else 0)

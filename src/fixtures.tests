@@ -75,13 +75,13 @@ pub fn roadhouses(count: Int, most_stops: Int = 60) -> Route {
 pub fn timed(
   longest_day: Int,
   most_nights: Int,
-  ticked: [Int],
+  beds: [Int],
   route: Route = stuart_highway(),
   shortest_rest: Int = 420,
 ) -> Route {
   Route {
     ..route,
-    stops: route.stops.map(stop => Stop { ..stop, can_sleep: ticked.has(stop.id) }),
+    stops: route.stops.map(stop => Stop { ..stop, can_sleep: beds.has(stop.id) }),
     timetable: Timetable { break_minutes: 30, longest_day, shortest_rest, most_nights },
   }
 }

@@ -99,7 +99,7 @@ fn expect_no_overlap(tab: BrowserTab, width: Int) {
 }
 
 // Looks at the run's screen, its printout and its card on the first screen. With a daily limit,
-// every stop is ticked.
+// every stop has "Can sleep here".
 fn expect_readable(clusters: [Cluster], longest_leg: Int, longest_day: Int? = none) {
   drives = clusters.flat_map(cluster => List.filled(cluster.count, cluster))
   name = "W".repeat(60)

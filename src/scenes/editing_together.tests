@@ -21,7 +21,7 @@ pub type RoadEdit =
   | bring_forward(StopNumber)
   | rename(StopNumber)
   | make_different_place(StopNumber)
-  | tick(StopNumber)
+  | can_sleep(StopNumber)
   | must_stop(StopNumber)
   | change_start
   | change_finish
@@ -47,7 +47,7 @@ fn make_edit(tab: BrowserTab, road_edit: RoadEdit) {
       tab.type("Stop {number}", "Woomera")
       tab.click("It's a different place")
     }
-    :tick(number) => tab.click(tick(:can_sleep, number))
+    :can_sleep(number) => tab.click(tick(:can_sleep, number))
     :must_stop(number) => tab.click(tick(:must_stop, number))
     :change_start => tab.type("Start", "Whyalla")
     :change_finish => tab.type("Finish", "Oodnadatta")
@@ -214,18 +214,18 @@ test "a dispatcher's own edit isn't taken for someone else's, if its reply is lo
 
 // ## Ticks and the timetable
 
-test "a tick isn't merged with new minutes or another tick, so whoever is second takes the other's road" {
+test "neither tick is merged with new minutes or another tick, so the second takes the other's road" {
   set_time_limit(120s)
   play(() => {
     convoy = quick_convoy(fuel_run(timed(360, 1, [ingomar])))
     (first, second) = two_edit_forms(convoy)
     edits: (RoadEdit, RoadEdit) = each(
-      (:tick(1), :bring_forward(1)),
-      (:bring_forward(1), :tick(1)),
-      (:tick(3), :tick(1)),
+      (:can_sleep(1), :bring_forward(1)),
+      (:bring_forward(1), :can_sleep(1)),
+      (:can_sleep(3), :can_sleep(1)),
       (:must_stop(1), :bring_forward(1)),
       (:bring_forward(1), :must_stop(1)),
-      (:tick(1), :must_stop(1)),
+      (:can_sleep(1), :must_stop(1)),
     )
     make_edit(first, edits.0)
     make_edit(second, edits.1)
@@ -244,13 +244,13 @@ test "a tick isn't merged with new minutes or another tick, so whoever is second
   })
 }
 
-test "edits to the timetable's fields are merged with each other, and with a tick" {
+test "edits to the timetable's fields are merged with each other, and with “Can sleep here”" {
   play(() => {
     convoy = quick_convoy(fuel_run(timed(360, 1, [])))
     (one, other) = two_edit_forms(convoy)
     one.type("Most driving in a day", "400")
     other.type("Most nights", "2")
-    make_edit(other, :tick(3))
+    make_edit(other, :can_sleep(3))
     (first, second) = each((one, other), (other, one))
     first.click("Save")
     wait(20s)
@@ -264,7 +264,7 @@ test "switching the timetable off is merged with an edit to the road" {
     convoy = quick_convoy(fuel_run(timed(360, 1, [])))
     (schedule, road) = two_edit_forms(convoy)
     schedule.click("Timetable")
-    make_edit(road, :tick(3))
+    make_edit(road, :can_sleep(3))
     (first, second) = each((road, schedule), (schedule, road))
     first.click("Save")
     wait(20s)

@@ -8,7 +8,7 @@ import ./helpers/run_page { drawn_stops }
 
 with scenarios, test_tabs
 
-test "the preview follows the ticks, and a removed row takes its tick with it" {
+test "the preview follows “Must stop”, and a removed row takes that tick with it" {
   play(() => {
     convoy = quick_convoy(fuel_run(stopping_at([])))
     tab = edit_form(convoy)
@@ -67,7 +67,7 @@ test "a must stop that's renamed stays one, until it's called a different place"
   })
 }
 
-test "a tick that's been set or cleared outlasts a reload" {
+test "a “Must stop” that's been set or cleared outlasts a reload" {
   play(() => {
     convoy = quick_convoy(fuel_run(stopping_at([pimba])))
     tab = convoy.dee.open_tab(each(convoy.copy_address(), convoy.edit_address()))

@@ -134,7 +134,7 @@ test "neither the end of daylight saving nor the reader's time zone moves a time
   })
 }
 
-test "the convoy sleeps at the last ticked stop that it can reach" {
+test "the convoy sleeps at the last stop with a bed that it can reach" {
   play(() => {
     (longest_day, lines) = each(
       (
@@ -257,7 +257,7 @@ test "the figures, the card and the dialog for posting give the nights and the a
   })
 }
 
-test "a driver's scores mark the ticked stops, but only while the timetable is on" {
+test "a driver's scores mark the stops with “Can sleep here”, but only while the timetable is on" {
   play(() => {
     route = timed(360, 1, [glendambo, ingomar])
     is_on = each(true, false)
@@ -277,7 +277,7 @@ fn posted_with_a_night() -> Convoy {
   convoy
 }
 
-test "a posted run's break, switch and ticks can't be changed" {
+test "a posted run's break, switch and “Can sleep here” can't be changed" {
   play(() => {
     convoy = posted_with_a_night()
     before = copy convoy.run().details
@@ -310,7 +310,7 @@ test "a posted plan's night and times outlast its scores and a restart, on scree
   })
 }
 
-test "with the timetable off again there are no nights or times, and the ticks are kept" {
+test "with the timetable off again there are no nights or times, and “Can sleep here” is kept" {
   play(() => {
     convoy = posted_with_a_night()
     convoy.dee.send(convoy.withdraw())

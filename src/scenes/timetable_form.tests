@@ -20,7 +20,7 @@ fn turn_on(tab: BrowserTab) {
   for i, typed in ["30", "360", "420", "1"] { tab.type(fields[i], typed) }
 }
 
-test "the timetable starts off, and a new row starts unticked" {
+test "the timetable starts off, and a new row starts without “Can sleep here”" {
   play(() => {
     tab = signed_in("admin").open_tab("/runs/new")
     tab.click("Add a stop")
@@ -29,7 +29,7 @@ test "the timetable starts off, and a new row starts unticked" {
   })
 }
 
-test "a timetable and its ticks are previewed, and saved as they were entered" {
+test "a timetable and “Can sleep here” are previewed, and saved as they were entered" {
   play(() => {
     convoy = quick_convoy()
     tab = edit_form(convoy)
@@ -84,7 +84,7 @@ test "a mistake in a timetable that's been switched off doesn't stop the form" {
   })
 }
 
-test "a tick stays with its stop as rows come and go, until it's called a different place" {
+test "“Can sleep here” stays with its stop as rows come and go, until it's called a different place" {
   play(() => {
     convoy = quick_convoy(fuel_run(timed(360, 1, [pimba, ingomar])))
     tab = edit_form(convoy)
@@ -101,7 +101,7 @@ test "a tick stays with its stop as rows come and go, until it's called a differ
   })
 }
 
-test "running a route again copies its timetable and ticks" {
+test "running a route again copies its timetable and “Can sleep here”" {
   play(() => {
     convoy = quick_convoy(fuel_run(timed(360, 1, [ingomar])))
     convoy.dee.send(convoy.post())

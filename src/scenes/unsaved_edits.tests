@@ -47,7 +47,7 @@ test "a daily limit that doesn't come back is named, until it's typed again" {
   })
 }
 
-test "a tick and a removal that don't come back are missed, and typed text is still quoted" {
+test "a must stop and a removal that don't come back are missed, and typed text is still quoted" {
   play(() => {
     tab = edit_form(convoy_with(false))
     tab.click("Must stop, at stop 5")
@@ -352,7 +352,7 @@ fn parts_of(details: Details) -> List<Text> {
   ]
 }
 
-pub type TheirEdit = enter(Entry) | tick | remove | switch
+pub type TheirEdit = enter(Entry) | must_stop | remove | switch
 
 fn save_their_edit(tab: BrowserTab, their_edit: TheirEdit) {
   was_on = tab.is_checked("Timetable")
@@ -365,7 +365,7 @@ fn save_their_edit(tab: BrowserTab, their_edit: TheirEdit) {
 
   match their_edit {
     :enter(entry) => tab.type(entry.label, entry.theirs)
-    :tick => tab.click("Must stop, at stop 2")
+    :must_stop => tab.click("Must stop, at stop 2")
     :remove => tab.click("Remove stop 2")
     :switch => {}
   }
