@@ -45,16 +45,14 @@ None.
 - "Run this route again" copies the name, time, route, ticks, limits and timetable, but not the date, drivers or scores.
 
 **Scoring**
-- A driver gives a stop 1 to 5 stars for each of food, showers and shade. Three stars is neutral, and so is a blank. Each star above that earns a stop a point, and each star below costs it one, so the convoy only pulls in at a disliked stop when a plan needs it.
-- Scoring is closed while a plan is posted, and once the run's day has ended. Days end at midnight in Perth, the last on the mainland. A run's date can't be set to a day that has passed, but a dispatcher can still withdraw, edit and post after it, since the convoy may be on the road.
+- A driver gives a stop 1 to 5 stars for each of food, showers and shade. The convoy only pulls in at a disliked stop when a plan needs it.
+- Scoring opens again when a plan is withdrawn, and closes when the run's day ends. Days end at midnight in Perth, the last on the mainland. A run's date can't be set to a day that has passed, but a dispatcher can still withdraw, edit and post after it, since the convoy may be on the road.
 - A driver can fill a run's blank stops with their own scores from the 50 newest runs that they've scored. Nothing is filled in until they ask. The offer counts only the stops that it can fill. Once there are none, its card stays and says so. Names are matched ignoring case, and one that's on either route twice is only matched between copies made by "Run this route again".
 
 **Plans**
 - Each stop in a plan ends a leg, counts once toward the most stops, and earns its points once, good or bad. That includes a night and a "Must stop".
-- Of plans that tie on points, nights and stops, the one whose longest leg is shortest wins.
 - With the timetable on, each stop is a break or a night. A day is the driving from the start or a night to the next night or the finish, and no break ends one, however long.
-- Each day goes as far as it can. Unless the finish is within the day's limit, the convoy sleeps at the last of the plan's "Can sleep here" stops that is, so a "Must stop" is only a night if it's that one.
-- The convoy leaves a night 24 hours after that day's driving began, or once it has had the shortest rest, whichever is later.
+- Unless the finish is within the day's limit, the convoy sleeps at the last of the plan's "Can sleep here" stops that is, so a "Must stop" is only a night if it's that one.
 - A plan isn't posted if its stops have changed since the dispatcher saw them. New scores don't stop a deletion, even if they change the plan.
 
 **What's shown**
