@@ -26,14 +26,14 @@ None.
     - Whoever saves second has to take the other's road, and make their change again. Edits to the other fields, including the timetable's, are merged in the form, but switching the timetable off clashes with any change to its fields.
     - After a reload, or a link and Back, the edit form lists what didn't come back, with the road as one item, and the page may also quote what was typed. A change that clashes with someone else's is listed too, and theirs is shown.
     - The list stays in view, and outlasts another reload, until the form has those changes again, it's dismissed, or the form is saved or canceled. If the device can't store anything, the browser asks before a changed form is left.
-    - A new run's form is kept on that device, for that account, until it's created or canceled.
+    - A new run's form is kept on that device, for that account, until it's created or canceled, though a release may lose it.
 16. A tap on a star moves no star.
 
 ## Other rules
 **People**
-- Someone who creates their own account is a driver.
+- Anyone can join, as a driver.
 - "Make admin" asks first, with the person's name and address. An address is shown whole, on more lines if need be, in that question, in People and in the list for "Add a driver".
-- Only an enabled account with the driver's role can be assigned, even if its invitation hasn't been accepted. Deleting the invitation takes them off every run. Someone who is promoted or disabled stays on their runs until they're taken off.
+- Only an enabled account with the driver's role can be assigned. An invited driver can be assigned before they accept, and deleting their invitation takes them off every run. Someone who is promoted or disabled stays on their runs until they're taken off.
 - A driver's stars count while they're on the run, even if they're disabled, and count again if they're taken off and put back.
 - Drivers can be assigned and taken off while a plan is posted, which may change its points.
 

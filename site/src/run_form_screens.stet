@@ -49,7 +49,9 @@ view NewRunScreen(from: Text? = none) at "/runs/new" in Shell {
   </form>
 }
 
-// This has no Autosave, which would put a draft back beside someone else's change.
+// `saved` is the run as the server has it now, and `baseline` is what this edit began from.
+// Together they give what the form would hold if it were `untouched`, and `draft` is what it does
+// hold. It has no Autosave, which would put a draft back beside someone else's change.
 view EditRunScreen(id: Text) at "/runs/{id}/edit" in Shell {
   live saved = await Server.runs.to_edit(id)
   var baseline = Baseline(@saved.route)
